@@ -1,0 +1,46 @@
+// Pigments and grounds for the tests.
+import random
+import ./paint { Pigment, Reflectance }
+import ./spectrum { band_count }
+
+pub fn flat_pigment(absorption: F32, scattering: F32) -> Pigment {
+  Pigment.of([absorption; band_count], [scattering; band_count]) else panic("it's in range")
+}
+
+pub fn flat_ground(reflectance: F32) -> Reflectance {
+  Reflectance.of([reflectance; band_count]) else panic("it's in range")
+}
+
+// Returns a number from 0 to 1,000,000. Most are near 1, as real ones are, and the rest are
+// extremes.
+pub fn any_size(edit rng: random.Rng) -> F32 {
+  match rng.below(12) {
+    0 => 0.0
+    1 => 1e6
+    2 => F32(F64(10.0).pow(51.0 * rng.float() - 45.0))
+    else => F32(F64(10.0).pow(3.5 * rng.float() - 2.5))
+  }
+}
+
+pub fn any_pigment(edit rng: random.Rng) -> Pigment {
+  var absorption = [F32(0); band_count], scattering = [F32(0); band_count]
+  for band in 0..band_count {
+    absorption[band] = any_size(edit rng)
+    scattering[band] = any_size(edit rng)
+  }
+
+  Pigment.of(absorption, scattering) else panic("it's in range")
+}
+
+pub fn any_ground(edit rng: random.Rng) -> Reflectance {
+  var bands = [F32(0); band_count]
+  for edit band in bands {
+    band = match rng.below(6) {
+      0 => 0.0
+      1 => 1.0
+      else => F32(rng.float())
+    }
+  }
+
+  Reflectance.of(bands) else panic("it's in range")
+}
