@@ -1,5 +1,7 @@
 // The plain version, which the tests compare the program with. It follows the textbook, one
 // wavelength at a time and in F64, and shares no arithmetic with the program.
+import ./cie
+import ./color { Color }
 import ./paint { Pigment }
 import ./spectrum { band_count }
 
@@ -38,4 +40,53 @@ pub fn painted(ground: [F32], washes: [Recipe]) -> List<F64> {
 
     reflectance
   })
+}
+
+// Returns the linear red, green and blue, which may be outside 0 to 1.
+pub fn linear_rgb(reflectance: [F64]) -> List<F64> {
+  white = unbalanced_rgb(List.filled(band_count, 1.0))
+  rgb = unbalanced_rgb(reflectance)
+  List.filled_by(3, channel => rgb[channel] / white[channel])
+}
+
+fn unbalanced_rgb(reflectance: [F64]) -> [F64; 3] {
+  var x = 0.0, y = 0.0, z = 0.0
+  for index, band in cie.bands {
+    light = reflectance[index] * band.daylight
+    (x, y, z) = (x + light * band.x, y + light * band.y, z + light * band.z)
+  }
+
+  [
+    3.2406 * x - 1.5372 * y - 0.4986 * z,
+    -0.9689 * x + 1.8758 * y + 0.0415 * z,
+    0.0557 * x - 0.2040 * y + 1.0570 * z,
+  ]
+}
+
+// Returns a linear value on sRGB's scale of 0 to 255, before rounding.
+pub fn level(linear: F64) -> F64 {
+  255.0 * if linear <= 0.0031308 { 12.92 * linear } else { 1.055 * linear.pow(1.0 / 2.4) - 0.055 }
+}
+
+// Returns the three levels of the most vivid color that a screen has, on the line from the
+// reflectance's color to the gray of the same luminance. It's found by halving.
+pub fn levels(reflectance: [F64]) -> List<F64> {
+  rgb = linear_rgb(reflectance)
+  if rgb.all(value => 0.0 <= value <= 1.0) { return rgb.map(level) }
+
+  gray = 0.2126 * rgb[0] + 0.7152 * rgb[1] + 0.0722 * rgb[2]
+  var kept = 0.0, stride = 0.5
+  for _ in 0..24 {
+    if rgb.all(value => 0.0 <= gray + (kept + stride) * (value - gray) <= 1.0) { kept += stride }
+    stride /= 2.0
+  }
+
+  rgb.map(value => level(gray + kept * (value - gray)))
+}
+
+// Each channel has to be the nearest level, unless it's almost exactly between two.
+pub fn is_color_of(shown: Color, reflectance: [F64]) -> Bool {
+  exact = levels(reflectance)
+  channels = [shown.red, shown.green, shown.blue]
+  every channel in 0..3 { (F64(channels[channel]) - exact[channel]).abs() <= 0.51 }
 }
