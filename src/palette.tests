@@ -1,0 +1,87 @@
+const sample = """
+  name,curve,400,500,700
+  "Rose, Deep",absorption,1,3,0
+  Slate,scattering,0.5,0.5,0.5
+  Cream,reflectance,0.5,0.75,1
+  "rose, deep", Scattering ,0,0,2e-1
+  ,,,,
+  Slate,absorption,1000000,1000000,1000000
+  """
+
+fn at(bands: Spectrum, nanometers: Int) -> F32 { bands[(nanometers - 380) / 10] }
+
+fn mistake_in(file: [u8]) -> Text {
+  _ = parse(file) catch e { return "{e.line}: {e.problem}" }
+  "none"
+}
+
+test "rows are paired by name, and pigments keep the file's order" {
+  palette = parse(sample)
+  expect palette.tubes.map(tube => "{tube.number} {tube.name}") == ["1 Rose, Deep", "2 Slate"]
+  expect at(palette.tubes[0].pigment.scattering, 700) == 0.2
+  expect palette.tubes[1].pigment.absorption == [F32(1e6); band_count]
+  expect palette.tubes[1].pigment.scattering == [F32(0.5); band_count]
+  expect at(palette.paper.bands, 600) == 0.875
+}
+
+test "curves are joined by straight lines, and are level beyond their ends" {
+  rose = parse(sample).tubes[0].pigment.absorption
+  expect [380, 400, 450, 500, 650, 700, 770].map(nm => at(rose, nm))
+    == [1.0, 1.0, 2.0, 3.0, 0.75, 0.0, 0.0]
+}
+
+test "a spreadsheet's file is read, and gets white paper if it names none" {
+  palette = parse("\u{feff}Name,Curve,550\r\nInk,absorption,2\r\nInk,scattering,0\r\n")
+  expect palette.tubes[0].pigment.absorption == [F32(2); band_count]
+  expect at(palette.paper.bands, 550) == 0.92
+}
+
+test "mistakes in the header" {
+  expect mistake_in("\n") == "1: the palette is empty"
+  expect mistake_in("name,curve,400") == "1: no pigments follow the header"
+  expect mistake_in(each("name,curve", "Ink,absorption,400", "name;curve;400"))
+    == "1: expected a header such as name,curve,400,450,500"
+  expect mistake_in("\nname,curve,400nm") == `2: expected a number, but found "400nm"`
+  expect mistake_in("name,curve,{each("500,400", "500,500")}")
+    == "1: each wavelength has to be longer than the one before"
+  expect mistake_in("name,curve,{each("0.4,0.7", "4000,7000", "-1,500")}")
+    == "1: wavelengths are in nanometers, and have to reach the range from 380 to 770"
+}
+
+fn mistake_after_ink(rows: [u8]) -> Text {
+  mistake_in(concat(["name,curve,500\nInk,absorption,1\nInk,scattering,1\n", rows]))
+}
+
+test "mistakes in a row" {
+  expect mistake_after_ink("A,absorption") == "4: expected 3 cells, as in the header, but found 2"
+  expect mistake_after_ink(" ,absorption,1") == "4: the name is missing"
+  expect mistake_after_ink("A,K,1")
+    == "4: the curve has to be absorption, scattering or reflectance"
+  expect mistake_after_ink("A,absorption,nan") == `4: expected a number, but found "nan"`
+  expect mistake_after_ink("A,absorption,") == `4: expected a number, but found ""`
+  expect mistake_after_ink("A,absorption,-1")
+    == "4: absorption has to be from 0 to 1000000, but found -1"
+  expect mistake_after_ink("A,scattering,1e7")
+    == "4: scattering has to be from 0 to 1000000, but found 1e7"
+  expect mistake_after_ink("A,reflectance,90")
+    == "4: reflectance has to be from 0 to 1, but found 90"
+  expect mistake_after_ink("INK,absorption,1") == "4: INK has a second absorption row"
+  expect mistake_after_ink("A,absorption,1") == "4: A has no scattering row"
+  expect mistake_after_ink("A,scattering,1") == "4: A has no absorption row"
+  expect mistake_after_ink("A,reflectance,1\nB,reflectance,1")
+    == "5: the paper already has a reflectance row"
+  expect mistake_after_ink([0xe9, '\n']) == "4: this isn't UTF-8 text"
+  expect mistake_after_ink(`"A,absorption,1`).starts_with("4: ")
+}
+
+test "a damaged palette is read or refused, and never panics" (position: u8, new_byte: u8?) {
+  var file = copy sample.bytes
+  index = Int(position) % file.size
+  if new_byte is some(byte) { file[index] = byte } else { file.truncate(index) }
+  _ = mistake_in(file)
+}
+
+test "any numbers are read or refused, and never panic" (a: F64, b: F64, low: F64, high: F64) {
+  rows = ["absorption", "scattering", "reflectance"].map(curve => "A,{curve},{a},{b}\n")
+  _ = mistake_in("name,curve,{low},{high}\n{rows.join("")}")
+}
