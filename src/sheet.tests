@@ -1,0 +1,30 @@
+import ./samples { flat_ground, flat_pigment }
+import ./spectrum { band_count }
+import ./viewer { view }
+
+test "strengths fall from 100% to a 64th" {
+  expect Scale { strongest: 1.0, strength_count: 1 }.strengths().map(percent) == ["100%"]
+  expect Scale { strongest: 1.0, strength_count: 4 }.strengths().map(percent)
+    == ["100%", "25%", "6.3%", "1.6%"]
+}
+
+test "a long name is cut" {
+  tube = Tube { number: 7, name: "é".repeat(33), pigment: flat_pigment(0.0, 0.0) }
+  expect caption(tube) == "7 {"é".repeat(29)}..."
+}
+
+test "swatches reach the picture, with a dot on one that's beyond the screen" {
+  var bands = [F32(0); band_count]
+  bands[14] = 1.0
+  pure_green = Reflectance.of(bands) else panic("it's in range")
+
+  var sheet = Sheet { paper: on_screen(flat_ground(1.0)).color }
+  sheet.paint(Area { left: 0, top: 0, width: 8, height: 8 }, flat_ground(0.18))
+  sheet.paint(Area { left: 8, top: 0, width: 8, height: 8 }, pure_green)
+  pixels = view(sheet.to_png())
+
+  (gray, green) = (Color { red: 118, green: 118, blue: 118 }, on_screen(pure_green).color)
+  expect pixels.sum(row => row.count(pixel => pixel == gray)) == 64
+  expect pixels.sum(row => row.count(pixel => pixel == green)) == 64 - 9
+  expect pixels[0][7] == gray and pixels[0][8] == green and pixels[8][0] == sheet.paper
+}
