@@ -11,8 +11,9 @@ pub data ScreenColor { color: Color, is_beyond_screen: Bool }
 // A color that a screen misses by less than this much of white isn't reported as beyond it.
 const gamut_tolerance: F32 = 0.002
 
-// A color that a screen can't show is moved toward the gray of the same luminance until it fits.
-// Unlike cutting off one channel, that keeps its value, which is what a painter judges first.
+// Returns the nearest thing that a screen can show. Cutting off one channel would shift the hue.
+// So a color that's too pure is moved toward the gray of the same luminance, and one that's too
+// bright is dimmed, each just until it fits.
 pub fn on_screen(reflectance: Reflectance) -> ScreenColor {
   (red, green, blue) = linear_rgb(reflectance)
   (low, high) = (min(red, min(green, blue)), max(red, max(green, blue)))
@@ -20,17 +21,13 @@ pub fn on_screen(reflectance: Reflectance) -> ScreenColor {
     return ScreenColor { color: encode(red, green, blue), is_beyond_screen: false }
   }
 
-  // Rounding can put white's luminance a hair above 1.
-  gray = (0.2126 * red + 0.7152 * green + 0.0722 * blue).clamp(0.0, 1.0)
-  var kept = F32(1)
-  if low < 0.0 { kept = gray / (gray - low) }
-  if high > 1.0 { kept = min(kept, (1.0 - gray) / (high - gray)) }
+  // Each channel c becomes c * gain + lift.
+  gray = 0.2126 * red + 0.7152 * green + 0.0722 * blue
+  kept = if low < 0.0 { gray / (gray - low) } else { 1.0 }
+  dimming = max(1.0, gray + kept * (high - gray))
+  (gain, lift) = (kept / dimming, (1.0 - kept) * gray / dimming)
   ScreenColor {
-    color: encode(
-      gray + kept * (red - gray),
-      gray + kept * (green - gray),
-      gray + kept * (blue - gray),
-    ),
+    color: encode(red * gain + lift, green * gain + lift, blue * gain + lift),
     is_beyond_screen: low < -gamut_tolerance or high > 1.0 + gamut_tolerance,
   }
 }

@@ -33,6 +33,17 @@ test "long waves look red, middle ones green and short ones blue" {
   expect on_screen(blue).color is Color { red: 0..=100, green: 0..=60, blue: 170..=190 }
 }
 
+test "an orange that's too bright for a screen stays orange, and doesn't turn peach" {
+  orange = on_screen(window(560.0, 770.0))
+  expect orange.is_beyond_screen and orange.color is Color { red: 255, green: 120..=160, blue: 0 }
+}
+
+test "a surface that's all but black is black" {
+  var bands = [F32(0); band_count]
+  bands[each(0..band_count)] = each(1e-45, 1e-43, 1e-40, 1e-30)
+  expect on_screen(Reflectance.of(bands) else panic("it's in range")) == gray(0)
+}
+
 test "the lookup gives the nearest level" {
   for step in 0..=50_000 {
     linear = F32(step) / 50_000.0

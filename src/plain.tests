@@ -68,20 +68,23 @@ pub fn level(linear: F64) -> F64 {
   255.0 * if linear <= 0.0031308 { 12.92 * linear } else { 1.055 * linear.pow(1.0 / 2.4) - 0.055 }
 }
 
-// Returns the three levels of the most vivid color that a screen has, on the line from the
-// reflectance's color to the gray of the same luminance. It's found by halving.
+// Returns the three levels on a screen. It adds gray of the same luminance until no channel is
+// negative, finding how much by halving, and then dims the color until none is above 1.
 pub fn levels(reflectance: [F64]) -> List<F64> {
-  rgb = linear_rgb(reflectance)
-  if rgb.all(value => 0.0 <= value <= 1.0) { return rgb.map(level) }
+  var rgb = linear_rgb(reflectance)
+  if rgb.any(value => value < 0.0) {
+    gray = 0.2126 * rgb[0] + 0.7152 * rgb[1] + 0.0722 * rgb[2]
+    var kept = 0.0, stride = 0.5
+    for _ in 0..30 {
+      if rgb.all(value => gray + (kept + stride) * (value - gray) >= 0.0) { kept += stride }
+      stride /= 2.0
+    }
 
-  gray = 0.2126 * rgb[0] + 0.7152 * rgb[1] + 0.0722 * rgb[2]
-  var kept = 0.0, stride = 0.5
-  for _ in 0..24 {
-    if rgb.all(value => 0.0 <= gray + (kept + stride) * (value - gray) <= 1.0) { kept += stride }
-    stride /= 2.0
+    rgb = rgb.map(value => gray + kept * (value - gray))
   }
 
-  rgb.map(value => level(gray + kept * (value - gray)))
+  brightest = max(rgb[0], max(rgb[1], rgb[2]))
+  rgb.map(value => level(if brightest > 1.0 { value / brightest } else { value }))
 }
 
 // Each channel has to be the nearest level, unless it's almost exactly between two.
