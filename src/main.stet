@@ -3,42 +3,62 @@
 // Exits with 1 for a mistake in the palette, 2 for a wrong option or a palette that can't be read,
 // and 3 if a chart can't be written.
 import cli
+import cores
 import io
 import system
+import ./charts { Chart, Kind }
 import ./paint { Amount }
-import ./palette
-import ./ramps
+import ./palette { Palette }
 import ./sheet { Scale, StrengthCount }
 
 // Paints charts of how a palette's watercolors will look, as PNG files in a folder.
 data Options {
   palette: cli.File,              // a CSV file of each pigment's absorption and scattering
   folder: cli.File,               // where to write the charts
+  charts: List<Kind>,             // paint only this kind of chart
   strength: Amount = 1.0,         // how much pigment is in the strongest wash
   strengths: StrengthCount = 10,  // how many dilutions to paint
 }
 
-Options is cli.Cli { palette as "PALETTE", folder as "FOLDER" }
+Options is cli.Cli {
+  palette as "PALETTE", folder as "FOLDER", charts as "-c --chart"
+}
 
 type Failure { exit_code: u8, message: Text }
 
-fn run(options: Options) {
+fn read_palette(options: Options) -> Palette {
   file = io.read(options.palette.path()) catch e { fail Failure { exit_code: 2, message: "{e}" } }
-  colors = palette.parse(file) catch e {
+  palette.parse(file) catch e {
     fail Failure { exit_code: 1, message: "{options.palette.text()}:{e.line}: {e.problem}" }
   }
+}
 
-  sheet =
-    ramps.chart(colors, Scale { strongest: options.strength, strength_count: options.strengths })
+// Returns the number of swatches on each chart.
+fn save_charts(wanted: [Chart], colors: Palette, options: Options) -> List<Int> {
   folder = options.folder.path()
-  {
-    io.make_folders(folder, durable: false)
-    io.save("{folder}/ramps.png", sheet.to_png(), durable: false)
-  } catch e {
+  scale = Scale { strongest: options.strength, strength_count: options.strengths }
+
+  // Charts can be painted again, so they aren't worth waiting for the disk.
+  io.make_folders(folder, durable: false)
+  cores.map(wanted, chart => {
+    sheet = chart.paint(colors, scale)
+    io.save("{folder}/{chart.file_name()}", sheet.to_png(), durable: false)
+    sheet.swatches.size
+  })
+}
+
+fn run(options: Options) {
+  colors = read_palette(options)
+  kinds = Kind.all.filter(kind => options.charts.is_empty() or options.charts.has(kind))
+  wanted = kinds.flat_map(kind => charts.of_kind(kind))
+  counts = save_charts(wanted, colors, options) catch e {
     fail Failure { exit_code: 3, message: "{e}" }
   }
 
-  Console.print("ramps.png: {sheet.swatches.size} swatches")
+  for chart in wanted { Console.print(chart.file_name()) }
+  Console.print(
+    "{counts.sum().with_commas()} swatches on {wanted.size.with_noun("chart", "charts")}"
+  )
 }
 
 fn main() -> u8 {

@@ -19,9 +19,19 @@ fn refusal(exit_code: u8, message: Str) -> CommandResult {
 
 test "charts are written to a new folder" with scenarios {
   with_tool(() => {
-    expect run_command("two.csv a/b") == CommandResult { stdout: "ramps.png: 40 swatches\n" }
+    expect run_command("two.csv a/b")
+      == CommandResult { stdout: "ramps.png\nglazes.png\n88 swatches on 2 charts\n" }
     expect read_file_bytes("a/b/ramps.png") is some(file)
       and file.starts_with([0x89, 'P', 'N', 'G'])
+  })
+}
+
+test "--chart chooses the kinds" with scenarios {
+  with_tool(() => {
+    expect run_command("two.csv out -c glazes --chart glazes")
+      == CommandResult { stdout: "glazes.png\n48 swatches on 1 chart\n" }
+    expect read_file_bytes("out/ramps.png") is none
+    expect run_command("two.csv out --chart pie").exit_code == 2
   })
 }
 

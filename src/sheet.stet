@@ -84,6 +84,19 @@ pub fn Sheet.label_column(edit self, left: Int, width: Int, top: Int, text: Str,
   @labels.push(Label { left: left + (width - style.width(text)) / 2, top, text, style })
 }
 
+// Labels a column with text that runs upward from `bottom`.
+pub fn Sheet.label_narrow_column(
+  edit self,
+  left: Int,
+  width: Int,
+  bottom: Int,
+  text: Str,
+  style: Style,
+) {
+  (label_left, top) = (left + (width - style.height()) / 2, bottom - style.width(text))
+  @labels.push(Label { left: label_left, top, text, style, direction: :upward })
+}
+
 pub fn Sheet.to_png(self) -> List<u8> {
   var drawing = Drawing(@paper)
   for swatch in @swatches {

@@ -1,0 +1,31 @@
+import ./plain
+import ./reading {
+  column_label, is_legible, pigment_labeled, row_label, share_labeled, small_palette,
+}
+
+test "each swatch is what its labels say, with the column's pigment on top" {
+  colors = small_palette()
+  sheet = chart(colors, Scale { strongest: 1.5, strength_count: 4 })
+  expect sheet.swatches.size == 2 * 15 + 15 * 15 and is_legible(sheet)
+
+  for swatch in sheet.swatches {
+    area = swatch.area
+    var washes = List<plain.Recipe>()
+    if area.height == lane_width {
+      pigment = pigment_labeled(colors, row_label(sheet, area, :normal))
+      washes.push([(pigment, 1.5 * share_labeled(row_label(sheet, area, :small)))])
+    }
+
+    if area.width == lane_width {
+      pigment = pigment_labeled(colors, column_label(sheet, area, :normal))
+      washes.push([(pigment, 1.5 * share_labeled(column_label(sheet, area, :small)))])
+    }
+
+    expect plain.is_color_of(swatch.shown.color, plain.painted(colors.paper.bands, washes))
+  }
+}
+
+test "no stripe is drawn over a crossing" {
+  sheet = chart(small_palette(), Scale { strongest: 1.0, strength_count: 4 })
+  expect sheet.swatches.map(swatch => swatch.area.width == swatch.area.height).is_sorted()
+}
