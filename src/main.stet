@@ -9,7 +9,7 @@ import system
 import ./charts { Chart, Kind }
 import ./paint { Amount }
 import ./palette { Palette }
-import ./sheet { Scale, StrengthCount }
+import ./sheet { RatioCount, Scale, StrengthCount }
 
 // Paints charts of how a palette's watercolors will look, as PNG files in a folder.
 data Options {
@@ -18,6 +18,7 @@ data Options {
   charts: List<Kind>,             // paint only this kind of chart
   strength: Amount = 1.0,         // how much pigment is in the strongest wash
   strengths: StrengthCount = 10,  // how many dilutions to paint
+  ratios: RatioCount = 21,        // how many ratios to mix each pair at
 }
 
 Options is cli.Cli {
@@ -36,7 +37,11 @@ fn read_palette(options: Options) -> Palette {
 // Returns the number of swatches on each chart.
 fn save_charts(wanted: [Chart], colors: Palette, options: Options) -> List<Int> {
   folder = options.folder.path()
-  scale = Scale { strongest: options.strength, strength_count: options.strengths }
+  scale = Scale {
+    strongest: options.strength,
+    strength_count: options.strengths,
+    ratio_count: options.ratios,
+  }
 
   // Charts can be painted again, so they aren't worth waiting for the disk.
   io.make_folders(folder, durable: false)
@@ -50,7 +55,7 @@ fn save_charts(wanted: [Chart], colors: Palette, options: Options) -> List<Int> 
 fn run(options: Options) {
   colors = read_palette(options)
   kinds = Kind.all.filter(kind => options.charts.is_empty() or options.charts.has(kind))
-  wanted = kinds.flat_map(kind => charts.of_kind(kind))
+  wanted = kinds.flat_map(kind => charts.of_kind(kind, colors))
   counts = save_charts(wanted, colors, options) catch e {
     fail Failure { exit_code: 3, message: "{e}" }
   }

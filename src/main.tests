@@ -19,8 +19,10 @@ fn refusal(exit_code: u8, message: Str) -> CommandResult {
 
 test "charts are written to a new folder" with scenarios {
   with_tool(() => {
-    expect run_command("two.csv a/b")
-      == CommandResult { stdout: "ramps.png\nglazes.png\n88 swatches on 2 charts\n" }
+    expect run_command("two.csv a/b") == CommandResult {
+      stdout: "ramps.png\nglazes.png\nmixes-01-yellow.png\nmixes-02-blue.png\n508 swatches on 4 charts\n",
+    }
+
     expect read_file_bytes("a/b/ramps.png") is some(file)
       and file.starts_with([0x89, 'P', 'N', 'G'])
   })
@@ -55,6 +57,7 @@ test "options that are out of range are refused" with scenarios {
   with_tool(() => {
     for option in [
       "--strength -1", "--strength 2e6", "--strength nan", "--strengths 0", "--strengths 257",
+      "--ratios 1", "--ratios 257",
     ] {
       expect run_command("two.csv out {option}").exit_code == 2
     }

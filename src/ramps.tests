@@ -5,7 +5,7 @@ import ./reading {
 
 test "each swatch is what its labels say" {
   colors = small_palette()
-  sheet = chart(colors, Scale { strongest: 1.5, strength_count: 4 })
+  sheet = chart(colors, Scale { strongest: 1.5, strength_count: 4, ratio_count: 2 })
   expect sheet.swatches.size == 5 * 4 * 2 and is_legible(sheet)
 
   for swatch in sheet.swatches {

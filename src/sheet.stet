@@ -2,14 +2,15 @@
 import ./color { Color, ScreenColor, on_screen }
 import ./drawing { Area, Drawing }
 import ./lettering { Direction, Style }
-import ./paint { Amount, Reflectance }
+import ./paint { Amount, Reflectance, Wash }
 import ./palette { Tube }
 
 // A screen has 256 levels in each channel, so a row of more swatches would show little more.
 pub type StrengthCount = Int where 1 <= it <= 256
+pub type RatioCount = Int where 2 <= it <= 256
 
 // `strongest` is the amount of pigment in a wash that's labeled 100%.
-pub data Scale { strongest: Amount, strength_count: StrengthCount }
+pub data Scale { strongest: Amount, strength_count: StrengthCount, ratio_count: RatioCount }
 
 // Returns strengths from 1 down to 1/64. Each is the same fraction of the one before, since that
 // looks more even than equal steps do.
@@ -18,14 +19,30 @@ pub fn Scale.strengths(self) -> List<F64> {
   List.filled_by(@strength_count, step => (-6.0 * F64(step) / F64(@strength_count - 1)).exp2())
 }
 
+// Returns the second pigment's share of each mixture, in equal steps from 0 to 1.
+pub fn Scale.ratios(self) -> List<F64> {
+  List.filled_by(@ratio_count, step => F64(step) / F64(@ratio_count - 1))
+}
+
 pub fn Scale.amount(self, share: F64) -> Amount {
   require 0.0 <= share <= 1.0
 
   F32(F64(@strongest) * share)
 }
 
+// `ratio` is the second pigment's share.
+pub fn Scale.mixture(self, first: Tube, second: Tube, ratio: F64, strength: F64) -> Wash {
+  Wash.mixed(
+    first.pigment,
+    @amount(strength * (1.0 - ratio)),
+    second.pigment,
+    @amount(strength * ratio),
+  )
+}
+
 pub fn percent(share: F64) -> Text {
-  "{(100.0 * share).to_fixed(if share < 0.0995 { 1 } else { 0 })}%"
+  digits = (100.0 * share).to_fixed(if share < 0.0995 { 1 } else { 0 })
+  "{digits.trim_suffix(".0")}%"
 }
 
 const longest_name = 32
@@ -73,6 +90,8 @@ pub fn Sheet.new(paper: Reflectance, scale: Scale, title: Str, explanation: Str)
 pub fn Sheet.paint(edit self, area: Area, reflectance: Reflectance) {
   @swatches.push(Swatch { area, shown: on_screen(reflectance) })
 }
+
+pub fn Sheet.add_label(edit self, take label: Label) { @labels.push(label) }
 
 // Labels the row that has this top and height.
 pub fn Sheet.label_row(edit self, left: Int, top: Int, height: Int, text: Str, style: Style) {

@@ -3,8 +3,9 @@ import ./spectrum { band_count }
 import ./viewer { view }
 
 test "strengths fall from 100% to a 64th" {
-  expect Scale { strongest: 1.0, strength_count: 1 }.strengths().map(percent) == ["100%"]
-  expect Scale { strongest: 1.0, strength_count: 4 }.strengths().map(percent)
+  expect Scale { strongest: 1.0, strength_count: 1, ratio_count: 2 }.strengths().map(percent)
+    == ["100%"]
+  expect Scale { strongest: 1.0, strength_count: 4, ratio_count: 2 }.strengths().map(percent)
     == ["100%", "25%", "6.3%", "1.6%"]
 }
 

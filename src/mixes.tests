@@ -1,0 +1,45 @@
+import ./plain
+import ./reading {
+  column_label, is_legible, pigment_labeled, row_label, share_labeled, small_palette,
+}
+
+// Returns the nearest heading that starts above the swatch and not to its right.
+fn heading(sheet: Sheet, swatch: Area) -> Text {
+  found = sheet.labels
+    .filter(
+      label => label.style is :normal and label.top < swatch.top and label.left <= swatch.left
+    )
+    .max_by(label => (label.top, label.left))
+  found?.text else panic("the panel has no heading")
+}
+
+test "each swatch is what its labels say" {
+  colors = small_palette()
+  scale = Scale { strongest: 1.5, strength_count: 4, ratio_count: each(2, 5) }
+  sheet = chart(colors, colors.tubes[each(0, 2, 4)], scale)
+  expect sheet.swatches.size == 4 * 4 * scale.ratio_count and is_legible(sheet)
+
+  base = pigment_labeled(colors, sheet.labels[0].text.trim_suffix(" mixed with..."))
+  var seen = Set<(Text, Text, Text)>()
+  for swatch in sheet.swatches {
+    name = heading(sheet, swatch.area)
+    (row, column) =
+      (row_label(sheet, swatch.area, :small), column_label(sheet, swatch.area, :small))
+    seen.add((name, row, column))
+
+    (other, amount, ratio) =
+      (pigment_labeled(colors, name), 1.5 * share_labeled(row), share_labeled(column))
+    expected =
+      plain.painted(colors.paper.bands, [[(base, amount * (1.0 - ratio)), (other, amount * ratio)]])
+    expect other != base and plain.is_color_of(swatch.shown.color, expected)
+  }
+
+  expect seen.size == sheet.swatches.size
+}
+
+test "blue and yellow make green" {
+  colors = small_palette()
+  scale = Scale { strongest: 1.0, strength_count: 1, ratio_count: 3 }
+  middle = chart(colors, colors.tubes[0], scale).swatches[4].shown.color  // Cadmium and phthalo.
+  expect middle.green > middle.red + 40 and middle.green > middle.blue + 40
+}
