@@ -5,7 +5,7 @@ import ./reading {
 
 test "each swatch is what its labels say, with the column's pigment on top" {
   colors = small_palette()
-  sheet = chart(colors, Scale { strongest: 1.5, strength_count: 4, ratio_count: 2 })
+  sheet = chart(colors, Scale { strongest: 1.5, strength_count: 3, ratio_count: 2 })
   expect sheet.swatches.size == 2 * 15 + 15 * 15 and is_legible(sheet)
 
   for swatch in sheet.swatches {
@@ -26,6 +26,6 @@ test "each swatch is what its labels say, with the column's pigment on top" {
 }
 
 test "no stripe is drawn over a crossing" {
-  sheet = chart(small_palette(), Scale { strongest: 1.0, strength_count: 4, ratio_count: 2 })
+  sheet = chart(small_palette(), Scale { strongest: 1.0, strength_count: 3, ratio_count: 2 })
   expect sheet.swatches.map(swatch => swatch.area.width == swatch.area.height).is_sorted()
 }

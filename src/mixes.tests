@@ -15,9 +15,9 @@ fn heading(sheet: Sheet, swatch: Area) -> Text {
 
 test "each swatch is what its labels say" {
   colors = small_palette()
-  scale = Scale { strongest: 1.5, strength_count: 4, ratio_count: each(2, 5) }
+  scale = Scale { strongest: 1.5, strength_count: 3, ratio_count: each(2, 5) }
   sheet = chart(colors, colors.tubes[each(0, 2, 4)], scale)
-  expect sheet.swatches.size == 4 * 4 * scale.ratio_count and is_legible(sheet)
+  expect sheet.swatches.size == 4 * 3 * scale.ratio_count and is_legible(sheet)
 
   base = pigment_labeled(colors, sheet.labels[0].text.trim_suffix(" mixed with..."))
   var seen = Set<(Text, Text, Text)>()

@@ -5,8 +5,8 @@ import ./reading {
 
 test "each swatch is what its labels say" {
   colors = small_palette()
-  sheet = chart(colors, Scale { strongest: 1.5, strength_count: 4, ratio_count: 2 })
-  expect sheet.swatches.size == 5 * 4 * 2 and is_legible(sheet)
+  sheet = chart(colors, Scale { strongest: 1.5, strength_count: 3, ratio_count: 2 })
+  expect sheet.swatches.size == 5 * 3 * 2 and is_legible(sheet)
 
   for swatch in sheet.swatches {
     pigment = pigment_labeled(colors, row_label(sheet, swatch.area, :normal))

@@ -55,10 +55,9 @@ pub fn pigment_labeled(colors: Palette, label: Str) -> Pigment {
   found?.pigment else panic("no pigment is labeled {label}")
 }
 
-// Labels are rounded, so the tests keep to exact ones and these two.
+// Labels are rounded, so the tests keep to exact ones and this one.
 pub fn share_labeled(label: Str) -> F64 {
   if label == "6.3%" { return 1.0 / 16.0 }
-  if label == "1.6%" { return 1.0 / 64.0 }
   (label.trim_suffix("%").to_float() else panic("{label} isn't a percentage")) / 100.0
 }
 

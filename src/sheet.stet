@@ -12,11 +12,11 @@ pub type RatioCount = Int where 2 <= it <= 256
 // `strongest` is the amount of pigment in a wash that's labeled 100%.
 pub data Scale { strongest: Amount, strength_count: StrengthCount, ratio_count: RatioCount }
 
-// Returns strengths from 1 down to 1/64. Each is the same fraction of the one before, since that
+// Returns strengths from 1 down to 1/16. Each is the same fraction of the one before, since that
 // looks more even than equal steps do.
 pub fn Scale.strengths(self) -> List<F64> {
   if @strength_count == 1 { return [1.0] }
-  List.filled_by(@strength_count, step => (-6.0 * F64(step) / F64(@strength_count - 1)).exp2())
+  List.filled_by(@strength_count, step => (-4.0 * F64(step) / F64(@strength_count - 1)).exp2())
 }
 
 // Returns the second pigment's share of each mixture, in equal steps from 0 to 1.

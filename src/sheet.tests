@@ -2,11 +2,11 @@ import ./samples { flat_ground, flat_pigment }
 import ./spectrum { band_count }
 import ./viewer { view }
 
-test "strengths fall from 100% to a 64th" {
+test "strengths fall from 100% to a 16th" {
   expect Scale { strongest: 1.0, strength_count: 1, ratio_count: 2 }.strengths().map(percent)
     == ["100%"]
-  expect Scale { strongest: 1.0, strength_count: 4, ratio_count: 2 }.strengths().map(percent)
-    == ["100%", "25%", "6.3%", "1.6%"]
+  expect Scale { strongest: 1.0, strength_count: 3, ratio_count: 2 }.strengths().map(percent)
+    == ["100%", "25%", "6.3%"]
 }
 
 test "a long name is cut" {
