@@ -2,6 +2,7 @@
 import unicode
 import ./glazes
 import ./mixes
+import ./overview
 import ./palette { Palette, Tube }
 import ./ramps
 import ./sheet { Scale, Sheet }
@@ -9,14 +10,14 @@ import ./sheet { Scale, Sheet }
 pub type Kind = ramps | glazes | mixes
 
 // What one file shows.
-pub type Chart = ramps | glazes | mixes(Tube)
+pub type Chart = ramps | glazes | overview | mixes(Tube)
 
 pub fn of_kind(kind: Kind, palette: Palette) -> List<Chart> {
   match kind {
     :ramps => [:ramps]
     :glazes => [:glazes]
-    :mixes if palette.tubes.size == 1 => []
-    :mixes => palette.tubes.map(tube => Chart.mixes(tube))
+    :mixes if palette.tubes.size == 1 => [:overview]
+    :mixes => [Chart.overview] + palette.tubes.map(tube => Chart.mixes(tube))
   }
 }
 
@@ -24,6 +25,7 @@ pub fn Chart.file_name(self) -> Text {
   match self {
     :ramps => "ramps.png"
     :glazes => "glazes.png"
+    :overview => "mixes.png"
     :mixes(tube) => "mixes-{tube.number.zero_pad(2)}{name_for_file(tube.name)}.png"
   }
 }
@@ -47,6 +49,7 @@ pub fn Chart.paint(self, palette: Palette, scale: Scale) -> Sheet {
   match self {
     :ramps => ramps.chart(palette, scale)
     :glazes => glazes.chart(palette, scale)
+    :overview => overview.chart(palette, scale)
     :mixes(tube) => mixes.chart(palette, tube, scale)
   }
 }

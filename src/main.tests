@@ -20,7 +20,7 @@ fn refusal(exit_code: u8, message: Str) -> CommandResult {
 test "charts are written to a new folder" with scenarios {
   with_tool(() => {
     expect run_command("two.csv a/b") == CommandResult {
-      stdout: "ramps.png\nglazes.png\nmixes-01-yellow.png\nmixes-02-blue.png\n508 swatches on 4 charts\n",
+      stdout: "ramps.png\nglazes.png\nmixes.png\nmixes-01-yellow.png\nmixes-02-blue.png\n516 swatches on 5 charts\n",
     }
 
     expect read_file_bytes("a/b/ramps.png") is some(file)
