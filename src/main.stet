@@ -16,22 +16,30 @@ data Options {
   palette: cli.File,              // a CSV file of each pigment's absorption and scattering
   folder: cli.File,               // where to write the charts
   charts: List<Kind>,             // paint only this kind of chart
+  pigments: List<Text>,           // use only the pigment with this name or number
   strength: Amount = 1.0,         // how much pigment is in the strongest wash
   strengths: StrengthCount = 10,  // how many dilutions to paint
   ratios: RatioCount = 21,        // how many ratios to mix each pair at
 }
 
 Options is cli.Cli {
-  palette as "PALETTE", folder as "FOLDER", charts as "-c --chart"
+  palette as "PALETTE", folder as "FOLDER", charts as "-c --chart", pigments as "-p --pigment NAME"
 }
 
 type Failure { exit_code: u8, message: Text }
 
 fn read_palette(options: Options) -> Palette {
   file = io.read(options.palette.path()) catch e { fail Failure { exit_code: 2, message: "{e}" } }
-  palette.parse(file) catch e {
+  var colors = palette.parse(file) catch e {
     fail Failure { exit_code: 1, message: "{options.palette.text()}:{e.line}: {e.problem}" }
   }
+
+  if options.pigments.is_empty() { return colors }
+  colors.keep_only(options.pigments) catch e {
+    fail Failure { exit_code: 2, message: "the palette has no pigment called \"{e.name}\"" }
+  }
+
+  colors
 }
 
 // Returns the number of swatches on each chart.

@@ -37,6 +37,18 @@ test "--chart chooses the kinds" with scenarios {
   })
 }
 
+test "--pigment chooses pigments by name or number, and they keep their numbers" with scenarios {
+  with_tool(() => {
+    write_file("three.csv", "{two_colors}\nRed,absorption,1,0\nRed,scattering,0,0\n")
+    expect run_command("three.csv out -c mixes -p RED -p 1 -p 3").stdout
+      == "mixes.png\nmixes-01-yellow.png\nmixes-03-red.png\n428 swatches on 3 charts\n"
+    expect run_command("three.csv out -c mixes -p red").stdout
+      == "mixes.png\n2 swatches on 1 chart\n"
+    expect run_command("three.csv out -p Teal")
+      == refusal(2, `the palette has no pigment called "Teal"`)
+  })
+}
+
 test "a mistake in the palette is reported, and nothing is painted" with scenarios {
   with_tool(() => {
     write_file("bad.csv", "{two_colors}\nRed,absorption,1,1\n")

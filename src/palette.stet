@@ -9,6 +9,22 @@ pub data Tube { number: Int, name: Text, pigment: Pigment }
 
 pub data Palette { paper: Reflectance, tubes: List<Tube> }
 
+pub data UnknownPigment { name: Text }
+
+// Keeps only the pigments that have these names or numbers, in the palette's order.
+pub fn Palette.keep_only(edit self, names: [Text]) {
+  var kept = Set<Int>()
+  for name in names {
+    key = unicode.name_key(name)
+    tube = @tubes.first_where(each_tube => unicode.name_key(each_tube.name) == key)
+      else @tubes.first_where(each_tube => each_tube.number == name.to_int())
+      else fail UnknownPigment { name }
+    kept.add(tube.number)
+  }
+
+  @tubes.retain(tube => kept.has(tube.number))
+}
+
 pub data Mistake { line: Int, problem: Text }
 
 table Curve   | highest: F64 {
