@@ -51,6 +51,13 @@ fn save_charts(wanted: [Chart], colors: Palette, options: Options) -> List<Int> 
     ratio_count: options.ratios,
   }
 
+  for chart in wanted {
+    path: Path = "{folder}/{chart.file_name()}"
+    if io.is_same_file(path, options.palette.path()) {
+      fail Failure { exit_code: 2, message: "{chart.file_name()} would overwrite the palette" }
+    }
+  }
+
   // Charts can be painted again, so they aren't worth waiting for the disk.
   io.make_folders(folder, durable: false)
   cores.map(wanted, chart => {
@@ -64,7 +71,7 @@ fn run(options: Options) {
   colors = read_palette(options)
   kinds = Kind.all.filter(kind => options.charts.is_empty() or options.charts.has(kind))
   wanted = kinds.flat_map(kind => charts.of_kind(kind, colors))
-  counts = save_charts(wanted, colors, options) catch e {
+  counts = save_charts(wanted, colors, options) catch io.Error(e) {
     fail Failure { exit_code: 3, message: "{e}" }
   }
 

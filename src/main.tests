@@ -1,5 +1,5 @@
 // These tests run the real main on a simulated machine.
-import server/scenarios { CommandResult, read_file_bytes, run_command, write_file }
+import server/scenarios { CommandResult, read_file, read_file_bytes, run_command, write_file }
 
 const two_colors = """
   name,curve,450,600
@@ -54,6 +54,14 @@ test "a mistake in the palette is reported, and nothing is painted" with scenari
     write_file("bad.csv", "{two_colors}\nRed,absorption,1,1\n")
     expect run_command("bad.csv out") == refusal(1, "bad.csv:6: Red has no scattering row")
     expect read_file_bytes("out/ramps.png") is none
+  })
+}
+
+test "the palette is never overwritten" with scenarios {
+  with_tool(() => {
+    write_file("mixes.png", two_colors)
+    expect run_command("mixes.png .") == refusal(2, "mixes.png would overwrite the palette")
+    expect read_file("mixes.png") == two_colors and read_file_bytes("ramps.png") is none
   })
 }
 
