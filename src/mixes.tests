@@ -1,6 +1,7 @@
+import ./palette
 import ./plain
 import ./reading {
-  column_label, is_legible, pigment_labeled, row_label, share_labeled, small_palette,
+  column_label, forty, is_legible, pigment_labeled, row_label, share_labeled, small_palette,
 }
 
 // Returns the nearest heading that starts above the swatch and not to its right.
@@ -42,4 +43,28 @@ test "blue and yellow make green" {
   scale = Scale { strongest: 1.0, strength_count: 1, ratio_count: 3 }
   middle = chart(colors, colors.tubes[0], scale).swatches[4].shown.color  // Cadmium and phthalo.
   expect middle.green > middle.red + 40 and middle.green > middle.blue + 40
+}
+
+test "every pair of the forty pigments matches the plain version" {
+  set_time_limit(120s)
+  colors = palette.parse(forty)
+  scale = Scale { strongest: 2.0, strength_count: 5, ratio_count: 11 }
+  for base in colors.tubes {
+    sheet = chart(colors, base, scale)
+    var next = 0
+    for other in colors.tubes.filter(tube => tube != base) {
+      for amount in [2.0, 1.0, 0.5, 0.25, 0.125] {
+        for tenths in 0..=10 {
+          added = amount * F64(tenths) / 10.0
+          expected = plain.painted(colors.paper.bands, [
+            [(base.pigment, amount - added), (other.pigment, added)],
+          ])
+          expect plain.is_color_of(sheet.swatches[next].shown.color, expected)
+          next += 1
+        }
+      }
+    }
+
+    expect next == sheet.swatches.size
+  }
 }

@@ -1,0 +1,88 @@
+#!/usr/bin/env python3
+"""Runs the built program at full size, and reads what it writes with Python's own zlib."""
+import math
+import os
+import struct
+import subprocess
+import time
+import zlib
+from pathlib import Path
+
+FORTY = Path(__file__).resolve().parent.parent / "palettes" / "forty.csv"
+
+
+def paint(*arguments):
+    """Returns the last line that the program prints."""
+    command = [os.environ["PROGRAM"], *map(str, arguments)]
+    return subprocess.run(command, check=True, capture_output=True, text=True).stdout.splitlines()[-1]
+
+
+def read_png(path):
+    """Checks the file, and returns its distinct rows as bytes."""
+    file = path.read_bytes()
+    assert file[:8] == b"\x89PNG\r\n\x1a\n"
+    chunks, at = [], 8
+    while at < len(file):
+        end = at + 8 + int.from_bytes(file[at : at + 4], "big")
+        assert zlib.crc32(file[at + 4 : end]) == int.from_bytes(file[end : end + 4], "big")
+        chunks.append((file[at + 4 : at + 8], file[at + 8 : end]))
+        at = end + 4
+
+    assert chunks[0][0] == b"IHDR" and chunks[-1][0] == b"IEND"
+    width, height, *pixel_format = struct.unpack(">IIBBBBB", chunks[0][1])
+    assert pixel_format == [8, 2, 0, 0, 0]
+    data = zlib.decompress(b"".join(body for kind, body in chunks if kind == b"IDAT"))
+    stride = 1 + 3 * width
+    assert len(data) == height * stride
+
+    same_as_above = b"\x02" + bytes(3 * width)
+    rows = [data[start : start + stride] for start in range(0, len(data), stride)]
+    assert all(row[0] == 0 or row == same_as_above for row in rows)
+    return [row[1:] for row in rows if row[0] == 0]
+
+
+def runs_of_color(row):
+    """Returns the color of each run of pixels that's too wide to be part of a letter."""
+    runs, start = [], 0
+    for at in range(3, len(row) + 3, 3):
+        if row[at : at + 3] != row[start : start + 3]:
+            if at - start > 3 * 24:
+                runs.append(tuple(row[start : start + 3]))
+            start = at
+    return runs
+
+
+def gray(reflectance):
+    return (round(255 * (1.055 * reflectance ** (1 / 2.4) - 0.055)),) * 3
+
+
+def test_forty_pigments_take_seconds():
+    start = time.monotonic()
+    assert paint(FORTY, "forty") == "346,240 swatches on 43 charts"
+    assert time.monotonic() - start < 10
+    files = list(Path("forty").iterdir())
+    assert len(files) == 43
+    for path in files:
+        read_png(path)
+
+
+def test_the_most_ratios_and_strengths():
+    options = "-p 3 -p 23 --ratios 256 --strengths 256 --strength 1000000".split()
+    assert paint(FORTY, "most", *options) == "132,152 swatches on 5 charts"
+    for path in Path("most").iterdir():
+        read_png(path)
+
+
+def test_a_stain_follows_beers_law():
+    Path("stain.csv").write_text(
+        "name,curve,550\nStain,absorption,0.4\nStain,scattering,0\nPaper,reflectance,0.8\n"
+    )
+    paint("stain.csv", "stain", "--strength", 2, "--strengths", 3)
+    ramp = [gray(0.8 * math.exp(-2 * 0.4 * amount)) for amount in (2, 0.5, 0.125)]
+    expected = [gray(0.8), *ramp, gray(0.8)]
+    assert expected in map(runs_of_color, read_png(Path("stain/ramps.png")))
+
+
+test_forty_pigments_take_seconds()
+test_the_most_ratios_and_strengths()
+test_a_stain_follows_beers_law()
