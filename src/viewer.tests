@@ -25,6 +25,7 @@ pub fn view(file: [u8]) -> Pixels {
   for start in 0..bytes.size by stride {
     if bytes[start] == 0 { continue }
     expect bytes[start] == 2
+    if start == 0 { continue }
     for i in start + 1..start + stride { bytes[i] = bytes[i] +% bytes[i - stride] }
   }
 
@@ -43,12 +44,18 @@ const extra_bits = [
   0, 0, 0, 0, 0, 0, 0, 0, 1, 1, 1, 1, 2, 2, 2, 2, 3, 3, 3, 3, 4, 4, 4, 4, 5, 5, 5, 5, 0,
 ]
 
+const first_distances = [
+  1, 2, 3, 4, 5, 7, 9, 13, 17, 25, 33, 49, 65, 97, 129, 193, 257, 385, 513, 769, 1025, 1537, 2049,
+  3073, 4097, 6145, 8193, 12289, 16385, 24577,
+]
+
 fn inflate(stream: [u8]) -> List<u8> {
   expect stream[0] == 0x78 and Int(stream.load_be16(0)) % 31 == 0
   var bits = low_bits.reader(stream[2..stream.size - 4]), bytes = List<u8>()
-  expect bits.unsigned(1) == 1 and bits.unsigned(2) == 1
+  expect bits.unsigned(1) == 1 and bits.unsigned(2) == 2
+  (symbols, distances) = read_codes(edit bits)
   loop {
-    symbol = read_symbol(edit bits)
+    symbol = symbols.read(edit bits)
     if symbol == 256 { break }
     if symbol < 256 {
       bytes.push(u8(symbol))
@@ -56,8 +63,8 @@ fn inflate(stream: [u8]) -> List<u8> {
     }
 
     length = first_lengths[symbol - 257] + bits.unsigned(extra_bits[symbol - 257])
-    distance = read_code(edit bits, 5) + 1
-    expect distance <= 4  // Longer ones have extra bits.
+    range = distances.read(edit bits)
+    distance = first_distances[range] + bits.unsigned(max(range / 2 - 1, 0))
     for _ in 0..length { bytes.push(bytes[bytes.size - distance]) }
   }
 
@@ -71,17 +78,37 @@ fn inflate(stream: [u8]) -> List<u8> {
   bytes
 }
 
-fn read_code(edit bits: low_bits.Reader, size: Int) -> Int {
-  var code = 0
-  for _ in 0..size { code = 2 * code + bits.unsigned(1) }
-  code
+// Item n has the symbols whose codes take n bits.
+type Decoder { by_size: List<List<Int>> }
+
+fn Decoder.new(sizes: [Int]) -> Decoder {
+  expect sizes.sum(size => if size == 0 { 0 } else { 1 << (15 - size) }) == 1 << 15
+  var by_size = List.filled(16, List<Int>())
+  for symbol, size in sizes { by_size[size].push(symbol) }
+  Decoder { by_size }
 }
 
-fn read_symbol(edit bits: low_bits.Reader) -> Int {
-  seven = read_code(edit bits, 7)
-  if seven < 24 { return 256 + seven }
-  eight = 2 * seven + bits.unsigned(1)
-  if eight < 192 { return eight - 48 }
-  if eight < 200 { return 280 + eight - 192 }
-  144 + 2 * eight + bits.unsigned(1) - 400
+fn Decoder.read(self, edit bits: low_bits.Reader) -> Int {
+  var index = 0
+  for symbols in @by_size[1..] {
+    index = 2 * index + bits.unsigned(1)
+    if index < symbols.size { return symbols[index] }
+    index -= symbols.size
+  }
+
+  panic("the code is complete")
+}
+
+const order_of_sizes = [16, 17, 18, 0, 8, 7, 9, 6, 10, 5, 11, 4, 12, 3, 13, 2, 14, 1, 15]
+
+fn read_codes(edit bits: low_bits.Reader) -> (Decoder, Decoder) {
+  symbol_count = bits.unsigned(5) + 257
+  distance_count = bits.unsigned(5) + 1
+  var sizes_of_sizes = List.filled(19, 0)
+  for symbol in order_of_sizes[..bits.unsigned(4) + 4] { sizes_of_sizes[symbol] = bits.unsigned(3) }
+
+  decoder = Decoder(sizes_of_sizes)
+  sizes = List.filled_by(symbol_count + distance_count, _ => decoder.read(edit bits))
+  expect sizes.all(size => size <= 15)  // The others stand for runs.
+  (Decoder(sizes[..symbol_count]), Decoder(sizes[symbol_count..]))
 }

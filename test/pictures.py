@@ -35,10 +35,20 @@ def read_png(path):
     stride = 1 + 3 * width
     assert len(data) == height * stride
 
+    # A row may hold its differences from the one above. Large integers add all of its bytes at once.
+    low_bits = int.from_bytes(b"\x7f" * (3 * width), "big")
     same_as_above = b"\x02" + bytes(3 * width)
-    rows = [data[start : start + stride] for start in range(0, len(data), stride)]
-    assert all(row[0] == 0 or row == same_as_above for row in rows)
-    return [row[1:] for row in rows if row[0] == 0]
+    rows, above = [], 0
+    for start in range(0, len(data), stride):
+        if data[start : start + stride] == same_as_above:
+            continue
+        assert data[start] in (0, 2)
+        row = int.from_bytes(data[start + 1 : start + stride], "big")
+        if data[start] == 2:
+            row = ((row & low_bits) + (above & low_bits)) ^ ((row ^ above) & ~low_bits)
+        rows.append(row.to_bytes(3 * width, "big"))
+        above = row
+    return rows
 
 
 def runs_of_color(row):

@@ -1,0 +1,116 @@
+// Compresses pixels into a zlib stream (RFC 1950 and 1951). It never looks for matches, and is told
+// of them instead, so its work grows with the number of runs and not with the number of pixels.
+import hint
+import ./color { Color }
+import ./huffman { BitCount, Bits, Code, byte_codes, longest_match, repeat_codes }
+
+const adler_modulus = 65_521
+
+// What Adler-32 needs to know about some bytes: how many there are, their sum, and the sum of each
+// times its position. A run of zeros only changes the first.
+type Tally { count: Int = 0, sum: Int = 0, moment: Int = 0 }
+
+inline fn Tally.add(edit self, next: Tally) {
+  @moment += next.moment + @count * next.sum
+  @sum += next.sum
+  @count += next.count
+}
+
+inline fn Tally.reduced(self) -> Tally {
+  Tally {
+    count: @count % adler_modulus,
+    sum: @sum % adler_modulus,
+    moment: @moment % adler_modulus,
+  }
+}
+
+inline fn Tally.of_run(color: Color, length: Int) -> Tally {
+  total = Int(color.red) + Int(color.green) + Int(color.blue)
+  lean = Int(color.green) + 2 * Int(color.blue)
+  Tally {
+    count: 3 * length,
+    sum: total * length,
+    moment: lean * length + 3 * total * ((length * (length - 1)) >> 1),
+  }
+}
+
+fn Tally.adler32(self) -> u32 {
+  sum_of_sums = (@count * (1 + @sum) - @moment).floor_mod(adler_modulus)
+  u32(sum_of_sums * 65_536 + (1 + @sum) % adler_modulus)
+}
+
+// Where the next bits go. `size` whole bytes are written, and `pending` has the few bits after
+// them.
+type Cursor { size: Size = 0, pending: u64 = 0, pending_size: SpareBits = 0 }
+type SpareBits = Int where 0 <= it < 8
+
+// It always stores eight bytes, so there has to be room for those.
+inline fn Cursor.put(edit self, edit bytes: [u8], bits: Bits, size: BitCount) {
+  word = @pending | u64(bits << @pending_size)
+  bytes.store_le64(@size, word)
+  total = @pending_size + size
+  @size += total >> 3
+  @pending = word >> (total & 56)
+  @pending_size = total & 7
+}
+
+pub type Stream { bytes: List<u8> = [], cursor: Cursor = Cursor {}, tally: Tally = Tally {} }
+
+pub fn Stream.new() -> Stream { Stream {} }
+
+// Makes room for this many more bytes, and a few codes after them.
+inline fn Stream.make_room(edit self, size: Int) {
+  needed = @cursor.size + size + 32
+  if needed > @bytes.size { @grow(needed) }
+}
+
+fn Stream.grow(edit self, needed: Int) {
+  hint.no_inline()
+  @bytes.grow_to(max(needed, max(2 * @bytes.size, 1024)), 0)
+}
+
+inline fn Stream.put(edit self, code: Code) { @cursor.put(edit @bytes, code.bits, code.size) }
+
+pub fn Stream.start(edit self) {
+  @make_room(2 * huffman.block_header.size)
+  @put(Code { bits: 0x0178, size: 16 })
+  for code in huffman.block_header { @put(code) }
+}
+
+// Adds the byte that starts a row. The tally is cut down here, and a row can't make it overflow.
+pub inline fn Stream.add_byte(edit self, byte: u8) {
+  @make_room(0)
+  @put(byte_codes[byte])
+  @tally.add(Tally { count: 1, sum: byte })
+  @tally = @tally.reduced()
+}
+
+const longest_repeat = longest_match / 3
+
+// Adds one pixel, and then matches that repeat it.
+pub inline fn Stream.add_run(edit self, color: Color, length: Int) {
+  require length >= 1
+
+  (longest_count, rest) = ((length - 1) / longest_repeat, (length - 1) % longest_repeat)
+  @make_room(longest_count / 4)
+  pixel = byte_codes[color.red].then(byte_codes[color.green]).then(byte_codes[color.blue])
+  @put(pixel.then(repeat_codes[rest]))
+
+  // The longest repeat is written as two zero bits.
+  var zeros = 2 * longest_count
+  while zeros > 0 {
+    @cursor.put(edit @bytes, 0, min(zeros, 56))
+    zeros -= 56
+  }
+
+  @tally.add(Tally.of_run(color, length))
+}
+
+pub fn Stream.finish(take self) -> List<u8> {
+  @make_room(0)
+  @put(huffman.end_of_block)
+  @cursor.put(edit @bytes, 0, -@cursor.pending_size & 7)
+  @cursor.put(edit @bytes, @tally.reduced().adler32().swap_bytes(), 32)
+  @bytes.truncate(@cursor.size)
+  @bytes
+}
