@@ -1,11 +1,13 @@
+import ./layouts
 import ./plain
 import ./reading {
-  column_label, is_legible, pigment_labeled, row_label, share_labeled, small_palette,
+  column_label, is_legible, pigment_labeled, read_back, row_label, share_labeled, small_palette,
 }
 
 test "each swatch is what its labels say, with the column's pigment on top" {
   colors = small_palette()
-  sheet = chart(colors, Scale { strongest: 1.5, strength_count: 3, ratio_count: 2 })
+  scale = Scale { strongest: 1.5, strength_count: 3, ratio_count: 2 }
+  sheet = read_back(chart(colors, scale).to_png(), layouts.of_glazes(colors, scale), colors)
   expect sheet.swatches.size == 2 * 15 + 15 * 15 and is_legible(sheet)
 
   for swatch in sheet.swatches {
@@ -21,7 +23,7 @@ test "each swatch is what its labels say, with the column's pigment on top" {
       washes.push([(pigment, 1.5 * share_labeled(column_label(sheet, area, :small)))])
     }
 
-    expect plain.is_color_of(swatch.shown.color, plain.painted(colors.paper.bands, washes))
+    expect plain.is_swatch_of(swatch.shown, plain.painted(colors.paper.bands, washes))
   }
 }
 

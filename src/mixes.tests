@@ -1,11 +1,14 @@
+import ./canvas
+import ./layouts
 import ./palette
 import ./plain
 import ./reading {
-  column_label, forty, is_legible, pigment_labeled, row_label, share_labeled, small_palette,
+  column_label, forty, is_legible, pigment_labeled, read_back, row_label, share_labeled,
+  small_palette,
 }
 
 // Returns the nearest heading that starts above the swatch and not to its right.
-fn heading(sheet: Sheet, swatch: Area) -> Text {
+fn heading(sheet: canvas.Sheet, swatch: layouts.Area) -> Text {
   found = sheet.labels
     .filter(
       label => label.style is :normal and label.top < swatch.top and label.left <= swatch.left
@@ -17,7 +20,9 @@ fn heading(sheet: Sheet, swatch: Area) -> Text {
 test "each swatch is what its labels say" {
   colors = small_palette()
   scale = Scale { strongest: 1.5, strength_count: 3, ratio_count: each(2, 5) }
-  sheet = chart(colors, colors.tubes[each(0, 2, 4)], scale)
+  tube = colors.tubes[each(0, 2, 4)]
+  sheet =
+    read_back(chart(colors, tube, scale).to_png(), layouts.of_mixes(colors, tube, scale), colors)
   expect sheet.swatches.size == 4 * 3 * scale.ratio_count and is_legible(sheet)
 
   base = pigment_labeled(colors, sheet.labels[0].text.trim_suffix(" mixed with..."))
@@ -32,7 +37,7 @@ test "each swatch is what its labels say" {
       (pigment_labeled(colors, name), 1.5 * share_labeled(row), share_labeled(column))
     expected =
       plain.painted(colors.paper.bands, [[(base, amount * (1.0 - ratio)), (other, amount * ratio)]])
-    expect other != base and plain.is_color_of(swatch.shown.color, expected)
+    expect other != base and plain.is_swatch_of(swatch.shown, expected)
   }
 
   expect seen.size == sheet.swatches.size
@@ -59,7 +64,7 @@ test "every pair of the forty pigments matches the plain version" {
           expected = plain.painted(colors.paper.bands, [
             [(base.pigment, amount - added), (other.pigment, added)],
           ])
-          expect plain.is_color_of(sheet.swatches[next].shown.color, expected)
+          expect plain.is_swatch_of(sheet.swatches[next].shown, expected)
           next += 1
         }
       }

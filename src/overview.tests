@@ -1,11 +1,13 @@
+import ./layouts
 import ./plain
 import ./reading {
-  column_label, is_legible, pigment_labeled, row_label, share_labeled, small_palette,
+  column_label, is_legible, pigment_labeled, read_back, row_label, share_labeled, small_palette,
 }
 
 test "each swatch is two parts of its row's pigment and one of its column's" {
   colors = small_palette()
-  sheet = chart(colors, Scale { strongest: 1.5, strength_count: 3, ratio_count: 2 })
+  scale = Scale { strongest: 1.5, strength_count: 3, ratio_count: 2 }
+  sheet = read_back(chart(colors, scale).to_png(), layouts.of_overview(colors, scale), colors)
   expect sheet.swatches.size == 5 * 5 * 2 and is_legible(sheet)
 
   for swatch in sheet.swatches {
@@ -13,6 +15,6 @@ test "each swatch is two parts of its row's pigment and one of its column's" {
     column = pigment_labeled(colors, column_label(sheet, swatch.area, :normal))
     part = 0.5 * share_labeled(row_label(sheet, swatch.area, :small))
     expected = plain.painted(colors.paper.bands, [[(row, 2.0 * part), (column, part)]])
-    expect plain.is_color_of(swatch.shown.color, expected)
+    expect plain.is_swatch_of(swatch.shown, expected)
   }
 }

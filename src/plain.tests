@@ -1,7 +1,7 @@
 // The plain version, which the tests compare the program with. It follows the textbook, one
 // wavelength at a time and in F64, and shares no arithmetic with the program.
 import ./cie
-import ./color { Color }
+import ./color { Color, ScreenColor }
 import ./paint { Pigment }
 import ./spectrum { band_count }
 
@@ -92,4 +92,11 @@ pub fn is_color_of(shown: Color, reflectance: [F64]) -> Bool {
   exact = levels(reflectance)
   channels = [shown.red, shown.green, shown.blue]
   every channel in 0..3 { (F64(channels[channel]) - exact[channel]).abs() <= 0.51 }
+}
+
+// A swatch also needs its dot if a screen lacks its color, unless that's too close to call.
+pub fn is_swatch_of(shown: ScreenColor, reflectance: [F64]) -> Bool {
+  excess = linear_rgb(reflectance).map(value => max(-value, value - 1.0)).max() else 0.0
+  is_color_of(shown.color, reflectance)
+    and (shown.is_beyond_screen == (excess > 0.002) or excess.is_near(0.002, 2e-6))
 }

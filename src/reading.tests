@@ -1,10 +1,13 @@
 // Reads a sheet as a person would, by finding the labels that line up with a swatch. The chart
 // tests work out what each swatch should look like from those labels alone.
-import ./drawing { Area }
+import ./canvas { Sheet, Swatch }
+import ./color { ScreenColor }
+import ./layouts { Area, Label, Layout, body_top, margin }
 import ./lettering { Style }
 import ./paint { Pigment }
 import ./palette { Palette }
-import ./sheet { Label, Sheet, body_top }
+import ./plain
+import ./viewer { view }
 
 pub const forty: [u8] = embed "../palettes/forty.csv"
 
@@ -13,6 +16,24 @@ pub fn small_palette() -> Palette {
   var sample = palette.parse(forty) catch e { panic("{e.problem}") }
   sample.tubes.retain(tube => tube.number is 3 | 15 | 23 | 34 | 40)
   sample
+}
+
+// Takes each swatch's color from the picture, and checks that every other pixel is where the plain
+// version would put it.
+pub fn read_back(file: [u8], layout: Layout, colors: Palette) -> Sheet {
+  pixels = view(file)
+  swatches = layout.areas.map(area => {
+    color = pixels[area.top][area.left]
+    is_beyond_screen = pixels[area.top + 3][area.left + 3] != color
+    Swatch { area, shown: ScreenColor { color, is_beyond_screen } }
+  })
+
+  sheet = Sheet { paper: pixels[0][0], labels: layout.labels, swatches }
+  expect plain.is_color_of(sheet.paper, plain.painted(colors.paper.bands, []))
+  expected = sheet.pixels(margin)
+  expect pixels.size == expected.size
+  expect pixels.common_prefix(expected).size == pixels.size
+  sheet
 }
 
 fn area_of(label: Label) -> Area {
