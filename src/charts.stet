@@ -1,32 +1,35 @@
 // Which files a palette's charts go in.
 import unicode
 import ./glazes
-import ./mixes
+import ./mixes { Template }
 import ./overview
-import ./palette { Palette, Tube }
+import ./palette { Palette }
 import ./ramps
-import ./sheet { Scale, Sheet }
+import ./sheet { Scale }
 
 pub type Kind = ramps | glazes | mixes
 
-// What one file shows.
-pub type Chart = ramps | glazes | overview | mixes(Tube)
+// What one file shows. A mixing chart has the index of its pigment.
+pub type Chart = ramps | glazes | overview | mixes(Int)
 
 pub fn of_kind(kind: Kind, palette: Palette) -> List<Chart> {
   match kind {
     :ramps => [:ramps]
     :glazes => [:glazes]
     :mixes if palette.tubes.size == 1 => [:overview]
-    :mixes => [Chart.overview] + palette.tubes.map(tube => Chart.mixes(tube))
+    :mixes => [Chart.overview] + List.filled_by(palette.tubes.size, base => Chart.mixes(base))
   }
 }
 
-pub fn Chart.file_name(self) -> Text {
+pub fn Chart.file_name(self, palette: Palette) -> Text {
   match self {
     :ramps => "ramps.png"
     :glazes => "glazes.png"
     :overview => "mixes.png"
-    :mixes(tube) => "mixes-{tube.number.zero_pad(2)}{name_for_file(tube.name)}.png"
+    :mixes(base) => {
+      tube = palette.tubes[base]
+      "mixes-{tube.number.zero_pad(2)}{name_for_file(tube.name)}.png"
+    }
   }
 }
 
@@ -45,11 +48,18 @@ expect name_for_file("Payne's  Gray") == "-paynes-gray"
 expect name_for_file("../Terre Brûlée / 2") == "-terre-brulee-2"
 expect name_for_file("藍") == "" and name_for_file("a".repeat(300)).size == 40
 
-pub fn Chart.paint(self, palette: Palette, scale: Scale) -> Sheet {
+// Passes `add` the bytes of the file, and returns the number of swatches.
+pub fn Chart.write<E>(
+  self,
+  palette: Palette,
+  scale: Scale,
+  template: Template,
+  add: fn([u8]) fails E,
+) -> Int {
   match self {
-    :ramps => ramps.chart(palette, scale)
-    :glazes => glazes.chart(palette, scale)
-    :overview => overview.chart(palette, scale)
-    :mixes(tube) => mixes.chart(palette, tube, scale)
+    :ramps => ramps.write(palette, scale, add)
+    :glazes => glazes.write(palette, scale, add)
+    :overview => overview.write(palette, scale, add)
+    :mixes(base) => template.write(palette, base, add)
   }
 }

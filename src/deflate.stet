@@ -2,7 +2,10 @@
 // of them instead, so its work grows with the number of runs and not with the number of pixels.
 import hint
 import ./color { Color }
-import ./huffman { BitCount, Bits, Code, byte_codes, longest_match, repeat_codes }
+import ./huffman {
+  BitCount, Bits, Code, byte_codes, distance_code, farthest_match, length_codes, longest_match,
+  repeat_codes,
+}
 
 const adler_modulus = 65_521
 
@@ -54,9 +57,17 @@ inline fn Cursor.put(edit self, edit bytes: [u8], bits: Bits, size: BitCount) {
   @pending_size = total & 7
 }
 
-pub type Stream { bytes: List<u8> = [], cursor: Cursor = Cursor {}, tally: Tally = Tally {} }
+// `uncut` is where the next piece will start.
+pub type Stream {
+  bytes: List<u8> = [],
+  cursor: Cursor = Cursor {},
+  tally: Tally = Tally {},
+  uncut: Size = 0,
+}
 
 pub fn Stream.new() -> Stream { Stream {} }
+
+pub fn Stream.size(self) -> Size { @cursor.size }
 
 // Makes room for this many more bytes, and a few codes after them.
 inline fn Stream.make_room(edit self, size: Int) {
@@ -86,6 +97,7 @@ pub inline fn Stream.add_byte(edit self, byte: u8) {
 }
 
 const longest_repeat = longest_match / 3
+const farthest_pixel = farthest_match / 3
 
 // Adds one pixel, and then matches that repeat it.
 pub inline fn Stream.add_run(edit self, color: Color, length: Int) {
@@ -106,11 +118,74 @@ pub inline fn Stream.add_run(edit self, color: Color, length: Int) {
   @tally.add(Tally.of_run(color, length))
 }
 
-pub fn Stream.finish(take self) -> List<u8> {
+// Adds a run that has the color of an earlier one, which began `distance` pixels back.
+pub inline fn Stream.add_run_again(
+  edit self,
+  color: Color,
+  length: Int,
+  distance: Int,
+  earlier_length: Int,
+) {
+  require length >= 1, 1 <= earlier_length <= distance
+
+  if length > longest_repeat or distance > farthest_pixel { return @add_run(color, length) }
+  @make_room(0)
+  copied = min(length, earlier_length)
+  @put(length_codes[copied].then(distance_code(3 * distance)))
+  @put(repeat_codes[length - copied])
+  @tally.add(Tally.of_run(color, length))
+}
+
+// Part of a stream that's compressed once, to be added to others any number of times.
+pub type Piece { start: Size, bit_count: Size, tally: Tally }
+
+// Returns all that was added since the last cut. The stream is then only good for its pieces.
+pub inline fn Stream.cut(edit self) -> Piece {
+  piece = Piece {
+    start: @uncut,
+    bit_count: 8 * (@cursor.size - @uncut) + @cursor.pending_size,
+    tally: @tally.reduced(),
+  }
+
+  @uncut = @cursor.size + Int(@cursor.pending_size > 0)
+  (@cursor, @tally) = (Cursor { size: @uncut }, Tally {})
+  piece
+}
+
+pub inline fn Stream.add_piece(edit self, source: Stream, piece: Piece) {
+  @make_room(piece.bit_count / 8)
+  var cursor = @cursor, at = piece.start, left: Size = piece.bit_count
+  while left > 56 {
+    cursor.put(edit @bytes, Int(source.bytes.load_le64(at) & ((1 << 56) - 1)), 56)
+    (at, left) = (at + 7, left - 56)
+  }
+
+  cursor.put(edit @bytes, Int(source.bytes.load_le64(at) & ((1 << left) - 1)), left)
+  @cursor = cursor
+  @tally.add(piece.tally)
+}
+
+// Adds a piece of `length` pixels that was already added, `distance` pixels back.
+pub fn Stream.add_piece_again(edit self, source: Stream, piece: Piece, length: Int, distance: Int) {
+  if distance > farthest_pixel { return @add_piece(source, piece) }
+  @make_room(length / 16)
+  code = distance_code(3 * distance)
+  for done in 0..length by longest_repeat {
+    @put(length_codes[min(length - done, longest_repeat)].then(code))
+  }
+
+  @tally.add(piece.tally)
+}
+
+pub fn Stream.finish(edit self) {
   @make_room(0)
   @put(huffman.end_of_block)
   @cursor.put(edit @bytes, 0, -@cursor.pending_size & 7)
   @cursor.put(edit @bytes, @tally.reduced().adler32().swap_bytes(), 32)
-  @bytes.truncate(@cursor.size)
-  @bytes
+}
+
+// Passes on the whole bytes that have been written, and forgets them.
+pub fn Stream.drain<E>(edit self, add: fn([u8]) fails E) {
+  add(@bytes[..@cursor.size])
+  @cursor.size = 0
 }

@@ -1,10 +1,10 @@
 // The glazing grid, laid out as it would be by hand. A stripe of each pigment is painted across the
 // paper and left to dry, and then a stripe of each is painted down over them.
-import ./drawing { Area }
+import ./color { ScreenColor, on_screen }
 import ./lettering { Style }
 import ./paint { Wash }
 import ./palette { Palette }
-import ./sheet { Label, Scale, Sheet, body_top, caption, margin, percent, widest_caption }
+import ./sheet { Grid, Scale, Sheet, body_top, caption, margin, percent, widest_caption }
 
 // Each stripe has a lane for each of these strengths.
 const strengths: List<F64> = [1.0, 0.3, 0.1]
@@ -12,55 +12,53 @@ const lane_width = 16
 const stripe_width = strengths.size * lane_width
 const gap = 12
 
-// `offset` is its distance from the grid's top or left edge.
-type Lane { offset: Int, strength: F64, wash: Wash }
+// `cell` is its row in the grid, and its column.
+type Lane { cell: Int, wash: Wash, on_paper: ScreenColor }
 
-pub fn chart(palette: Palette, scale: Scale) -> Sheet {
+// Passes `add` the bytes of the file, and returns the number of swatches.
+pub fn write<E>(palette: Palette, scale: Scale, add: fn([u8]) fails E) -> Int {
   explanation =
     "The stripes across are painted first, and left to dry. The stripes down are glazed over them."
   var sheet = Sheet(palette.paper, scale, "Glazing grid", explanation)
   indent = widest_caption(palette.tubes) + 8 + Style.small.width("100%") + 4
   (left, top) = (margin + indent, body_top + indent)
-  length = gap + palette.tubes.size * (stripe_width + gap)
 
-  var lanes = List<Lane>()
+  var lanes = List<Lane>(), sizes: List<Int> = [gap]
+  percents = strengths.map(percent)
   for index, tube in palette.tubes {
     start = gap + index * (stripe_width + gap)
     sheet.label_row(margin, top + start, stripe_width, caption(tube), :normal)
     sheet.label_narrow_column(left + start, stripe_width, top - 36, caption(tube), :normal)
     for step, strength in strengths {
+      offset = start + step * lane_width
+      sheet.label_row(left - 28, top + offset, lane_width, percents[step], :small)
+      sheet.label_narrow_column(left + offset, lane_width, top - 4, percents[step], :small)
       wash = Wash.of(tube.pigment, scale.amount(strength))
-      lanes.push(Lane { offset: start + step * lane_width, strength, wash })
+      lanes.push(Lane { cell: sizes.size, wash, on_paper: on_screen(wash.over(palette.paper)) })
+      sizes.push(lane_width)
     }
+
+    sizes.push(gap)
   }
 
-  for lane in lanes {
-    sheet.label_row(left - 28, top + lane.offset, lane_width, percent(lane.strength), :small)
-    sheet.label_narrow_column(
-      left + lane.offset,
-      lane_width,
-      top - 4,
-      percent(lane.strength),
-      :small,
-    )
-    on_paper = lane.wash.over(palette.paper)
-    sheet.paint(Area { left, top: top + lane.offset, width: length, height: lane_width }, on_paper)
-    sheet.paint(Area { left: left + lane.offset, top, width: lane_width, height: length }, on_paper)
-  }
-
-  for under in lanes {
-    dried = under.wash.over(palette.paper)
-    for glaze in lanes {
-      crossing = Area {
-        left: left + glaze.offset,
-        top: top + under.offset,
-        width: lane_width,
-        height: lane_width,
-      }
-
-      sheet.paint(crossing, glaze.wash.over(dried))
+  // A lane shows on bare paper in each gap, and has its dot only in the first.
+  sheet.write(Grid { left, top, widths: sizes, heights: sizes }, add, row => {
+    if lanes.first_where(lane => lane.cell == row) is some(under) {
+      var cells = List.filled(sizes.size, ScreenColor { ..under.on_paper, is_beyond_screen: false })
+      cells[0] = under.on_paper
+      dried = under.wash.over(palette.paper)
+      for glaze in lanes { cells[glaze.cell] = on_screen(glaze.wash.over(dried)) }
+      return cells
     }
-  }
 
-  sheet
+    var cells = List.filled(sizes.size, sheet.bare())
+    for lane in lanes {
+      cells[lane.cell] = lane.on_paper
+      cells[lane.cell].is_beyond_screen &= row == 0
+    }
+
+    cells
+  })
+
+  lanes.size * (lanes.size + 2)
 }

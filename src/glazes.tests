@@ -1,13 +1,15 @@
 import ./layouts
 import ./plain
 import ./reading {
-  column_label, is_legible, pigment_labeled, read_back, row_label, share_labeled, small_palette,
+  column_label, file_of, is_legible, pigment_labeled, read_back, row_label, share_labeled,
+  small_palette,
 }
 
 test "each swatch is what its labels say, with the column's pigment on top" {
   colors = small_palette()
   scale = Scale { strongest: 1.5, strength_count: 3, ratio_count: 2 }
-  sheet = read_back(chart(colors, scale).to_png(), layouts.of_glazes(colors, scale), colors)
+  sheet =
+    read_back(file_of(add => write(colors, scale, add)), layouts.of_glazes(colors, scale), colors)
   expect sheet.swatches.size == 2 * 15 + 15 * 15 and is_legible(sheet)
 
   for swatch in sheet.swatches {
@@ -25,9 +27,4 @@ test "each swatch is what its labels say, with the column's pigment on top" {
 
     expect plain.is_swatch_of(swatch.shown, plain.painted(colors.paper.bands, washes))
   }
-}
-
-test "no stripe is drawn over a crossing" {
-  sheet = chart(small_palette(), Scale { strongest: 1.0, strength_count: 3, ratio_count: 2 })
-  expect sheet.swatches.map(swatch => swatch.area.width == swatch.area.height).is_sorted()
 }

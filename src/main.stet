@@ -7,6 +7,7 @@ import cores
 import io
 import system
 import ./charts { Chart, Kind }
+import ./mixes { Template }
 import ./paint { Amount }
 import ./palette { Palette }
 import ./sheet { RatioCount, Scale, StrengthCount }
@@ -52,18 +53,25 @@ fn save_charts(wanted: [Chart], colors: Palette, options: Options) -> List<Int> 
   }
 
   for chart in wanted {
-    path: Path = "{folder}/{chart.file_name()}"
+    path: Path = "{folder}/{chart.file_name(colors)}"
     if io.is_same_file(path, options.palette.path()) {
-      fail Failure { exit_code: 2, message: "{chart.file_name()} would overwrite the palette" }
+      fail Failure {
+        exit_code: 2,
+        message: "{chart.file_name(colors)} would overwrite the palette",
+      }
     }
   }
 
   // Charts can be painted again, so they aren't worth waiting for the disk.
   io.make_folders(folder, durable: false)
+  template = Template(colors, scale)
   cores.map(wanted, chart => {
-    sheet = chart.paint(colors, scale)
-    io.save("{folder}/{chart.file_name()}", sheet.to_png(), durable: false)
-    sheet.swatches.size
+    var count = 0
+    io.save_with("{folder}/{chart.file_name(colors)}", durable: false, add => {
+      count = chart.write(colors, scale, template, add)
+    })
+
+    count
   })
 }
 
@@ -75,7 +83,7 @@ fn run(options: Options) {
     fail Failure { exit_code: 3, message: "{e}" }
   }
 
-  for chart in wanted { Console.print(chart.file_name()) }
+  for chart in wanted { Console.print(chart.file_name(colors)) }
   Console.print(
     "{counts.sum().with_commas()} swatches on {wanted.size.with_noun("chart", "charts")}"
   )

@@ -1,65 +1,206 @@
 // One pigment's mixing chart. It has a panel for each other pigment, with the ratio of the two
 // running across and the strength of the wash running down.
-import ./drawing { Area }
-import ./lettering { Style }
-import ./paint { Reflectance, Wash }
+//
+// These charts are nearly all of a palette's work, and differ in little but their colors. So their
+// labels are compressed once, in a template, and so are the rows of pixels that have only labels.
+import ./color { ScreenColor, on_screen }
+import ./lettering { Label, Stamp, Style, Sweep }
 import ./palette { Palette, Tube }
-import ./sheet { Label, Scale, Sheet, body_top, caption, margin, percent, widest_caption }
+import ./png { Rows, Strip, change }
+import ./sheet {
+  Scale, Sheet, add_dot_edge, body_top, caption, dot_offset, dot_size, key_top, margin, percent,
+}
 
 const swatch_size = 26
 
 // Room in a panel for its labels: beside the swatches, and above them.
 const indent = 28
 const heading_height = 36
+const name_height = 20
 
 const panel_gap = 24
 
-pub fn chart(palette: Palette, base: Tube, scale: Scale) -> Sheet {
-  explanation =
-    "Across each panel, the share of the other pigment grows. Down it, the wash is thinned."
-  var sheet = Sheet(palette.paper, scale, "{caption(base)} mixed with...", explanation)
-  others = palette.tubes.filter(tube => tube.number != base.number)
-  width = indent + max(scale.ratio_count * swatch_size, widest_caption(others)) + panel_gap
-  height = heading_height + scale.strength_count * swatch_size + panel_gap
+// A row of swatches has nothing but its label from here down.
+const below_dot = dot_offset + dot_size + 1
 
-  // This makes the sheet roughly square.
-  columns = (others.size * height / width).isqrt() + 1
-  for index, other in others {
-    (left, top) = (margin + index % columns * width, body_top + index / columns * height)
-    sheet.add_label(Label { left: left + indent, top, text: caption(other), style: :normal })
-    paint_panel(edit sheet, left + indent, top + heading_height, base, other, palette.paper, scale)
-  }
+// A pigment's caption, and the width of the space that it takes.
+type Name { stamp: Stamp, width: Int }
 
-  sheet
+// What all of a palette's mixing charts have in common. `sheet` has the key and the stamps.
+pub type Template {
+  scale: Scale,
+  sheet: Sheet,
+  names: List<Name>,
+  ratio_labels: Stamp,
+  strength_labels: List<Stamp>,
 }
 
-// `left` and `top` are the corner of the first swatch.
-fn paint_panel(
-  edit sheet: Sheet,
-  left: Int,
-  top: Int,
-  base: Tube,
-  other: Tube,
-  paper: Reflectance,
-  scale: Scale,
-) {
-  ratios = scale.ratios()
-  for column, ratio in ratios {
-    sheet.label_column(left + column * swatch_size, swatch_size, top - 11, percent(ratio), :small)
+pub fn Template.new(palette: Palette, scale: Scale) -> Template {
+  explanation =
+    "Across each panel, the share of the other pigment grows. Down it, the wash is thinned."
+  var sheet = Sheet.blank(on_screen(palette.paper).color)
+  sheet.add_key(scale, explanation)
+  names = palette.tubes.map(tube => {
+    text = caption(tube)
+    Name { stamp: sheet.stamps.add(text, :normal), width: Style.normal.width(text) }
+  })
+
+  var words = List<(Int, Str)>()
+  percents = scale.ratios().map(percent)
+  for column, text in percents {
+    words.push((column * swatch_size + (swatch_size - Style.small.width(text)) / 2, text))
   }
 
-  for row, strength in scale.strengths() {
-    y = top + row * swatch_size
-    sheet.label_row(left - indent, y, swatch_size, percent(strength), :small)
-    for column, ratio in ratios {
-      area = Area {
-        left: left + column * swatch_size,
-        top: y,
-        width: swatch_size,
-        height: swatch_size,
-      }
+  ratio_labels = sheet.stamps.add_words(words, :small)
+  strength_labels = scale.strengths().map(strength => sheet.stamps.add(percent(strength), :small))
+  Template { scale, sheet, names, ratio_labels, strength_labels }
+}
 
-      sheet.paint(area, scale.mixture(base, other, ratio, strength).over(paper))
+// How one chart's panels are arranged. `pitch` is the distance across from one to the next.
+data Layout { width: Int, pitch: Int, columns: Int, panel_count: Int }
+
+// Returns where the swatches start in this column of panels.
+fn Layout.left(self, column: Int) -> Int { margin + column * @pitch + indent }
+
+fn Template.panel_height(self) -> Int {
+  heading_height + @scale.strength_count * swatch_size + panel_gap
+}
+
+fn Template.layout(self, others: [Int], title: Sheet) -> Layout {
+  swatches_width = @scale.ratio_count * swatch_size
+  widest_name = others.map(other => @names[other].width).max() else 0
+  pitch = indent + max(swatches_width, widest_name) + panel_gap
+
+  // This makes the sheet roughly square.
+  columns = min((others.size * @panel_height() / pitch).isqrt() + 1, others.size)
+  var layout = Layout { width: 0, pitch, columns, panel_count: others.size }
+  var right = max(title.right(), @sheet.right())
+  for index, other in others {
+    name = Label { left: layout.left(index % columns), top: 0, stamp: @names[other].stamp }
+    right = max(right, max(name.right(), name.left + swatches_width))
+  }
+
+  layout.width = right + margin
+  layout
+}
+
+// The rows of pixels that are the same in each row of panels, compressed. They're in `source`.
+type Strips { source: Rows, ratios: Strip, no_dots: Strip, strengths: List<Strip> }
+
+fn Template.strips(self, layout: Layout, copies: Int) -> Strips {
+  var source = Rows(layout.width)
+  (pitch, stamps) = (layout.pitch, @sheet.stamps)
+  ratio_top = heading_height - name_height - 11
+  var sweep =
+    Sweep([Label { left: layout.left(0), top: ratio_top, stamp: @ratio_labels, copies, pitch }])
+  sweep.add_rows_to(heading_height - name_height, stamps, edit source)
+  ratios = source.cut()
+
+  source.repeat_to(below_dot - 1)
+  no_dots = source.cut()
+
+  strengths = @strength_labels.map(stamp => {
+    top = (swatch_size - Style.small.height()) / 2 - below_dot
+    sweep = Sweep([Label { left: margin, top, stamp, copies, pitch }])
+    sweep.add_rows_to(swatch_size - below_dot, stamps, edit source)
+    source.cut()
+  })
+
+  Strips { source, ratios, no_dots, strengths }
+}
+
+// Passes `add` the bytes of the file for the pigment at this index, and returns the number of
+// swatches.
+pub fn Template.write<E>(self, palette: Palette, base: Int, add: fn([u8]) fails E) -> Int {
+  var title = Sheet.blank(@sheet.paper)
+  title.add_title("{caption(palette.tubes[base])} mixed with...")
+  others = List.filled_by(palette.tubes.size - 1, index => index + Int(index >= base))
+  layout = @layout(others, title)
+  height = body_top + others.size.ceil_div(layout.columns) * @panel_height() - panel_gap + margin
+
+  var rows = png.start(layout.width, height, add)
+  rows.add_flat_row(@sheet.paper)
+  title.add_label_rows(edit rows, key_top)
+  @sheet.add_label_rows(edit rows, body_top)
+
+  var strips = @strips(layout, layout.columns)
+  for group in others.chunks(layout.columns) {
+    if group.size < layout.columns { strips = @strips(layout, group.size) }
+    bottom = rows.y + @panel_height()
+    @add_names(edit rows, layout, group)
+    rows.add_strip(strips.source, strips.ratios)
+    panels =
+      group.map(other => paint_panel(palette, palette.tubes[base], palette.tubes[other], @scale))
+    for row in 0..@scale.strength_count {
+      @add_swatch_row(edit rows, layout, strips, panels, row)
+      rows.flush(add)
+    }
+
+    rows.add_flat_row(@sheet.paper)
+    rows.repeat_to(bottom)
+  }
+
+  rows.finish(add)
+  others.size * @scale.ratio_count * @scale.strength_count
+}
+
+fn Template.add_names(self, edit rows: Rows, layout: Layout, group: [Int]) {
+  var sweep = Sweep(List.filled_by(group.size, column => {
+    Label { left: layout.left(column), top: rows.y, stamp: @names[group[column]].stamp }
+  }))
+
+  sweep.add_rows_to(rows.y + name_height, @sheet.stamps, edit rows)
+}
+
+// Returns the swatches, row by row.
+fn paint_panel(palette: Palette, base: Tube, other: Tube, scale: Scale) -> List<ScreenColor> {
+  ratios = scale.ratios()
+  scale.strengths().flat_map(strength => {
+    ratios.map(ratio => on_screen(scale.mixture(base, other, ratio, strength).over(palette.paper)))
+  })
+}
+
+fn Template.add_swatch_row(
+  self,
+  edit rows: Rows,
+  layout: Layout,
+  strips: Strips,
+  panels: [List<ScreenColor>],
+  row: Int,
+) {
+  count = @scale.ratio_count
+  rows.start_row()
+  for column, panel in panels {
+    rows.skip_to(layout.left(column))
+    for index in row * count..(row + 1) * count {
+      above = if row == 0 { @sheet.paper } else { panel[index - count].color }
+      rows.add_run(change(above, panel[index].color), swatch_size)
     }
   }
+
+  rows.end_row()
+  if panels.any(panel => panel.chunk(row, count).any(cell => cell.is_beyond_screen)) {
+    top = rows.y - 1
+    for y in [dot_offset, dot_offset + dot_size] {
+      rows.repeat_to(top + y)
+      rows.start_row()
+      for column, panel in panels {
+        for index, cell in panel.chunk(row, count) {
+          if not cell.is_beyond_screen { continue }
+          add_dot_edge(
+            edit rows,
+            layout.left(column) + index * swatch_size,
+            cell.color,
+            y == dot_offset,
+          )
+        }
+      }
+
+      rows.end_row()
+    }
+  } else {
+    rows.add_strip(strips.source, strips.no_dots)
+  }
+
+  rows.add_strip(strips.source, strips.strengths[row])
 }

@@ -3,7 +3,7 @@ import ./layouts
 import ./palette
 import ./plain
 import ./reading {
-  column_label, forty, is_legible, pigment_labeled, read_back, row_label, share_labeled,
+  column_label, file_of, forty, is_legible, pigment_labeled, read_back, row_label, share_labeled,
   small_palette,
 }
 
@@ -17,12 +17,15 @@ fn heading(sheet: canvas.Sheet, swatch: layouts.Area) -> Text {
   found?.text else panic("the panel has no heading")
 }
 
+fn read_chart(colors: Palette, base: Int, scale: Scale) -> canvas.Sheet {
+  file = file_of(add => Template(colors, scale).write(colors, base, add))
+  read_back(file, layouts.of_mixes(colors, colors.tubes[base], scale), colors)
+}
+
 test "each swatch is what its labels say" {
   colors = small_palette()
   scale = Scale { strongest: 1.5, strength_count: 3, ratio_count: each(2, 5) }
-  tube = colors.tubes[each(0, 2, 4)]
-  sheet =
-    read_back(chart(colors, tube, scale).to_png(), layouts.of_mixes(colors, tube, scale), colors)
+  sheet = read_chart(colors, each(0, 2, 4), scale)
   expect sheet.swatches.size == 4 * 3 * scale.ratio_count and is_legible(sheet)
 
   base = pigment_labeled(colors, sheet.labels[0].text.trim_suffix(" mixed with..."))
@@ -46,7 +49,7 @@ test "each swatch is what its labels say" {
 test "blue and yellow make green" {
   colors = small_palette()
   scale = Scale { strongest: 1.0, strength_count: 1, ratio_count: 3 }
-  middle = chart(colors, colors.tubes[0], scale).swatches[4].shown.color  // Cadmium and phthalo.
+  middle = read_chart(colors, 0, scale).swatches[4].shown.color  // Cadmium and phthalo.
   expect middle.green > middle.red + 40 and middle.green > middle.blue + 40
 }
 
@@ -55,21 +58,21 @@ test "every pair of the forty pigments matches the plain version" {
   colors = palette.parse(forty)
   scale = Scale { strongest: 2.0, strength_count: 5, ratio_count: 11 }
   for base in colors.tubes {
-    sheet = chart(colors, base, scale)
-    var next = 0
     for other in colors.tubes.filter(tube => tube != base) {
+      panel = paint_panel(colors, base, other, scale)
+      var next = 0
       for amount in [2.0, 1.0, 0.5, 0.25, 0.125] {
         for tenths in 0..=10 {
           added = amount * F64(tenths) / 10.0
           expected = plain.painted(colors.paper.bands, [
             [(base.pigment, amount - added), (other.pigment, added)],
           ])
-          expect plain.is_swatch_of(sheet.swatches[next].shown, expected)
+          expect plain.is_swatch_of(panel[next], expected)
           next += 1
         }
       }
-    }
 
-    expect next == sheet.swatches.size
+      expect next == panel.size
+    }
   }
 }

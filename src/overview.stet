@@ -1,9 +1,9 @@
 // The classic mixing chart, with every pair of pigments on one sheet. Each square leans toward its
 // row's pigment, so the two sides of the diagonal differ.
-import ./drawing { Area }
+import ./color { on_screen }
 import ./lettering { Style }
 import ./palette { Palette }
-import ./sheet { Scale, Sheet, body_top, caption, margin, percent, widest_caption }
+import ./sheet { Grid, Scale, Sheet, body_top, caption, margin, percent, widest_caption }
 
 const column_share = 1.0 / 3.0
 
@@ -11,26 +11,44 @@ const column_share = 1.0 / 3.0
 const strengths: List<F64> = [1.0, 0.3]
 const band_height = 24
 const square_size = strengths.size * band_height
-const pitch = square_size + 6
+const gap = 6
+const pitch = square_size + gap
 
-pub fn chart(palette: Palette, scale: Scale) -> Sheet {
+// Passes `add` the bytes of the file, and returns the number of swatches.
+pub fn write<E>(palette: Palette, scale: Scale, add: fn([u8]) fails E) -> Int {
   explanation = "Two parts of the row's pigment, mixed with one part of the column's."
   var sheet = Sheet(palette.paper, scale, "Mixing chart", explanation)
   names_size = widest_caption(palette.tubes) + 8
   (left, top) = (margin + names_size + Style.small.width("100%") + 4, body_top + names_size)
 
-  for row, first in palette.tubes {
-    sheet.label_row(margin, top + row * pitch, square_size, caption(first), :normal)
-    sheet.label_narrow_column(left + row * pitch, square_size, top - 8, caption(first), :normal)
+  var grid = Grid { left, top, widths: [], heights: [] }
+  for row, tube in palette.tubes {
+    sheet.label_row(margin, top + row * pitch, square_size, caption(tube), :normal)
+    sheet.label_narrow_column(left + row * pitch, square_size, top - 8, caption(tube), :normal)
+    if row > 0 {
+      grid.widths.push(gap)
+      grid.heights.push(gap)
+    }
+
+    grid.widths.push(square_size)
     for band, strength in strengths {
       y = top + row * pitch + band * band_height
       sheet.label_row(margin + names_size, y, band_height, percent(strength), :small)
-      for column, second in palette.tubes {
-        area = Area { left: left + column * pitch, top: y, width: square_size, height: band_height }
-        sheet.paint(area, scale.mixture(first, second, column_share, strength).over(palette.paper))
-      }
+      grid.heights.push(band_height)
     }
   }
 
-  sheet
+  sheet.write(grid, add, row => {
+    var cells = List.filled(grid.widths.size, sheet.bare())
+    strength = strengths.get(row % (strengths.size + 1)) else return cells
+    first = palette.tubes[row / (strengths.size + 1)]
+    for column, second in palette.tubes {
+      cells[2 * column] =
+        on_screen(scale.mixture(first, second, column_share, strength).over(palette.paper))
+    }
+
+    cells
+  })
+
+  palette.tubes.size * palette.tubes.size * strengths.size
 }

@@ -1,24 +1,13 @@
-// Writes PNG files, a row at a time. It's made for flat colors: it compresses a run of one color,
-// and a row that repeats, and looks for nothing else.
+// Writes PNG files, a row at a time. Each row is given as its changes from the row above, so a flat
+// shape costs nothing but its top and bottom edges, and a picture is never in memory as pixels.
 import crc
 import ./color { Color }
-import ./deflate { Stream }
+import ./deflate { Piece, Stream }
 
 // A width or a height. The limit is the format's.
 pub type Side = Int where 1 <= it < 1 << 31
 
-pub type Encoder { above: List<Color>, height: Int = 0, stream: Stream }
-
-const no_change = Color { red: 0, green: 0, blue: 0 }
-
-pub fn Encoder.new(width: Side) -> Encoder {
-  var stream = Stream()
-  stream.start()
-  Encoder { above: List.filled(width, no_change), stream }
-}
-
-// This starts a row that holds its differences from the row above.
-const up_filter: u8 = 2
+pub const no_change = Color { red: 0, green: 0, blue: 0 }
 
 // Returns what a row holds for a pixel of one color that's under a pixel of another.
 pub inline fn change(above: Color, below: Color) -> Color {
@@ -29,47 +18,126 @@ pub inline fn change(above: Color, below: Color) -> Color {
   }
 }
 
-// Adds `count` rows that all have these pixels.
-pub fn Encoder.add_rows(edit self, row: [Color], count: Side) {
-  require row.size == @above.size
+// Rows of a picture, which are written from left to right. `x` and `y` are the next pixel.
+pub type Rows {
+  width: Side,
+  height: Int = 0,
+  x: Int = 0,
+  pub readonly y: Int = 0,
+  stream: Stream = Stream(),
+}
 
-  @stream.add_byte(up_filter)
-  var start = 0
-  while start < row.size {
-    var end = start + 1
-    while end < row.size and row[end] == row[start] and @above[end] == @above[start] { end += 1 }
-    @stream.add_run(change(@above[start], row[start]), end - start)
-    start = end
+// Returns rows that belong to no file, for cutting into strips.
+pub fn Rows.new(width: Side) -> Rows { Rows { width } }
+
+// Each row starts with one of these. With the second, it holds its changes from the row above.
+const no_filter: u8 = 0
+const up_filter: u8 = 2
+
+pub inline fn Rows.start_row(edit self) { @stream.add_byte(up_filter) }
+
+// Leaves the pixels up to `x` as they are in the row above.
+pub inline fn Rows.skip_to(edit self, x: Int) {
+  require x >= @x
+
+  if x > @x { @add_run(no_change, x - @x) }
+}
+
+pub inline fn Rows.add_run(edit self, difference: Color, length: Int) {
+  @stream.add_run(difference, length)
+  @x += length
+}
+
+pub inline fn Rows.add_piece(edit self, source: Stream, piece: Piece, length: Int) {
+  @stream.add_piece(source, piece)
+  @x += length
+}
+
+// Adds a piece that this row already has, `distance` pixels back.
+pub inline fn Rows.add_piece_again(
+  edit self,
+  source: Stream,
+  piece: Piece,
+  length: Int,
+  distance: Int,
+) {
+  @stream.add_piece_again(source, piece, length, distance)
+  @x += length
+}
+
+pub inline fn Rows.end_row(edit self) {
+  @skip_to(@width)
+  (@x, @y) = (0, @y + 1)
+}
+
+// Adds a row of one color, whatever is above it.
+pub fn Rows.add_flat_row(edit self, color: Color) {
+  @stream.add_byte(no_filter)
+  @add_run(color, @width)
+  @end_row()
+}
+
+// Repeats the last row until `y` is reached.
+pub fn Rows.repeat_to(edit self, y: Int) {
+  require y >= @y
+
+  while @y < y {
+    @start_row()
+    @end_row()
   }
+}
 
-  for _ in 1..count {
-    @stream.add_byte(up_filter)
-    @stream.add_run(no_change, row.size)
-  }
+// Whole rows that are compressed once, for any picture of the same width.
+pub type Strip { piece: Piece, height: Int }
 
-  @above.copy_from(row)
-  @height += count
+// Returns the rows since the last cut, and starts again from the top.
+pub fn Rows.cut(edit self) -> Strip { Strip { piece: @stream.cut(), height: replace(edit @y, 0) } }
+
+pub fn Rows.add_strip(edit self, source: Rows, strip: Strip) {
+  require source.width == @width
+
+  @stream.add_piece(source.stream, strip.piece)
+  @y += strip.height
+}
+
+// Starts a file, whose bytes go to `add`. Its rows should be flushed as they're added.
+pub fn start<E>(width: Side, height: Side, add: fn([u8]) fails E) -> Rows {
+  var header = List<u8>()
+  header.put_be32(u32(width))
+  header.put_be32(u32(height))
+  header.extend([8, 2, 0, 0, 0])  // Eight bits each of red, green and blue, and no interlacing.
+
+  add([0x89, 'P', 'N', 'G', '\r', '\n', 0x1a, '\n'])
+  add_chunk("IHDR", header, add)
+  add_chunk("sRGB", [1], add)  // Asks a viewer to keep the colors as they are.
+
+  var rows = Rows { width, height }
+  rows.stream.start()
+  rows
+}
+
+// Repeats the last row down to the bottom of the picture, and ends its file.
+pub fn Rows.finish<E>(take self, add: fn([u8]) fails E) {
+  @repeat_to(@height)
+  @stream.finish()
+  @stream.drain(bytes => add_data(bytes, add))
+  add_chunk("IEND", [], add)
 }
 
 const data_chunk_size = 1 << 16
 
-pub fn Encoder.finish(take self) -> List<u8> {
-  var header = List<u8>()
-  header.put_be32(u32(@above.size))
-  header.put_be32(u32(Side(@height)))
-  header.extend([8, 2, 0, 0, 0])  // Eight bits each of red, green and blue, and no interlacing.
-
-  var file: List<u8> = [0x89, 'P', 'N', 'G', '\r', '\n', 0x1a, '\n']
-  add_chunk(edit file, "IHDR", header)
-  add_chunk(edit file, "sRGB", [1])  // Asks a viewer to keep the colors as they are.
-  for piece in @stream.finish().chunks(data_chunk_size) { add_chunk(edit file, "IDAT", piece) }
-  add_chunk(edit file, "IEND", [])
-  file
+// Passes `add` the rows so far, if there are enough of them to be worth it.
+pub inline fn Rows.flush<E>(edit self, add: fn([u8]) fails E) {
+  if @stream.size() >= data_chunk_size { @stream.drain(bytes => add_data(bytes, add)) }
 }
 
-fn add_chunk(edit file: List<u8>, kind: Str, contents: [u8]) {
-  file.put_be32(u32(contents.size))
-  file.extend(kind)
-  file.extend(contents)
-  file.put_be32(crc.crc32(crc.crc32(0, kind), contents))
+fn add_data<E>(bytes: [u8], add: fn([u8]) fails E) {
+  for part in bytes.chunks(1 << 30) { add_chunk("IDAT", part, add) }
+}
+
+fn add_chunk<E>(kind: Str, contents: [u8], add: fn([u8]) fails E) {
+  add(u32(contents.size).be_bytes())
+  add(kind)
+  add(contents)
+  add(crc.crc32(crc.crc32(0, kind), contents).be_bytes())
 }

@@ -3,6 +3,30 @@ import ./viewer { Pixels, view }
 
 type Repeats = Int where 1 <= it <= 3
 
+// Returns a file of these pixels. It adds each run of a row, and repeats a row that's unchanged.
+fn file_of(pixels: Pixels) -> List<u8> {
+  var file = List<u8>(), above = List.filled(pixels[0].size, no_change)
+  var rows = start(above.size, pixels.size, bytes => file.extend(bytes))
+  for row in pixels {
+    if row == above {
+      rows.repeat_to(rows.y + 1)
+      continue
+    }
+
+    rows.start_row()
+    for run in List.filled_by(row.size, x => change(above[x], row[x])).chunks_by(pixel => pixel) {
+      rows.add_run(run[0], run.size)
+    }
+
+    rows.end_row()
+    rows.flush(bytes => file.extend(bytes))
+    above = row
+  }
+
+  rows.finish(bytes => file.extend(bytes))
+  file
+}
+
 test "runs of color and repeated rows read back" (
   first: Color,
   runs: List<(Color, u8)>,
@@ -11,23 +35,19 @@ test "runs of color and repeated rows read back" (
   var row: List<Color> = [first]
   for (color, length) in runs.first_items(20) { row.grow_by(length, color) }
 
-  var encoder = Encoder(row.size)
-  encoder.add_rows(row, repeats)
-  encoder.add_rows(row.reversed(), 1)
-  expect view(encoder.finish()) == List.filled(repeats, row) + [row.reversed()]
+  pixels = List.filled(repeats, row) + [row.reversed()]
+  expect view(file_of(pixels)) == pixels
 }
 
 test "a run of every length reads back" {
   for width in 1..=180 {
-    row = List.filled(width, Color { red: 255, green: 143, blue: 144 })
-    var encoder = Encoder(width)
-    encoder.add_rows(row, 2)
-    expect view(encoder.finish()) == List.filled(2, row)
+    pixels = List.filled(2, List.filled(width, Color { red: 255, green: 143, blue: 144 }))
+    expect view(file_of(pixels)) == pixels
   }
 }
 
 test "noise that fills several chunks reads back" {
-  var rng = random.new(1), encoder = Encoder(200), rows = Pixels()
+  var rng = random.new(1), rows = Pixels()
   for _ in 0..120 {
     var row = List<Color>()
     for _ in 0..200 {
@@ -38,11 +58,27 @@ test "noise that fills several chunks reads back" {
       })
     }
 
-    encoder.add_rows(row, 1)
     rows.push(row)
   }
 
-  file = encoder.finish()
+  file = file_of(rows)
   expect file.size > data_chunk_size
   expect view(file) == rows
+}
+
+test "strips of any size read back, in any order" (colors: List<(Color, u8)>, order: List<u8>) {
+  var source = Rows(90), strips = List<(Strip, Pixels)>()
+  for (color, height) in [(no_change, u8(0))].list() + colors.first_items(5).list() {
+    source.add_flat_row(color)
+    source.repeat_to(1 + height % 40)
+    strips.push((source.cut(), List.filled(1 + height % 40, List.filled(90, color))))
+  }
+
+  chosen = ([u8(0)].list() + order.first_items(8).list()).map(n => strips[n % strips.size])
+  pixels = chosen.flat_map(strip => strip.1)
+  var file = List<u8>()
+  var rows = start(90, pixels.size, bytes => file.extend(bytes))
+  for (strip, _) in chosen { rows.add_strip(source, strip) }
+  rows.finish(bytes => file.extend(bytes))
+  expect view(file) == pixels
 }

@@ -1,13 +1,15 @@
 import ./layouts
 import ./plain
 import ./reading {
-  column_label, is_legible, pigment_labeled, read_back, row_label, share_labeled, small_palette,
+  column_label, file_of, is_legible, pigment_labeled, read_back, row_label, share_labeled,
+  small_palette,
 }
 
 test "each swatch is what its labels say" {
   colors = small_palette()
   scale = Scale { strongest: 1.5, strength_count: 3, ratio_count: 2 }
-  sheet = read_back(chart(colors, scale).to_png(), layouts.of_ramps(colors, scale), colors)
+  sheet =
+    read_back(file_of(add => write(colors, scale, add)), layouts.of_ramps(colors, scale), colors)
   expect sheet.swatches.size == 5 * 3 * 2 and is_legible(sheet)
 
   for swatch in sheet.swatches {

@@ -18,6 +18,13 @@ pub fn small_palette() -> Palette {
   sample
 }
 
+// Returns the bytes that a chart writes.
+pub fn file_of(write: fn(fn([u8])) -> Int) -> List<u8> {
+  var file = List<u8>()
+  _ = write(bytes => file.extend(bytes))
+  file
+}
+
 // Takes each swatch's color from the picture, and checks that every other pixel is where the plain
 // version would put it.
 pub fn read_back(file: [u8], layout: Layout, colors: Palette) -> Sheet {

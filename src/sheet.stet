@@ -1,9 +1,9 @@
-// One chart, as swatches and labels on a sheet of paper, and what the kinds of chart share.
+// What the kinds of chart share, and a sheet of paper with labels and one grid of swatches.
 import ./color { Color, ScreenColor, on_screen }
-import ./drawing { Area, Drawing }
-import ./lettering { Direction, Style }
+import ./lettering { Direction, Label, Stamp, Stamps, Style, Sweep, ink_for }
 import ./paint { Amount, Reflectance, Wash }
 import ./palette { Tube }
+import ./png { Rows, change }
 
 // A screen has 256 levels in each channel, so a row of more swatches would show little more.
 pub type StrengthCount = Int where 1 <= it <= 256
@@ -60,47 +60,59 @@ pub fn widest_caption(tubes: [Tube]) -> Int {
   tubes.map(tube => Style.normal.width(caption(tube))).max() else 0
 }
 
-pub data Swatch { area: Area, shown: ScreenColor }
-
-pub data Label { left: Int, top: Int, text: Text, style: Style, direction: Direction = :rightward }
-
-pub type Sheet {
-  paper: Color,
-  pub readonly swatches: List<Swatch> = [],
-  pub readonly labels: List<Label> = [],
-}
-
 pub const margin = 32
 
 // Where a chart can start, below the sheet's heading.
 pub const body_top = 156
 
+// `made` has the stamps so far, since many labels say the same.
+pub type Sheet {
+  pub readonly paper: Color,
+  pub stamps: Stamps,
+  pub labels: List<Label> = [],
+  made: Map<(Text, Style, Direction), Stamp> = Map(),
+}
+
+pub fn Sheet.blank(paper: Color) -> Sheet { Sheet { paper, stamps: Stamps(paper) } }
+
 pub fn Sheet.new(paper: Reflectance, scale: Scale, title: Str, explanation: Str) -> Sheet {
+  var sheet = Sheet.blank(on_screen(paper).color)
+  sheet.add_title(title)
+  sheet.add_key(scale, explanation)
+  sheet
+}
+
+pub fn Sheet.add_title(edit self, title: Str) { @add_label(margin, margin, title, :title) }
+
+pub const key_top = 80
+
+pub fn Sheet.add_key(edit self, scale: Scale, explanation: Str) {
   key = "100% is a strength of {scale.strongest}. A dot marks a color that's more vivid than a screen can show."
-  Sheet {
-    paper: on_screen(paper).color,
-    labels: [
-      Label { left: margin, top: margin, text: title, style: :title },
-      Label { left: margin, top: 80, text: explanation, style: :normal },
-      Label { left: margin, top: 104, text: key, style: :normal },
-    ],
-  }
+  @add_label(margin, key_top, explanation, :normal)
+  @add_label(margin, key_top + 24, key, :normal)
 }
 
-pub fn Sheet.paint(edit self, area: Area, reflectance: Reflectance) {
-  @swatches.push(Swatch { area, shown: on_screen(reflectance) })
+fn Sheet.add_label(
+  edit self,
+  left: Int,
+  top: Int,
+  text: Str,
+  style: Style,
+  direction: Direction = :rightward,
+) {
+  stamp =
+    @made.get_or_insert_by((text, style, direction), () => @stamps.add(text, style, direction))
+  @labels.push(Label { left, top, stamp })
 }
-
-pub fn Sheet.add_label(edit self, take label: Label) { @labels.push(label) }
 
 // Labels the row that has this top and height.
 pub fn Sheet.label_row(edit self, left: Int, top: Int, height: Int, text: Str, style: Style) {
-  @labels.push(Label { left, top: top + (height - style.height()) / 2, text, style })
+  @add_label(left, top + (height - style.height()) / 2, text, style)
 }
 
 // Labels the column that has this left edge and width.
 pub fn Sheet.label_column(edit self, left: Int, width: Int, top: Int, text: Str, style: Style) {
-  @labels.push(Label { left: left + (width - style.width(text)) / 2, top, text, style })
+  @add_label(left + (width - style.width(text)) / 2, top, text, style)
 }
 
 // Labels a column with text that runs upward from `bottom`.
@@ -112,23 +124,83 @@ pub fn Sheet.label_narrow_column(
   text: Str,
   style: Style,
 ) {
-  (label_left, top) = (left + (width - style.height()) / 2, bottom - style.width(text))
-  @labels.push(Label { left: label_left, top, text, style, direction: :upward })
+  @add_label(left + (width - style.height()) / 2, bottom - style.width(text), text, style, :upward)
 }
 
-pub fn Sheet.to_png(self) -> List<u8> {
-  var drawing = Drawing(@paper)
-  for swatch in @swatches {
-    drawing.fill(swatch.area, swatch.shown.color)
-    if swatch.shown.is_beyond_screen {
-      dot = Area { left: swatch.area.left + 2, top: swatch.area.top + 2, width: 3, height: 3 }
-      drawing.fill(dot, lettering.ink_for(swatch.shown.color))
+// Returns how far to the right the labels reach.
+pub fn Sheet.right(self) -> Int { @labels.map(Label.right).max() else 0 }
+
+// Adds rows that have nothing but labels, until `y` is reached. All of the labels are in them.
+pub fn Sheet.add_label_rows(self, edit rows: Rows, y: Int) {
+  var sweep = Sweep(@labels)
+  sweep.add_rows_to(y, @stamps, edit rows)
+}
+
+// Returns a cell of the grid that isn't painted.
+pub fn Sheet.bare(self) -> ScreenColor { ScreenColor { color: @paper, is_beyond_screen: false } }
+
+// A dot is this far from its swatch's corner, both across and down.
+pub const dot_offset = 2
+pub const dot_size = 3
+
+// Adds a dot's top edge, or its bottom one, for a swatch that starts at `left`.
+pub inline fn add_dot_edge(edit rows: Rows, left: Int, color: Color, is_top: Bool) {
+  rows.skip_to(left + dot_offset)
+  ink = ink_for(color)
+  rows.add_run(if is_top { change(color, ink) } else { change(ink, color) }, dot_size)
+}
+
+// Columns and rows of cells that touch. Every label has to be above it or to its left.
+pub data Grid { left: Int, top: Int, widths: List<Int>, heights: List<Int> }
+
+// Passes `add` the bytes of a PNG file. `paint_row` returns the cells in one row of the grid.
+pub fn Sheet.write<E>(
+  self,
+  grid: Grid,
+  add: fn([u8]) fails E,
+  paint_row: fn(Int) -> List<ScreenColor>,
+) {
+  width = max(@right(), grid.left + grid.widths.sum()) + margin
+  height = grid.top + grid.heights.sum() + margin
+  var rows = png.start(width, height, add)
+  var sweep = Sweep(@labels), above = List.filled(grid.widths.size, @bare())
+  rows.add_flat_row(@paper)
+  sweep.add_rows_to(grid.top, @stamps, edit rows)
+  for index, row_height in grid.heights {
+    cells = paint_row(index)
+    for y in 0..row_height {
+      rows.start_row()
+      sweep.add_to_row(@stamps, edit rows)
+      if y == 0 {
+        grid.add_top_edges(edit rows, above, cells)
+      } else if y == dot_offset or y == dot_offset + dot_size {
+        grid.add_dot_edges(edit rows, cells, y == dot_offset)
+      }
+
+      rows.end_row()
     }
+
+    above = cells
+    rows.flush(add)
   }
 
-  for label in @labels {
-    lettering.write(edit drawing, label.left, label.top, label.text, label.style, label.direction)
-  }
+  rows.add_flat_row(@paper)
+  rows.finish(add)
+}
 
-  drawing.to_png(margin)
+fn Grid.add_top_edges(self, edit rows: Rows, above: [ScreenColor], cells: [ScreenColor]) {
+  require above.size == @widths.size, cells.size == @widths.size
+
+  rows.skip_to(@left)
+  for column, width in @widths {
+    rows.add_run(change(above[column].color, cells[column].color), width)
+  }
+}
+
+fn Grid.add_dot_edges(self, edit rows: Rows, cells: [ScreenColor], is_top: Bool) {
+  var left = @left
+  for column, cell in cells {
+    if cell.is_beyond_screen { add_dot_edge(edit rows, left, cell.color, is_top) }
+    left += @widths[column]
+  }
 }

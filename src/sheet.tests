@@ -19,10 +19,15 @@ test "swatches reach the picture, with a dot on one that's beyond the screen" {
   bands[14] = 1.0
   pure_green = Reflectance.of(bands) else panic("it's in range")
 
-  var sheet = Sheet { paper: on_screen(flat_ground(1.0)).color }
-  sheet.paint(Area { left: 0, top: 0, width: 8, height: 8 }, flat_ground(0.18))
-  sheet.paint(Area { left: 8, top: 0, width: 8, height: 8 }, pure_green)
-  pixels = view(sheet.to_png())
+  sheet = Sheet.blank(on_screen(flat_ground(1.0)).color)
+  var file = List<u8>()
+  grid = Grid { left: 0, top: 1, widths: [8, 8], heights: [8] }
+  sheet.write(
+    grid,
+    bytes => file.extend(bytes),
+    _ => [on_screen(flat_ground(0.18)), on_screen(pure_green)],
+  )
+  pixels = view(file)[1..]
 
   (gray, green) = (Color { red: 118, green: 118, blue: 118 }, on_screen(pure_green).color)
   expect pixels.sum(row => row.count(pixel => pixel == gray)) == 64
