@@ -8,28 +8,118 @@ pub data Color { red: u8, green: u8, blue: u8 }
 // `is_beyond_screen` says that the real color is more vivid than `color`, which stands in for it.
 pub data ScreenColor { color: Color, is_beyond_screen: Bool }
 
+// Linear red, green and blue, which may be outside 0 to 1. The fourth number is only padding.
+pub type Light = [F32; 4]
+
+// Colors are worked out this many at a time, one in each lane of a vector.
+pub const batch_size = 16
+
+// Many colors, kept compactly. `levels` has all of the reds, then the greens and then the blues,
+// each padded to a whole batch. `beyond` has a bit for each color that's beyond the screen.
+pub type Swatches { pub readonly count: Size, pub readonly levels: List<u8>, beyond: List<u16> }
+
+pub inline fn Swatches.channel_size(self) -> Int { @beyond.size * batch_size }
+
+pub inline fn Swatches.at(self, index: Int) -> ScreenColor {
+  require 0 <= index < @count
+
+  size = @channel_size()
+  ScreenColor {
+    color: Color {
+      red: @levels[index],
+      green: @levels[size + index],
+      blue: @levels[2 * size + index],
+    },
+    is_beyond_screen: (@beyond[index / batch_size] >> (index % batch_size)) & 1 == 1,
+  }
+}
+
+// Returns the index of the first color in this range that's beyond the screen.
+pub inline fn Swatches.next_beyond(self, start: Size, end: Size) -> Int? {
+  var index = start
+  while index < end {
+    flags = @beyond[index / batch_size] >> (index % batch_size)
+    if flags != 0 {
+      found = index + flags.trailing_zeros()
+      return if found < end { found } else { none }
+    }
+
+    index += batch_size - index % batch_size
+  }
+
+  none
+}
+
+pub fn Swatches.list(self) -> List<ScreenColor> { List.filled_by(@count, index => @at(index)) }
+
+// Returns black for each of this many colors, and for the rest of their last batch.
+pub fn room_for(count: Size) -> List<Light> { List.filled(count.round_up(batch_size), [0.0; 4]) }
+
+pub fn on_screen(reflectance: Reflectance) -> ScreenColor {
+  all_on_screen(1, _ => reflectance).at(0)
+}
+
+pub simd fn all_on_screen(count: Size, reflectance_at: fn(Int) -> Reflectance) -> Swatches {
+  var lights = room_for(count)
+  for index in 0..count { lights[index] = light_of(reflectance_at(index)) }
+  Swatches.of(lights, count)
+}
+
 // A color that a screen misses by less than this much of white isn't reported as beyond it.
 const gamut_tolerance: F32 = 0.002
 
-// Returns the nearest thing that a screen can show. Cutting off one channel would shift the hue.
+// Returns the nearest things that a screen can show. Cutting off one channel would shift the hue.
 // So a color that's too pure is moved toward the gray of the same luminance, and one that's too
 // bright is dimmed, each just until it fits.
-pub fn on_screen(reflectance: Reflectance) -> ScreenColor {
-  (red, green, blue) = linear_rgb(reflectance)
-  (low, high) = (min(red, min(green, blue)), max(red, max(green, blue)))
-  if low >= 0.0 and high <= 1.0 {
-    return ScreenColor { color: encode(red, green, blue), is_beyond_screen: false }
+pub simd fn Swatches.of(lights: [Light], count: Size) -> Swatches {
+  require lights.size >= count.round_up(batch_size)
+
+  batch_count = count.ceil_div(batch_size)
+  var levels = List.filled(3 * batch_size * batch_count, u8(0))
+  var beyond = List.filled(batch_count, u16(0))
+  for number in 0..batch_count {
+    batch = lights.chunk(number, batch_size)
+    var linear = [[F32(0); batch_size]; 3], flags: u16 = 0
+    for channel in 0..3 {
+      for lane in 0..batch_size { linear[channel][lane] = batch[lane][channel] }
+    }
+
+    for lane in 0..batch_size {
+      (red, green, blue) = (linear[0][lane], linear[1][lane], linear[2][lane])
+      (low, high) = (lesser(red, lesser(green, blue)), greater(red, greater(green, blue)))
+      is_beyond = (low < -gamut_tolerance) | (high > 1.0 + gamut_tolerance)
+      flags |= if is_beyond { u16(1) << lane } else { 0 }
+
+      // Adding white brings the lowest channel up to 0, and the gain takes that luminance out
+      // again.
+      gray = red.mul_add(0.2126, green.mul_add(0.7152, blue * 0.0722))
+      white = greater(-low, 0.0)
+      kept = gray / (gray + white)
+      gain = lesser(if low < 0.0 { kept } else { 1.0 }, 1.0 / (high + white))
+      for channel in 0..3 {
+        linear[channel][lane] = (linear[channel][lane] + white) * gain
+      }
+    }
+
+    for channel in 0..3 {
+      var row = [u8(0); batch_size]
+      for lane in 0..batch_size { row[lane] = nearest_level(linear[channel][lane]) }
+      levels.chunk(channel * batch_count + number, batch_size).copy_from(row)
+    }
+
+    beyond[number] = flags
   }
 
-  // Each channel c becomes c * gain + lift.
-  gray = 0.2126 * red + 0.7152 * green + 0.0722 * blue
-  kept = if low < 0.0 { gray / (gray - low) } else { 1.0 }
-  dimming = max(1.0, gray + kept * (high - gray))
-  (gain, lift) = (kept / dimming, (1.0 - kept) * gray / dimming)
-  ScreenColor {
-    color: encode(red * gain + lift, green * gain + lift, blue * gain + lift),
-    is_beyond_screen: low < -gamut_tolerance or high > 1.0 + gamut_tolerance,
-  }
+  Swatches { count, levels, beyond }
+}
+
+// Unlike `min` and `max`, these are one vector instruction each.
+inline fn lesser(a: F32, b: F32) -> F32 {
+  if a < b { a } else { b }
+}
+
+inline fn greater(a: F32, b: F32) -> F32 {
+  if a > b { a } else { b }
 }
 
 // Returns what each band adds to one channel, given that channel's row of the matrix from XYZ to
@@ -37,64 +127,68 @@ pub fn on_screen(reflectance: Reflectance) -> ScreenColor {
 fn channel_weights(x: F64, y: F64, z: F64) -> Spectrum {
   responses = cie.bands.map(band => (x * band.x + y * band.y + z * band.z) * band.daylight)
   total = responses.sum()
-  var weights = [F32(0); band_count]
-  for band, response in responses { weights[band] = F32(response / total) }
-  weights
+  var shares = [F32(0); band_count]
+  for band, response in responses { shares[band] = F32(response / total) }
+  shares
 }
 
-const red_weights = channel_weights(3.2406, -1.5372, -0.4986)
-const green_weights = channel_weights(-0.9689, 1.8758, 0.0415)
-const blue_weights = channel_weights(0.0557, -0.2040, 1.0570)
+pub const weights: [Spectrum; 3] = [
+  channel_weights(3.2406, -1.5372, -0.4986),
+  channel_weights(-0.9689, 1.8758, 0.0415),
+  channel_weights(0.0557, -0.2040, 1.0570),
+]
 
-simd fn linear_rgb(reflectance: Reflectance) -> (F32, F32, F32) {
-  (
-    weighted_sum(reflectance.bands, red_weights),
-    weighted_sum(reflectance.bands, green_weights),
-    weighted_sum(reflectance.bands, blue_weights),
-  )
+inline fn light_of(reflectance: Reflectance) -> Light {
+  [
+    weighted_sum(reflectance.bands, weights[0]),
+    weighted_sum(reflectance.bands, weights[1]),
+    weighted_sum(reflectance.bands, weights[2]),
+    0.0,
+  ]
 }
 
 // Keeps eight running sums, one in each lane of a vector.
-inline fn weighted_sum(bands: Spectrum, weights: Spectrum) -> F32 {
+inline fn weighted_sum(bands: Spectrum, shares: Spectrum) -> F32 {
   var sums = [F32(0); 8]
   for group in 0..band_count / 8 {
     for lane in 0..8 {
-      sums[lane] += bands[8 * group + lane] * weights[8 * group + lane]
+      sums[lane] = bands[8 * group + lane].mul_add(shares[8 * group + lane], sums[lane])
     }
   }
 
   ((sums[0] + sums[4]) + (sums[2] + sums[6])) + ((sums[1] + sums[5]) + (sums[3] + sums[7]))
 }
 
-fn encode(red: F32, green: F32, blue: F32) -> Color {
-  Color { red: nearest_level(red), green: nearest_level(green), blue: nearest_level(blue) }
-}
+// Item n is sRGB's factor for numbers whose exponent, as an F32 stores it, ends in those four bits.
+// That covers 2^-15 to 2.
+const octave_factors: [F32; 16] = make_octave_factors()
 
-// sRGB's curve is looked up, since a `pow` for each channel would cost more than the whole swatch.
-// The range from 0 to 1 is cut into steps so fine that the level changes at most once in each.
-const step_count = 4096
-
-data Step { level: u8, next_level_from: F32 }
-
-const steps: List<Step> = make_steps()
-
-fn make_steps() -> List<Step> {
-  var made = List<Step>(), level: u8 = 0
-  for step in 0..=step_count {
-    if end_of_level(level) <= F64(step) / F64(step_count) { level += 1 }
-    made.push(Step { level, next_level_from: F32(end_of_level(level)) })
+fn make_octave_factors() -> [F32; 16] {
+  var factors = [F32(0); 16]
+  for exponent in -15..=0 {
+    factors[(exponent + 127) % 16] = F32(255.0 * 1.055 * (F64(exponent) / 2.4).exp2())
   }
 
-  made
+  factors
 }
 
-// Returns the linear value that's halfway from this level to the next, on sRGB's curve.
-fn end_of_level(level: u8) -> F64 {
-  encoded = (F64(level) + 0.5) / 255.0
-  if encoded <= 0.04045 { encoded / 12.92 } else { ((encoded + 0.055) / 1.055).pow(2.4) }
-}
+// sRGB's curve has a power, which has no vector instruction. So the number is split into a power of
+// two, which is looked up, and 1 + x. The polynomial is the closest of its degree to
+// (1 + x)^(1/2.4), and is within 3e-8 of it.
+inline fn nearest_level(linear: F32) -> u8 {
+  bits = linear.bits()
+  x = F32.from_bits((bits & 0x7f_ffff) | 0x3f80_0000) - 1.0
+  power = x
+    .mul_add(0.0015648877, -0.008220622)
+    .mul_add(x, 0.02099892)
+    .mul_add(x, -0.038142276)
+    .mul_add(x, 0.063424675)
+    .mul_add(x, -0.12144905)
+    .mul_add(x, 0.41666333)
+    .mul_add(x, 1.0)
 
-fn nearest_level(linear: F32) -> u8 {
-  step = steps[(linear * F32(step_count)).to_int_clamped(0, step_count)]
-  step.level + u8(Int(linear >= step.next_level_from))
+  // Each has half a level added, so that dropping its fraction rounds it.
+  curved = power.mul_add(octave_factors[Int((bits >> 23) & 15)], 0.5 - 255.0 * 0.055)
+  straight = linear.mul_add(255.0 * 12.92, 0.5)
+  u8((if linear > 0.0031308 { curved } else { straight }).to_int_clamped(0, 255))
 }

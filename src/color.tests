@@ -69,3 +69,20 @@ test "any wash's color matches the plain version" (seed: u32) {
   shown = on_screen(Wash.of(pigment, amount).over(paper))
   expect plain.is_color_of(shown.color, plain.painted(paper.bands, [[(pigment, F64(amount))]]))
 }
+
+test "many colors at once are what each is alone" (seed: u32, count: u8, start: u8, end: u8) {
+  var rng = random.new(seed)
+  surfaces = List.filled_by(count, _ => {
+    from = 380.0 + 300.0 * rng.float()
+    if rng.below(8) == 0 { window(from, from + 80.0) } else { any_ground(edit rng) }
+  })
+
+  swatches = all_on_screen(count, index => surfaces[index])
+  alone = surfaces.map(on_screen)
+  expect swatches.list() == alone
+
+  last = min(end, count)
+  first = min(start, last)
+  expect swatches.next_beyond(first, last)
+    == alone[first..last].find_where(shown => shown.is_beyond_screen).map(n => first + n)
+}

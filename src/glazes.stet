@@ -1,6 +1,6 @@
 // The glazing grid, laid out as it would be by hand. A stripe of each pigment is painted across the
 // paper and left to dry, and then a stripe of each is painted down over them.
-import ./color { ScreenColor, on_screen }
+import ./color { ScreenColor, all_on_screen, on_screen }
 import ./lettering { Style }
 import ./paint { Wash }
 import ./palette { Palette }
@@ -47,7 +47,8 @@ pub fn write<E>(palette: Palette, scale: Scale, add: fn([u8]) fails E) -> Int {
       var cells = List.filled(sizes.size, ScreenColor { ..under.on_paper, is_beyond_screen: false })
       cells[0] = under.on_paper
       dried = under.wash.over(palette.paper)
-      for glaze in lanes { cells[glaze.cell] = on_screen(glaze.wash.over(dried)) }
+      crossings = all_on_screen(lanes.size, index => lanes[index].wash.over(dried))
+      for index, glaze in lanes { cells[glaze.cell] = crossings.at(index) }
       return cells
     }
 

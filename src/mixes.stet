@@ -3,7 +3,7 @@
 //
 // These charts are nearly all of a palette's work, and differ in little but their colors. So their
 // labels are compressed once, in a template, and so are the rows of pixels that have only labels.
-import ./color { ScreenColor, on_screen }
+import ./color { Swatches, all_on_screen, on_screen }
 import ./lettering { Label, Stamp, Style, Sweep }
 import ./palette { Palette, Tube }
 import ./png { Rows, Strip, change }
@@ -153,10 +153,11 @@ fn Template.add_names(self, edit rows: Rows, layout: Layout, group: [Int]) {
 }
 
 // Returns the swatches, row by row.
-fn paint_panel(palette: Palette, base: Tube, other: Tube, scale: Scale) -> List<ScreenColor> {
-  ratios = scale.ratios()
-  scale.strengths().flat_map(strength => {
-    ratios.map(ratio => on_screen(scale.mixture(base, other, ratio, strength).over(palette.paper)))
+fn paint_panel(palette: Palette, base: Tube, other: Tube, scale: Scale) -> Swatches {
+  (ratios, strengths) = (scale.ratios(), scale.strengths())
+  all_on_screen(ratios.size * strengths.size, index => {
+    scale.mixture(base, other, ratios[index % ratios.size], strengths[index / ratios.size])
+      .over(palette.paper)
   })
 }
 
@@ -165,7 +166,7 @@ fn Template.add_swatch_row(
   edit rows: Rows,
   layout: Layout,
   strips: Strips,
-  panels: [List<ScreenColor>],
+  panels: [Swatches],
   row: Int,
 ) {
   count = @scale.ratio_count
@@ -173,26 +174,23 @@ fn Template.add_swatch_row(
   for column, panel in panels {
     rows.skip_to(layout.left(column))
     for index in row * count..(row + 1) * count {
-      above = if row == 0 { @sheet.paper } else { panel[index - count].color }
-      rows.add_run(change(above, panel[index].color), swatch_size)
+      above = if row == 0 { @sheet.paper } else { panel.at(index - count).color }
+      rows.add_run(change(above, panel.at(index).color), swatch_size)
     }
   }
 
   rows.end_row()
-  if panels.any(panel => panel.chunk(row, count).any(cell => cell.is_beyond_screen)) {
+  if panels.any(panel => panel.next_beyond(row * count, (row + 1) * count) is not none) {
     top = rows.y - 1
     for y in [dot_offset, dot_offset + dot_size] {
       rows.repeat_to(top + y)
       rows.start_row()
       for column, panel in panels {
-        for index, cell in panel.chunk(row, count) {
-          if not cell.is_beyond_screen { continue }
-          add_dot_edge(
-            edit rows,
-            layout.left(column) + index * swatch_size,
-            cell.color,
-            y == dot_offset,
-          )
+        var from = row * count
+        while panel.next_beyond(from, (row + 1) * count) is some(index) {
+          left = layout.left(column) + (index - row * count) * swatch_size
+          add_dot_edge(edit rows, left, panel.at(index).color, y == dot_offset)
+          from = index + 1
         }
       }
 

@@ -67,12 +67,12 @@ test "every pair of the forty pigments matches the plain version" {
           expected = plain.painted(colors.paper.bands, [
             [(base.pigment, amount - added), (other.pigment, added)],
           ])
-          expect plain.is_swatch_of(panel[next], expected)
+          expect plain.is_swatch_of(panel.at(next), expected)
           next += 1
         }
       }
 
-      expect next == panel.size
+      expect next == panel.count
     }
   }
 }

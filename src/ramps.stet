@@ -1,5 +1,5 @@
 // Dilution ramps: each pigment alone, from its strongest wash to its palest.
-import ./color { on_screen }
+import ./color { all_on_screen }
 import ./paint { Reflectance, Wash }
 import ./palette { Palette }
 import ./sheet { Grid, Scale, Sheet, body_top, caption, margin, percent, widest_caption }
@@ -40,7 +40,10 @@ pub fn write<E>(palette: Palette, scale: Scale, add: fn([u8]) fails E) -> Int {
     if row % 3 == 2 { return List.filled(strengths.size, sheet.bare()) }
     ground = if row % 3 == 0 { palette.paper } else { ink }
     pigment = palette.tubes[row / 3].pigment
-    strengths.map(strength => on_screen(Wash.of(pigment, scale.amount(strength)).over(ground)))
+    all_on_screen(
+      strengths.size,
+      column => Wash.of(pigment, scale.amount(strengths[column])).over(ground),
+    ).list()
   })
 
   2 * palette.tubes.size * strengths.size
