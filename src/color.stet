@@ -1,7 +1,7 @@
 // Turns a reflectance into the sRGB color that it has in daylight.
 import ./cie
 import ./paint { Reflectance }
-import ./spectrum { Spectrum, band_count }
+import ./spectrum { Spectrum, band_count, greater, lesser }
 
 pub data Color { red: u8, green: u8, blue: u8 }
 
@@ -111,15 +111,6 @@ pub simd fn Swatches.of(lights: [Light], count: Size) -> Swatches {
   }
 
   Swatches { count, levels, beyond }
-}
-
-// Unlike `min` and `max`, these are one vector instruction each.
-inline fn lesser(a: F32, b: F32) -> F32 {
-  if a < b { a } else { b }
-}
-
-inline fn greater(a: F32, b: F32) -> F32 {
-  if a > b { a } else { b }
 }
 
 // Returns what each band adds to one channel, given that channel's row of the matrix from XYZ to

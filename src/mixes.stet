@@ -3,8 +3,10 @@
 //
 // These charts are nearly all of a palette's work, and differ in little but their colors. So their
 // labels are compressed once, in a template, and so are the rows of pixels that have only labels.
-import ./color { Swatches, all_on_screen, on_screen }
+import ./color { Swatches, on_screen }
+import ./dilutions { Series }
 import ./lettering { Label, Stamp, Style, Sweep }
+import ./paint { Reflectance }
 import ./palette { Palette, Tube }
 import ./png { Rows, Strip, change }
 import ./sheet {
@@ -29,6 +31,8 @@ type Name { stamp: Stamp, width: Int }
 // What all of a palette's mixing charts have in common. `sheet` has the key and the stamps.
 pub type Template {
   scale: Scale,
+  ratios: List<F64>,
+  series: Series,
   sheet: Sheet,
   names: List<Name>,
   ratio_labels: Stamp,
@@ -53,7 +57,8 @@ pub fn Template.new(palette: Palette, scale: Scale) -> Template {
 
   ratio_labels = sheet.stamps.add_words(words, :small)
   strength_labels = scale.strengths().map(strength => sheet.stamps.add(percent(strength), :small))
-  Template { scale, sheet, names, ratio_labels, strength_labels }
+  series = dilutions.series(scale.strengths())
+  Template { scale, ratios: scale.ratios(), series, sheet, names, ratio_labels, strength_labels }
 }
 
 // How one chart's panels are arranged. `pitch` is the distance across from one to the next.
@@ -130,7 +135,7 @@ pub fn Template.write<E>(self, palette: Palette, base: Int, add: fn([u8]) fails 
     @add_names(edit rows, layout, group)
     rows.add_strip(strips.source, strips.ratios)
     panels =
-      group.map(other => paint_panel(palette, palette.tubes[base], palette.tubes[other], @scale))
+      group.map(other => @paint_panel(palette.tubes[base], palette.tubes[other], palette.paper))
     for row in 0..@scale.strength_count {
       @add_swatch_row(edit rows, layout, strips, panels, row)
       rows.flush(add)
@@ -153,12 +158,8 @@ fn Template.add_names(self, edit rows: Rows, layout: Layout, group: [Int]) {
 }
 
 // Returns the swatches, row by row.
-fn paint_panel(palette: Palette, base: Tube, other: Tube, scale: Scale) -> Swatches {
-  (ratios, strengths) = (scale.ratios(), scale.strengths())
-  all_on_screen(ratios.size * strengths.size, index => {
-    scale.mixture(base, other, ratios[index % ratios.size], strengths[index / ratios.size])
-      .over(palette.paper)
-  })
+simd fn Template.paint_panel(self, base: Tube, other: Tube, paper: Reflectance) -> Swatches {
+  dilutions.paint(@ratios.map(ratio => @scale.mixture(base, other, ratio)), @series, paper)
 }
 
 fn Template.add_swatch_row(

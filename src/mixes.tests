@@ -57,9 +57,10 @@ test "every pair of the forty pigments matches the plain version" {
   set_time_limit(120s)
   colors = palette.parse(forty)
   scale = Scale { strongest: 2.0, strength_count: 5, ratio_count: 11 }
+  template = Template(colors, scale)
   for base in colors.tubes {
     for other in colors.tubes.filter(tube => tube != base) {
-      panel = paint_panel(colors, base, other, scale)
+      panel = template.paint_panel(base, other, colors.paper)
       var next = 0
       for amount in [2.0, 1.0, 0.5, 0.25, 0.125] {
         for tenths in 0..=10 {

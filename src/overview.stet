@@ -1,6 +1,6 @@
 // The classic mixing chart, with every pair of pigments on one sheet. Each square leans toward its
 // row's pigment, so the two sides of the diagonal differ.
-import ./color { all_on_screen }
+import ./dilutions
 import ./lettering { Style }
 import ./palette { Palette }
 import ./sheet { Grid, Scale, Sheet, body_top, caption, margin, percent, widest_caption }
@@ -42,10 +42,8 @@ pub fn write<E>(palette: Palette, scale: Scale, add: fn([u8]) fails E) -> Int {
     var cells = List.filled(grid.widths.size, sheet.bare())
     strength = strengths.get(row % (strengths.size + 1)) else return cells
     first = palette.tubes[row / (strengths.size + 1)]
-    mixtures = all_on_screen(palette.tubes.size, column => {
-      scale.mixture(first, palette.tubes[column], column_share, strength).over(palette.paper)
-    })
-
+    washes = palette.tubes.map(second => scale.mixture(first, second, column_share))
+    mixtures = dilutions.paint(washes, dilutions.series([strength]), palette.paper)
     for column in 0..mixtures.count { cells[2 * column] = mixtures.at(column) }
     cells
   })

@@ -34,7 +34,7 @@ pub fn Reflectance.of(bands: Spectrum) -> Reflectance? {
 }
 
 // One layer of paint. Its curves are those of its pigments, each multiplied by its amount.
-pub type Wash { absorption: Spectrum, scattering: Spectrum }
+pub type Wash { pub readonly absorption: Spectrum, pub readonly scattering: Spectrum }
   claim is_within(@absorption, max_depth) and is_within(@scattering, max_depth)
 
 pub spec fn Wash.is_clear(self) -> Bool {
@@ -94,7 +94,7 @@ pub proof fn a_glaze_with_no_pigment_changes_nothing(pigment: Pigment, ground: R
 //   R = (s (1 - g) + g (c - k)) / (s (1 - g) + (c - k) + 2k).
 //
 // No term is negative, and the top is never more than the bottom, so R needs no clamping.
-inline fn layer_over(k: F32, s: F32, ground: F32) -> F32 {
+pub inline fn layer_over(k: F32, s: F32, ground: F32) -> F32 {
   proved require 0.0 <= k <= max_depth and 0.0 <= s <= max_depth and 0.0 <= ground <= 1.0
   claim 0.0 <= result <= 1.0
   claim if k == 0.0 and s == 0.0 { result == ground }
@@ -124,7 +124,7 @@ inline fn c_minus_k(k: F32, s: F32) -> F32 {
   claim k >= 0.1 or result >= 1e-15
   claim if k == 0.0 and s == 0.0 { result == 1.0 }
 
-  q_squared = k * (k + 2.0 * s)
+  q_squared = depth_squared(k, s)
   q = q_squared.sqrt()
   c = q_coth_q(q, q_squared)
   ((c - q) * (c + q) + 2.0 * k * s) / (c + k)
@@ -146,4 +146,67 @@ inline fn q_coth_q(q: F32, q_squared: F32) -> F32 {
     + 316234143225.0
   thin = 1.0 + z * above / below
   if thin > q { thin } else { q }
+}
+
+// The least that a wash is thinned to.
+const weakest_share: F32 = 1.0 / 16.0
+
+// A wash that's thinned to a share of its strength. `above` and `below` are the coefficients of
+// `thin_layer_over`'s fraction, with the powers of that share multiplied in.
+pub type Dilution { pub readonly share: Share, above: [F32; 4], below: [F32; 3] }
+
+pub type Share = F32 where weakest_share <= it <= 1.0
+
+pub fn Dilution.of(share: Share) -> Dilution {
+  t = F64(share)
+  Dilution {
+    share,
+    above: [
+      F32(0.9999996964177866 * t),
+      F32(0.12441207246976356 * t.powi(3)),
+      F32(0.0024041906047499294 * t.powi(5)),
+      F32(4.568861991968635e-6 * t.powi(7)),
+    ],
+    below: [
+      F32(0.45774285247647717 * t.powi(2)),
+      F32(0.02165541936178391 * t.powi(4)),
+      F32(0.00015653823966071183 * t.powi(6)),
+    ],
+  }
+}
+
+// Returns q², as in `layer_over`.
+pub inline fn depth_squared(k: F32, s: F32) -> F32 { k * (k + 2.0 * s) }
+
+// A layer is thin if its q is at most 6.
+pub inline fn Dilution.leaves_thin(self, q_squared: F32) -> Bool {
+  q_squared * (@share * @share) <= 36.0
+}
+
+// This is `layer_over` for k and s diluted, with one division in place of three and a square root.
+// Dividing that formula by c, above and below, gives
+//
+//   R = (g + (s (1 - g) - g k) T) / (1 + (s (1 - g) + k) T),  where T = tanh(q) / q.
+//
+// T is taken as the closest fraction of two cubics in q², which is within 3.1e-7 of it up to q = 6.
+// There kT is still 1.2e-5 short of 1, so rounding can't make the top negative.
+pub inline fn thin_layer_over(k: F32, s: F32, dilution: Dilution, ground: F32) -> F32 {
+  tested claim if is_thin_layer(k, s, dilution, ground) { 0.0 <= result <= 1.0 }
+  tested claim if is_thin_layer(k, s, dilution, ground) and k == 0.0 and s == 0.0 {
+    result == ground
+  }
+
+  (z, a, b) = (depth_squared(k, s), dilution.above, dilution.below)
+  above = a[3].mul_add(z, a[2]).mul_add(z, a[1]).mul_add(z, a[0])
+  below = b[2].mul_add(z, b[1]).mul_add(z, b[0]).mul_add(z, 1.0)
+  veil = s * (1.0 - ground)
+  (veil - ground * k).mul_add(above, ground * below) / (veil + k).mul_add(above, below)
+}
+
+spec fn is_thin_layer(k: F32, s: F32, dilution: Dilution, ground: F32) -> Bool {
+  0.0 <= k <= max_depth
+    and 0.0 <= s <= max_depth
+    and 0.0 <= ground <= 1.0
+    and dilution == Dilution.of(dilution.share)
+    and dilution.leaves_thin(depth_squared(k, s))
 }

@@ -1,5 +1,5 @@
 // Dilution ramps: each pigment alone, from its strongest wash to its palest.
-import ./color { all_on_screen }
+import ./dilutions
 import ./paint { Reflectance, Wash }
 import ./palette { Palette }
 import ./sheet { Grid, Scale, Sheet, body_top, caption, margin, percent, widest_caption }
@@ -36,14 +36,12 @@ pub fn write<E>(palette: Palette, scale: Scale, add: fn([u8]) fails E) -> Int {
   var heights = [height_on_paper, height_on_ink, gap].repeat(palette.tubes.size)
   heights.pop()
   grid = Grid { left, top, widths: List.filled(strengths.size, swatch_width), heights }
+  series = dilutions.series(strengths)
   sheet.write(grid, add, row => {
     if row % 3 == 2 { return List.filled(strengths.size, sheet.bare()) }
     ground = if row % 3 == 0 { palette.paper } else { ink }
-    pigment = palette.tubes[row / 3].pigment
-    all_on_screen(
-      strengths.size,
-      column => Wash.of(pigment, scale.amount(strengths[column])).over(ground),
-    ).list()
+    dilutions.paint([Wash.of(palette.tubes[row / 3].pigment, scale.strongest)], series, ground)
+      .list()
   })
 
   2 * palette.tubes.size * strengths.size

@@ -30,14 +30,9 @@ pub fn Scale.amount(self, share: F64) -> Amount {
   F32(F64(@strongest) * share)
 }
 
-// `ratio` is the second pigment's share.
-pub fn Scale.mixture(self, first: Tube, second: Tube, ratio: F64, strength: F64) -> Wash {
-  Wash.mixed(
-    first.pigment,
-    @amount(strength * (1.0 - ratio)),
-    second.pigment,
-    @amount(strength * ratio),
-  )
+// Returns the mixture at full strength. `ratio` is the second pigment's share.
+pub inline fn Scale.mixture(self, first: Tube, second: Tube, ratio: F64) -> Wash {
+  Wash.mixed(first.pigment, @amount(1.0 - ratio), second.pigment, @amount(ratio))
 }
 
 pub fn percent(share: F64) -> Text {

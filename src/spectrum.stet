@@ -13,3 +13,12 @@ pub fn wavelength(band: Int) -> F64 {
 }
 
 expect wavelength(0) == 380.0 and wavelength(band_count - 1) == 770.0
+
+// Unlike `min` and `max`, these are one vector instruction each.
+pub inline fn lesser(a: F32, b: F32) -> F32 {
+  if a < b { a } else { b }
+}
+
+pub inline fn greater(a: F32, b: F32) -> F32 {
+  if a > b { a } else { b }
+}
