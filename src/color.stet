@@ -15,7 +15,8 @@ pub type Light = [F32; 4]
 pub const batch_size = 16
 
 // Many colors, kept compactly. `levels` has all of the reds, then the greens and then the blues,
-// each padded to a whole batch. `beyond` has a bit for each color that's beyond the screen.
+// each padded to a whole batch, and a block to spare. `beyond` has a bit for each color that's
+// beyond the screen.
 pub type Swatches { pub readonly count: Size, pub readonly levels: List<u8>, beyond: List<u16> }
 
 pub inline fn Swatches.channel_size(self) -> Int { @beyond.size * batch_size }
@@ -32,6 +33,24 @@ pub inline fn Swatches.at(self, index: Int) -> ScreenColor {
     },
     is_beyond_screen: (@beyond[index / batch_size] >> (index % batch_size)) & 1 == 1,
   }
+}
+
+// The reds, greens and blues of a vector's worth of colors.
+pub const block_size = 64
+pub type Block = [[u8; block_size]; 3]
+
+pub inline fn Color.block(self) -> Block {
+  [[@red; block_size], [@green; block_size], [@blue; block_size]]
+}
+
+// Returns the colors from this index on. Any lanes after the last color mean nothing.
+pub inline fn Swatches.block_at(self, index: Size) -> Block {
+  var block = [[u8(0); block_size]; 3]
+  for channel in 0..3 {
+    block[channel].copy_from(@levels[channel * @channel_size() + index..][..block_size])
+  }
+
+  block
 }
 
 // Returns the index of the first color in this range that's beyond the screen.
@@ -75,7 +94,7 @@ pub simd fn Swatches.of(lights: [Light], count: Size) -> Swatches {
   require lights.size >= count.round_up(batch_size)
 
   batch_count = count.ceil_div(batch_size)
-  var levels = List.filled(3 * batch_size * batch_count, u8(0))
+  var levels = List.filled(3 * batch_size * batch_count + block_size, u8(0))
   var beyond = List.filled(batch_count, u16(0))
   for number in 0..batch_count {
     batch = lights.chunk(number, batch_size)

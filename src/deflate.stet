@@ -1,7 +1,7 @@
 // Compresses pixels into a zlib stream (RFC 1950 and 1951). It never looks for matches, and is told
 // of them instead, so its work grows with the number of runs and not with the number of pixels.
 import hint
-import ./color { Color }
+import ./color { Block, Color, block_size }
 import ./huffman {
   BitCount, Bits, Code, byte_codes, distance_code, farthest_match, length_codes, longest_match,
   repeat_codes,
@@ -135,6 +135,92 @@ pub inline fn Stream.add_run_again(
   @put(repeat_codes[length - copied])
   @tally.add(Tally.of_run(color, length))
 }
+
+// The length of each run in a block. It's fixed, so that all of their codes end alike.
+pub const block_run = 26
+const block_repeat: Code = repeat_codes[block_run - 1]
+const ending = u64(block_repeat.bits >> (block_repeat.size - 7))
+
+expect 7 <= block_repeat.size <= 13
+
+// Three sums in one number, so that one addition does them all: the bits written, the bytes, and
+// each byte times its place in its pixel. A block's sums of these sums fit their fields too.
+type Sums = Int where 0 <= it < 1 << 51
+const bytes_field = 20
+const lean_field = 41
+
+// What each byte of a run's pixel adds, by channel. Red's codes start with `ending`, and blue's go
+// on to repeat the pixel.
+data RunCodes { bits: [[ShortBits; 256]; 3], sizes: [[ShortSize; 256]; 2], sums: [[Sums; 256]; 3] }
+type ShortBits = u32 where it < 1 << 25
+type ShortSize = u8 where it <= 19
+
+const run_codes: RunCodes = make_run_codes()
+
+fn make_run_codes() -> RunCodes {
+  var made = RunCodes { bits: [[0; 256]; 3], sizes: [[0; 256]; 2], sums: [[0; 256]; 3] }
+  for byte, code in byte_codes {
+    codes = [Code { bits: Int(ending), size: 7 }.then(code), code, code.then(block_repeat)]
+    for channel in 0..3 {
+      made.bits[channel][byte] = u32(codes[channel].bits)
+      if channel < 2 { made.sizes[channel][byte] = u8(codes[channel].size) }
+      size = if channel == 0 { code.size } else { codes[channel].size }
+      made.sums[channel][byte] = size + (byte << bytes_field) + ((channel * byte) << lean_field)
+    }
+  }
+
+  made
+}
+
+// Returns a run's code, after the seven bits that end the run before it, and what it adds to the
+// sums.
+inline fn run_code(block: Block, index: Int) -> (u64, Int) {
+  (red, green, blue) = (block[0][index], block[1][index], block[2][index])
+  rest =
+    u64(run_codes.bits[1][green]) | (u64(run_codes.bits[2][blue]) << Int(run_codes.sizes[1][green]))
+  (
+    u64(run_codes.bits[0][red]) | (rest << Int(run_codes.sizes[0][red])),
+    run_codes.sums[0][red] + run_codes.sums[1][green] + run_codes.sums[2][blue],
+  )
+}
+
+// Adds a run for each of a block's first `count` pixels, from first to last or from last to first.
+pub inline fn Stream.add_runs(edit self, block: Block, count: Int, is_reversed: Bool) {
+  require 1 <= count <= block_size
+
+  @make_room(520)
+  edit out = @bytes[@cursor.size..][..520]
+  (first_word, first_sums) = run_code(block, if is_reversed { count - 1 } else { 0 })
+  out.store_le64(0, @cursor.pending | ((first_word >> 7) << @cursor.pending_size))
+
+  // Each later word has the bits that share its first byte, so it doesn't wait for the last one.
+  var sums = @cursor.pending_size + first_sums
+  var sum_of_sums = sums
+  for step in 1..count {
+    (word, more) = run_code(block, if is_reversed { count - 1 - step } else { step })
+    out.store_le64((sums & 4095) >> 3, word >> (~sums & 7))
+    sums += more
+    sum_of_sums += sums
+  }
+
+  @cursor = Cursor {
+    size: @cursor.size + ((sums & 4095) >> 3),
+    pending: ending >> (~sums & 7),
+    pending_size: sums & 7,
+  }
+
+  // `places` is the sum of each run's bytes times the number of runs before it.
+  total = bytes_in(sums)
+  places = count * total - bytes_in(sum_of_sums)
+  @tally.add(Tally {
+    count: 3 * block_run * count,
+    sum: block_run * total,
+    moment: block_run * ((sums >> lean_field) + 3 * block_run * places)
+      + 3 * block_run * (block_run - 1) / 2 * total,
+  })
+}
+
+inline fn bytes_in(sums: Int) -> Int { (sums & ((1 << lean_field) - 1)) >> bytes_field }
 
 // Part of a stream that's compressed once, to be added to others any number of times.
 pub type Piece { start: Size, bit_count: Size, tally: Tally }

@@ -3,17 +3,18 @@
 //
 // These charts are nearly all of a palette's work, and differ in little but their colors. So their
 // labels are compressed once, in a template, and so are the rows of pixels that have only labels.
-import ./color { Swatches, on_screen }
+import ./color { Swatches, block_size, on_screen }
+import ./deflate
 import ./dilutions { Series }
 import ./lettering { Label, Stamp, Style, Sweep }
 import ./paint { Reflectance }
 import ./palette { Palette, Tube }
-import ./png { Rows, Strip, change }
+import ./png { Rows, Strip }
 import ./sheet {
   Scale, Sheet, add_dot_edge, body_top, caption, dot_offset, dot_size, key_top, margin, percent,
 }
 
-const swatch_size = 26
+const swatch_size = deflate.block_run
 
 // Room in a panel for its labels: beside the swatches, and above them.
 const indent = 28
@@ -171,16 +172,7 @@ fn Template.add_swatch_row(
   row: Int,
 ) {
   count = @scale.ratio_count
-  rows.start_row()
-  for column, panel in panels {
-    rows.skip_to(layout.left(column))
-    for index in row * count..(row + 1) * count {
-      above = if row == 0 { @sheet.paper } else { panel.at(index - count).color }
-      rows.add_run(change(above, panel.at(index).color), swatch_size)
-    }
-  }
-
-  rows.end_row()
+  @add_top_edges(edit rows, layout, panels, row)
   if panels.any(panel => panel.next_beyond(row * count, (row + 1) * count) is not none) {
     top = rows.y - 1
     for y in [dot_offset, dot_offset + dot_size] {
@@ -202,4 +194,25 @@ fn Template.add_swatch_row(
   }
 
   rows.add_strip(strips.source, strips.strengths[row])
+}
+
+simd fn Template.add_top_edges(
+  self,
+  edit rows: Rows,
+  layout: Layout,
+  panels: [Swatches],
+  row: Int,
+) {
+  count = @scale.ratio_count
+  rows.start_row()
+  for column, panel in panels {
+    rows.skip_to(layout.left(column))
+    for done in 0..count by block_size {
+      start = row * count + done
+      above = if row == 0 { @sheet.paper.block() } else { panel.block_at(start - count) }
+      rows.add_runs(above, panel.block_at(start), min(count - done, block_size), false)
+    }
+  }
+
+  rows.end_row()
 }

@@ -1,8 +1,8 @@
 // Writes PNG files, a row at a time. Each row is given as its changes from the row above, so a flat
 // shape costs nothing but its top and bottom edges, and a picture is never in memory as pixels.
 import crc
-import ./color { Color }
-import ./deflate { Piece, Stream }
+import ./color { Block, Color, block_size }
+import ./deflate { Piece, Stream, block_run }
 
 // A width or a height. The limit is the format's.
 pub type Side = Int where 1 <= it < 1 << 31
@@ -46,6 +46,17 @@ pub inline fn Rows.skip_to(edit self, x: Int) {
 pub inline fn Rows.add_run(edit self, difference: Color, length: Int) {
   @stream.add_run(difference, length)
   @x += length
+}
+
+// Adds a run for each of the first `count` pixels of `below`, which are under those of `above`.
+pub inline fn Rows.add_runs(edit self, above: Block, below: Block, count: Int, is_reversed: Bool) {
+  var changes = below
+  for channel in 0..3 {
+    for lane in 0..block_size { changes[channel][lane] -%= above[channel][lane] }
+  }
+
+  @stream.add_runs(changes, count, is_reversed)
+  @x += count * block_run
 }
 
 pub inline fn Rows.add_piece(edit self, source: Stream, piece: Piece, length: Int) {

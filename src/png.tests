@@ -82,3 +82,37 @@ test "strips of any size read back, in any order" (colors: List<(Color, u8)>, or
   rows.finish(bytes => file.extend(bytes))
   expect view(file) == pixels
 }
+
+test "a block of runs reads back in either direction, after any number of bits" (
+  first: Color,
+  others: List<Color>,
+  skipped: u8,
+  is_reversed: Bool,
+) {
+  expect_block([first].list() + others.first_items(block_size - 1).list(), skipped, is_reversed)
+}
+
+test "a full block reads back, with the longest codes or the largest checksum" {
+  level = each(u8(0), 128, 255)
+  color = Color { red: level, green: level, blue: level }
+  expect_block(List.filled(block_size, color), each(0..8), each(false, true))
+}
+
+fn expect_block(colors: [Color], skipped: Int, is_reversed: Bool) {
+  var block = no_change.block(), file = List<u8>()
+  for lane, color in colors {
+    (block[0][lane], block[1][lane], block[2][lane]) = (color.red, color.green, color.blue)
+  }
+
+  in_order = if is_reversed { colors.reversed() } else { colors.list() }
+  row = List.filled(skipped, no_change)
+    + in_order.flat_map(color => List.filled(block_run, color))
+    + [no_change]
+  var rows = start(row.size, 1, bytes => file.extend(bytes))
+  rows.start_row()
+  rows.skip_to(skipped)
+  rows.add_runs(no_change.block(), block, colors.size, is_reversed)
+  rows.end_row()
+  rows.finish(bytes => file.extend(bytes))
+  expect view(file) == [row]
+}
