@@ -10,6 +10,7 @@ import ./charts { Chart, Kind }
 import ./mixes { Template }
 import ./paint { Amount }
 import ./palette { Palette }
+import ./shelf { Panels, Shelf }
 import ./sheet { RatioCount, Scale, StrengthCount }
 
 // Paints charts of how a palette's watercolors will look, as PNG files in a folder.
@@ -65,14 +66,16 @@ fn save_charts(wanted: [Chart], colors: Palette, options: Options) -> List<Int> 
   // Charts can be painted again, so they aren't worth waiting for the disk.
   io.make_folders(folder, durable: false)
   template = Template(colors, scale)
-  cores.map(wanted, chart => {
-    var count = 0
-    io.save_with("{folder}/{chart.file_name(colors)}", durable: false, add => {
-      count = chart.write(colors, scale, template, add)
-    })
+  with Shelf = Panels() {
+    cores.map(wanted, chart => {
+      var count = 0
+      io.save_with("{folder}/{chart.file_name(colors)}", durable: false, add => {
+        count = chart.write(colors, scale, template, add)
+      })
 
-    count
-  })
+      count
+    })
+  }
 }
 
 fn run(options: Options) {

@@ -3,13 +3,14 @@
 //
 // These charts are nearly all of a palette's work, and differ in little but their colors. So their
 // labels are compressed once, in a template, and so are the rows of pixels that have only labels.
-import ./color { Swatches, block_size, on_screen }
+import ./color { Color, Swatches, block_size, on_screen }
 import ./deflate
 import ./dilutions { Series }
 import ./lettering { Label, Stamp, Style, Sweep }
 import ./paint { Reflectance }
 import ./palette { Palette, Tube }
 import ./png { Rows, Strip }
+import ./shelf { Shelf }
 import ./sheet {
   Scale, Sheet, add_dot_edge, body_top, caption, dot_offset, dot_size, key_top, margin, percent,
 }
@@ -135,8 +136,7 @@ pub fn Template.write<E>(self, palette: Palette, base: Int, add: fn([u8]) fails 
     bottom = rows.y + @panel_height()
     @add_names(edit rows, layout, group)
     rows.add_strip(strips.source, strips.ratios)
-    panels =
-      group.map(other => @paint_panel(palette.tubes[base], palette.tubes[other], palette.paper))
+    panels = group.map(other => @panel(palette, base, other))
     for row in 0..@scale.strength_count {
       @add_swatch_row(edit rows, layout, strips, panels, row)
       rows.flush(add)
@@ -144,6 +144,9 @@ pub fn Template.write<E>(self, palette: Palette, base: Int, add: fn([u8]) fails 
 
     rows.add_flat_row(@sheet.paper)
     rows.repeat_to(bottom)
+    for column, panel in take panels {
+      if not panel.is_mirrored { Shelf.leave(base, group[column], take panel.swatches) }
+    }
   }
 
   rows.finish(add)
@@ -158,6 +161,19 @@ fn Template.add_names(self, edit rows: Rows, layout: Layout, group: [Int]) {
   sweep.add_rows_to(rows.y + name_height, @sheet.stamps, edit rows)
 }
 
+// A pair's swatches always run from the earlier pigment to the later one, so the later one's chart
+// shows them mirrored.
+type Panel { swatches: Swatches, is_mirrored: Bool }
+
+fn Template.panel(self, palette: Palette, base: Int, other: Int) -> Panel {
+  (first, second) = (min(base, other), max(base, other))
+  shelved = if base == second { Shelf.collect(first, second) } else { none }
+  Panel {
+    swatches: shelved else @paint_panel(palette.tubes[first], palette.tubes[second], palette.paper),
+    is_mirrored: base == second,
+  }
+}
+
 // Returns the swatches, row by row.
 simd fn Template.paint_panel(self, base: Tube, other: Tube, paper: Reflectance) -> Swatches {
   dilutions.paint(@ratios.map(ratio => @scale.mixture(base, other, ratio)), @series, paper)
@@ -168,51 +184,57 @@ fn Template.add_swatch_row(
   edit rows: Rows,
   layout: Layout,
   strips: Strips,
-  panels: [Swatches],
+  panels: [Panel],
   row: Int,
 ) {
-  count = @scale.ratio_count
+  top = rows.y
   @add_top_edges(edit rows, layout, panels, row)
-  if panels.any(panel => panel.next_beyond(row * count, (row + 1) * count) is not none) {
-    top = rows.y - 1
+  dots = @dots(layout, panels, row)
+  if dots.is_empty() {
+    rows.add_strip(strips.source, strips.no_dots)
+  } else {
     for y in [dot_offset, dot_offset + dot_size] {
       rows.repeat_to(top + y)
       rows.start_row()
-      for column, panel in panels {
-        var from = row * count
-        while panel.next_beyond(from, (row + 1) * count) is some(index) {
-          left = layout.left(column) + (index - row * count) * swatch_size
-          add_dot_edge(edit rows, left, panel.at(index).color, y == dot_offset)
-          from = index + 1
-        }
-      }
-
+      for (left, color) in dots { add_dot_edge(edit rows, left, color, y == dot_offset) }
       rows.end_row()
     }
-  } else {
-    rows.add_strip(strips.source, strips.no_dots)
   }
 
   rows.add_strip(strips.source, strips.strengths[row])
 }
 
-simd fn Template.add_top_edges(
-  self,
-  edit rows: Rows,
-  layout: Layout,
-  panels: [Swatches],
-  row: Int,
-) {
+simd fn Template.add_top_edges(self, edit rows: Rows, layout: Layout, panels: [Panel], row: Int) {
   count = @scale.ratio_count
   rows.start_row()
   for column, panel in panels {
     rows.skip_to(layout.left(column))
     for done in 0..count by block_size {
-      start = row * count + done
-      above = if row == 0 { @sheet.paper.block() } else { panel.block_at(start - count) }
-      rows.add_runs(above, panel.block_at(start), min(count - done, block_size), false)
+      size = min(count - done, block_size)
+      start = row * count + if panel.is_mirrored { count - done - size } else { done }
+      above = if row == 0 { @sheet.paper.block() } else { panel.swatches.block_at(start - count) }
+      rows.add_runs(above, panel.swatches.block_at(start), size, panel.is_mirrored)
     }
   }
 
   rows.end_row()
+}
+
+// Returns the left edge and the color of each swatch in this row that needs a dot.
+fn Template.dots(self, layout: Layout, panels: [Panel], row: Int) -> List<(Int, Color)> {
+  (start, end) = (row * @scale.ratio_count, (row + 1) * @scale.ratio_count)
+  var dots = List<(Int, Color)>()
+  for column, panel in panels {
+    var from = start
+    earlier = dots.size
+    while panel.swatches.next_beyond(from, end) is some(index) {
+      place = if panel.is_mirrored { end - 1 - index } else { index - start }
+      dots.push((layout.left(column) + place * swatch_size, panel.swatches.at(index).color))
+      from = index + 1
+    }
+
+    if panel.is_mirrored { dots[earlier..].reverse() }
+  }
+
+  dots
 }

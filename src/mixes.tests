@@ -1,7 +1,9 @@
+import cores
 import ./canvas
 import ./layouts
 import ./palette
 import ./plain
+import ./shelf { Panels }
 import ./reading {
   column_label, file_of, forty, is_legible, pigment_labeled, read_back, row_label, share_labeled,
   small_palette,
@@ -17,8 +19,14 @@ fn heading(sheet: canvas.Sheet, swatch: layouts.Area) -> Text {
   found?.text else panic("the panel has no heading")
 }
 
+with Shelf = Panels()
+
+fn chart_file(colors: Palette, template: Template, base: Int) -> List<u8> {
+  file_of(add => template.write(colors, base, add))
+}
+
 fn read_chart(colors: Palette, base: Int, scale: Scale) -> canvas.Sheet {
-  file = file_of(add => Template(colors, scale).write(colors, base, add))
+  file = chart_file(colors, Template(colors, scale), base)
   read_back(file, layouts.of_mixes(colors, colors.tubes[base], scale), colors)
 }
 
@@ -76,4 +84,27 @@ test "every pair of the forty pigments matches the plain version" {
       expect next == panel.count
     }
   }
+}
+
+test "a chart is the same whether it finds its panels on the shelf or paints them" {
+  colors = small_palette()
+  template = Template(colors, Scale { strongest: 1.5, strength_count: 3, ratio_count: 5 })
+  alone =
+    List.filled_by(5, base => with Shelf = Panels(room: 0) { chart_file(colors, template, base) })
+
+  // The smaller shelf fills up. In reverse, every panel is left too late to be found.
+  order = each([0, 1, 2, 3, 4], [4, 3, 2, 1, 0], [2, 0, 4, 1, 3])
+  with Shelf = Panels(room: each(300, 1_000_000)) {
+    for base in order { expect chart_file(colors, template, base) == alone[base] }
+  }
+}
+
+test "charts that are painted at the same time share the shelf" {
+  colors = small_palette()
+  template = Template(colors, Scale { strongest: 1.5, strength_count: 2, ratio_count: 3 })
+  alone =
+    List.filled_by(5, base => with Shelf = Panels(room: 0) { chart_file(colors, template, base) })
+  simulate(only: [], () => with Shelf = Panels() {
+    expect cores.map([0, 1, 2, 3, 4], base => chart_file(colors, template, base)) == alone
+  })
 }
