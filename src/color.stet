@@ -53,6 +53,11 @@ pub inline fn Swatches.block_at(self, index: Size) -> Block {
   block
 }
 
+// Starts to fetch a color that will soon be needed, if there's one at this index.
+pub inline fn Swatches.prefetch(self, index: Size) {
+  for channel in 0..3 { @levels.prefetch(channel * @channel_size() + index) }
+}
+
 // Returns the index of the first color in this range that's beyond the screen.
 pub inline fn Swatches.next_beyond(self, start: Size, end: Size) -> Int? {
   var index = start

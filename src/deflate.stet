@@ -4,8 +4,11 @@ import hint
 import ./color { Block, Color, block_size }
 import ./huffman {
   BitCount, Bits, Code, byte_codes, distance_code, farthest_match, length_codes, longest_match,
-  repeat_codes,
+  near_codes, repeat_codes,
 }
+
+// A number of pixels in a row. The limit is PNG's.
+pub type Length = Int where 1 <= it < 1 << 31
 
 const adler_modulus = 65_521
 
@@ -27,7 +30,7 @@ inline fn Tally.reduced(self) -> Tally {
   }
 }
 
-inline fn Tally.of_run(color: Color, length: Int) -> Tally {
+inline fn Tally.of_run(color: Color, length: Length) -> Tally {
   total = Int(color.red) + Int(color.green) + Int(color.blue)
   lean = Int(color.green) + 2 * Int(color.blue)
   Tally {
@@ -69,9 +72,9 @@ pub fn Stream.new() -> Stream { Stream {} }
 
 pub fn Stream.size(self) -> Size { @cursor.size }
 
-// Makes room for this many more bytes, and a few codes after them.
+// Makes room for this many more bytes, and two vectors after them.
 inline fn Stream.make_room(edit self, size: Int) {
-  needed = @cursor.size + size + 32
+  needed = @cursor.size + size + 128
   if needed > @bytes.size { @grow(needed) }
 }
 
@@ -88,33 +91,36 @@ pub fn Stream.start(edit self) {
   for code in huffman.block_header { @put(code) }
 }
 
-// Adds the byte that starts a row. The tally is cut down here, and a row can't make it overflow.
+// Adds the byte that starts a row. The tally is kept small here, since no row can make it overflow.
 pub inline fn Stream.add_byte(edit self, byte: u8) {
   @make_room(0)
-  @put(byte_codes[byte])
+  @put(byte_codes[byte].wide())
   @tally.add(Tally { count: 1, sum: byte })
-  @tally = @tally.reduced()
+  if (@tally.count | @tally.sum) >= 1 << 24 { @tally = @tally.reduced() }
 }
 
 const longest_repeat = longest_match / 3
 const farthest_pixel = farthest_match / 3
 
 // Adds one pixel, and then matches that repeat it.
-pub inline fn Stream.add_run(edit self, color: Color, length: Int) {
-  require length >= 1
-
-  (longest_count, rest) = ((length - 1) / longest_repeat, (length - 1) % longest_repeat)
-  @make_room(longest_count / 4)
-  pixel = byte_codes[color.red].then(byte_codes[color.green]).then(byte_codes[color.blue])
-  @put(pixel.then(repeat_codes[rest]))
+pub inline fn Stream.add_run(edit self, color: Color, length: Length) {
+  @make_room(length / longest_repeat / 4)
+  (red, green, blue) = (byte_codes[color.red], byte_codes[color.green], byte_codes[color.blue])
+  rest = repeat_codes[(length - 1) % longest_repeat]
+  bits = (((((Int(rest.bits) << Int(blue.size)) | blue.bits) << Int(green.size)) | green.bits)
+      << Int(red.size))
+    | red.bits
+  var cursor = @cursor
+  cursor.put(edit @bytes, bits, Int(red.size) + green.size + blue.size + rest.size)
 
   // The longest repeat is written as two zero bits.
-  var zeros = 2 * longest_count
+  var zeros = 2 * ((length - 1) / longest_repeat)
   while zeros > 0 {
-    @cursor.put(edit @bytes, 0, min(zeros, 56))
+    cursor.put(edit @bytes, 0, min(zeros, 56))
     zeros -= 56
   }
 
+  @cursor = cursor
   @tally.add(Tally.of_run(color, length))
 }
 
@@ -122,23 +128,26 @@ pub inline fn Stream.add_run(edit self, color: Color, length: Int) {
 pub inline fn Stream.add_run_again(
   edit self,
   color: Color,
-  length: Int,
-  distance: Int,
-  earlier_length: Int,
+  length: Length,
+  distance: Length,
+  earlier_length: Length,
 ) {
-  require length >= 1, 1 <= earlier_length <= distance
-
-  if length > longest_repeat or distance > farthest_pixel { return @add_run(color, length) }
+  if length > longest_repeat or distance > near_codes.size { return @add_run(color, length) }
   @make_room(0)
   copied = min(length, earlier_length)
-  @put(length_codes[copied].then(distance_code(3 * distance)))
-  @put(repeat_codes[length - copied])
+  (start, back) = (length_codes[copied], near_codes[distance - 1])
+  @cursor.put(
+    edit @bytes,
+    Int(start.bits) | (Int(back.bits) << Int(start.size)),
+    start.size + back.size,
+  )
+  @put(repeat_codes[length - copied].wide())
   @tally.add(Tally.of_run(color, length))
 }
 
 // The length of each run in a block. It's fixed, so that all of their codes end alike.
 pub const block_run = 26
-const block_repeat: Code = repeat_codes[block_run - 1]
+const block_repeat: Code = repeat_codes[block_run - 1].wide()
 const ending = u64(block_repeat.bits >> (block_repeat.size - 7))
 
 expect 7 <= block_repeat.size <= 13
@@ -159,7 +168,8 @@ const run_codes: RunCodes = make_run_codes()
 
 fn make_run_codes() -> RunCodes {
   var made = RunCodes { bits: [[0; 256]; 3], sizes: [[0; 256]; 2], sums: [[0; 256]; 3] }
-  for byte, code in byte_codes {
+  for byte, narrow in byte_codes {
+    code = narrow.wide()
     codes = [Code { bits: Int(ending), size: 7 }.then(code), code, code.then(block_repeat)]
     for channel in 0..3 {
       made.bits[channel][byte] = u32(codes[channel].bits)
@@ -227,6 +237,7 @@ pub type Piece { start: Size, bit_count: Size, tally: Tally }
 
 // Returns all that was added since the last cut. The stream is then only good for its pieces.
 pub inline fn Stream.cut(edit self) -> Piece {
+  @make_room(0)  // A piece is read in whole vectors.
   piece = Piece {
     start: @uncut,
     bit_count: 8 * (@cursor.size - @uncut) + @cursor.pending_size,
@@ -238,16 +249,32 @@ pub inline fn Stream.cut(edit self) -> Piece {
   piece
 }
 
-pub inline fn Stream.add_piece(edit self, source: Stream, piece: Piece) {
+pub simd fn Stream.add_piece(edit self, source: Stream, piece: Piece) {
   @make_room(piece.bit_count / 8)
-  var cursor = @cursor, at = piece.start, left: Size = piece.bit_count
-  while left > 56 {
-    cursor.put(edit @bytes, Int(source.bytes.load_le64(at) & ((1 << 56) - 1)), 56)
-    (at, left) = (at + 7, left - 56)
+  (shift, end) = (@cursor.pending_size, @cursor.pending_size + piece.bit_count)
+  edit out = @bytes[@cursor.size..]
+  input = source.bytes[piece.start..]
+
+  // The bits move up by less than a byte, so a word gets its lowest from the byte before it.
+  out.store_le64(0, @cursor.pending | (input.load_le64(0) <<% shift))
+  for at in 8..end / 8 + 1 by 64 {
+    window = input[at - 1..][..65]
+    var words = [u64(0); 8]
+    for lane in 0..8 {
+      words[lane] =
+        (window.load_le64(8 * lane + 1) <<% shift) | (window.load_le64(8 * lane) >> (8 - shift))
+    }
+
+    edit part = out[at..][..64]
+    for lane in 0..8 { part.store_le64(8 * lane, words[lane]) }
   }
 
-  cursor.put(edit @bytes, Int(source.bytes.load_le64(at) & ((1 << left) - 1)), left)
-  @cursor = cursor
+  @cursor = Cursor {
+    size: @cursor.size + end / 8,
+    pending: u64(out[end / 8]) & ((1 << (end % 8)) - 1),
+    pending_size: end % 8,
+  }
+
   @tally.add(piece.tally)
 }
 
@@ -257,7 +284,7 @@ pub fn Stream.add_piece_again(edit self, source: Stream, piece: Piece, length: I
   @make_room(length / 16)
   code = distance_code(3 * distance)
   for done in 0..length by longest_repeat {
-    @put(length_codes[min(length - done, longest_repeat)].then(code))
+    @put(length_codes[min(length - done, longest_repeat)].wide().then(code))
   }
 
   @tally.add(piece.tally)

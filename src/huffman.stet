@@ -22,26 +22,27 @@ const distance_symbol_count = 30
 // A byte is nearly always a difference from the pixel above, and a wash gets a little lighter from
 // one row of swatches to the next. No weight is so small that its byte takes over 12 bits.
 table symbol_weight(symbol: Int) -> Int {
-  0         => 220
-  1..=4     => 110
-  5..=7     => 55
-  8..=11    => 28
-  12..=17   => 10
-  18..=30   => 3
-  31..=256  => 1
-  257       => 55  // This repeats one pixel,
-  260       => 55  // and this two.
-  258..=276 => 6
-  277       => 240  // This is the rest of a swatch on a mixing chart.
-  278..=284 => 8
-  else      => 2000  // The longest match outweighs all of the others together.
+  0                => 500
+  1..=4            => 75
+  5..=7            => 50
+  8..=11           => 30
+  12..=17          => 11
+  18..=26          => 5
+  27..=256         => 1
+  257              => 110  // This repeats one pixel,
+  260              => 110  // and this two.
+  277              => 290  // This is the rest of a swatch on a mixing chart.
+  263 or 265..=284 => 17
+  258..=264        => 1
+  else             => 2400  // The longest match outweighs all of the others together.
 }
 
 table distance_weight(symbol: Int) -> Int {
-  2       => 1000  // This is the pixel to the left.
-  4..=13  => 20
-  20..=23 => 20
-  else    => 1
+  2            => 1000  // This is the pixel to the left.
+  6 or 8 or 10 => 80    // These are within a label,
+  4..=13       => 20
+  20..=23      => 60  // and these from one panel to the next.
+  else         => 2
 }
 
 const symbol_codes: List<Code> = codes_for(List.filled_by(symbol_count, symbol_weight))
@@ -90,12 +91,25 @@ fn highest_first(number: Int, size: Int) -> Code {
   plain(bits, size)
 }
 
-pub const byte_codes: List<Code> = copy symbol_codes[..256]
+// The tables have narrower types than `Code`, so that joining their codes needs no checks.
+pub data ByteCode { bits: u16, size: u8 } where bits < 1 << 12 and size <= 12
+pub data MatchCode { bits: u32, size: u8 } where bits < 1 << 20 and size <= 20
+
+fn Code.for_match(self) -> MatchCode { MatchCode { bits: u32(@bits), size: u8(@size) } }
+
+pub inline fn ByteCode.wide(self) -> Code { Code { bits: @bits, size: @size } }
+pub inline fn MatchCode.wide(self) -> Code { Code { bits: @bits, size: @size } }
+
+pub const byte_codes: List<ByteCode> =
+  symbol_codes[..256].map(code => ByteCode { bits: u16(code.bits), size: u8(code.size) })
+
 pub const end_of_block: Code = symbol_codes[end_symbol]
 
 // Item n is for a match of n pixels. With no pixels, nothing is written.
-pub const length_codes: List<Code> =
-  List.filled_by(longest_match / 3 + 1, n => if n == 0 { plain(0, 0) } else { length_code(3 * n) })
+pub const length_codes: List<MatchCode> = List.filled_by(
+  longest_match / 3 + 1,
+  n => (if n == 0 { plain(0, 0) } else { length_code(3 * n) }).for_match(),
+)
 
 fn length_code(length: Int) -> Code {
   require 3 <= length <= longest_match
@@ -108,7 +122,7 @@ fn length_code(length: Int) -> Code {
   )
 }
 
-pub inline fn distance_code(distance: Int) -> Code {
+pub fn distance_code(distance: Int) -> Code {
   require 1 <= distance <= farthest_match
 
   excess = distance - 1
@@ -118,9 +132,16 @@ pub inline fn distance_code(distance: Int) -> Code {
   )
 }
 
+// Item n - 1 is for a distance of n pixels.
+pub const near_codes: List<MatchCode> =
+  List.filled_by(128, index => distance_code(3 * (index + 1)).for_match())
+
 // Item n repeats the last pixel n times.
-pub const repeat_codes: List<Code> =
-  length_codes.map(length => if length.size == 0 { length } else { length.then(distance_code(3)) })
+pub const repeat_codes: List<MatchCode> = length_codes.map(length => if length.size == 0 {
+  length
+} else {
+  length.wide().then(distance_code(3)).for_match()
+})
 
 // Starts a stream's only block, and tells the reader the size of each code.
 pub const block_header: List<Code> = make_block_header()
@@ -148,6 +169,5 @@ test "each code is complete, as readers insist" {
   expect codes.sum(code => 1 << (15 - code.size)) == 1 << 15
 }
 
-// A stream counts on these, to write a whole swatch at once and a long run as plain zeros.
-expect byte_codes.all(code => code.size <= 12) and repeat_codes.all(code => code.size <= 20)
-expect repeat_codes.last() == Code { bits: 0, size: 2 }
+// A stream counts on this, to write a long run as plain zeros.
+expect repeat_codes.last() == MatchCode { bits: 0, size: 2 }

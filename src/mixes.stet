@@ -213,6 +213,7 @@ simd fn Template.add_top_edges(self, edit rows: Rows, layout: Layout, panels: [P
       size = min(count - done, block_size)
       start = row * count + if panel.is_mirrored { count - done - size } else { done }
       above = if row == 0 { @sheet.paper.block() } else { panel.swatches.block_at(start - count) }
+      panel.swatches.prefetch(start + 2 * count + block_size)
       rows.add_runs(above, panel.swatches.block_at(start), size, panel.is_mirrored)
     }
   }

@@ -4,8 +4,8 @@ import crc
 import ./color { Block, Color, block_size }
 import ./deflate { Piece, Stream, block_run }
 
-// A width or a height. The limit is the format's.
-pub type Side = Int where 1 <= it < 1 << 31
+// A width or a height.
+pub type Side = deflate.Length
 
 pub const no_change = Color { red: 0, green: 0, blue: 0 }
 
@@ -43,7 +43,7 @@ pub inline fn Rows.skip_to(edit self, x: Int) {
   if x > @x { @add_run(no_change, x - @x) }
 }
 
-pub inline fn Rows.add_run(edit self, difference: Color, length: Int) {
+pub inline fn Rows.add_run(edit self, difference: Color, length: Side) {
   @stream.add_run(difference, length)
   @x += length
 }
@@ -55,7 +55,13 @@ pub inline fn Rows.add_runs(edit self, above: Block, below: Block, count: Int, i
     for lane in 0..block_size { changes[channel][lane] -%= above[channel][lane] }
   }
 
-  @stream.add_runs(changes, count, is_reversed)
+  // Each direction gets a loop of its own.
+  if is_reversed {
+    @stream.add_runs(changes, count, true)
+  } else {
+    @stream.add_runs(changes, count, false)
+  }
+
   @x += count * block_run
 }
 
