@@ -17,21 +17,24 @@ pub const batch_size = 16
 // Many colors, kept compactly. `levels` has all of the reds, then the greens and then the blues,
 // each padded to a whole batch, and a block to spare. `beyond` has a bit for each color that's
 // beyond the screen.
-pub type Swatches { pub readonly count: Size, pub readonly levels: List<u8>, beyond: List<u16> }
-
-pub inline fn Swatches.channel_size(self) -> Int { @beyond.size * batch_size }
+pub type Swatches {
+  pub readonly count: Size,
+  pub readonly levels: List<u8>,
+  channel_size: Size,
+  beyond: List<u8>,
+}
 
 pub inline fn Swatches.at(self, index: Int) -> ScreenColor {
   require 0 <= index < @count
 
-  size = @channel_size()
+  size = @channel_size
   ScreenColor {
     color: Color {
       red: @levels[index],
       green: @levels[size + index],
       blue: @levels[2 * size + index],
     },
-    is_beyond_screen: (@beyond[index / batch_size] >> (index % batch_size)) & 1 == 1,
+    is_beyond_screen: @beyond_from(index, 1) == 1,
   }
 }
 
@@ -47,7 +50,7 @@ pub inline fn Color.block(self) -> Block {
 pub inline fn Swatches.block_at(self, index: Size) -> Block {
   var block = [[u8(0); block_size]; 3]
   for channel in 0..3 {
-    block[channel].copy_from(@levels[channel * @channel_size() + index..][..block_size])
+    block[channel].copy_from(@levels[channel * @channel_size + index..][..block_size])
   }
 
   block
@@ -55,24 +58,18 @@ pub inline fn Swatches.block_at(self, index: Size) -> Block {
 
 // Starts to fetch a color that will soon be needed, if there's one at this index.
 pub inline fn Swatches.prefetch(self, index: Size) {
-  for channel in 0..3 { @levels.prefetch(channel * @channel_size() + index) }
+  for channel in 0..3 { @levels.prefetch(channel * @channel_size + index) }
 }
 
-// Returns the index of the first color in this range that's beyond the screen.
-pub inline fn Swatches.next_beyond(self, start: Size, end: Size) -> Int? {
-  var index = start
-  while index < end {
-    flags = @beyond[index / batch_size] >> (index % batch_size)
-    if flags != 0 {
-      found = index + flags.trailing_zeros()
-      return if found < end { found } else { none }
-    }
+// Returns a bit for each of `count` colors from this index on, which is set if it's beyond the
+// screen.
+pub inline fn Swatches.beyond_from(self, index: Size, count: Int) -> u64 {
+  require 0 <= count <= flags_at_once
 
-    index += batch_size - index % batch_size
-  }
-
-  none
+  (@beyond.load_le64(index >> 3) >> (index & 7)) & ((u64(1) << count) - 1)
 }
+
+pub const flags_at_once = 56
 
 pub fn Swatches.list(self) -> List<ScreenColor> { List.filled_by(@count, index => @at(index)) }
 
@@ -100,7 +97,7 @@ pub simd fn Swatches.of(lights: [Light], count: Size) -> Swatches {
 
   batch_count = count.ceil_div(batch_size)
   var levels = List.filled(3 * batch_size * batch_count + block_size, u8(0))
-  var beyond = List.filled(batch_count, u16(0))
+  var beyond = List.filled(2 * batch_count + 8, u8(0))
   for number in 0..batch_count {
     batch = lights.chunk(number, batch_size)
     var linear = [[F32(0); batch_size]; 3], flags: u16 = 0
@@ -131,10 +128,10 @@ pub simd fn Swatches.of(lights: [Light], count: Size) -> Swatches {
       levels.chunk(channel * batch_count + number, batch_size).copy_from(row)
     }
 
-    beyond[number] = flags
+    beyond.store_le16(2 * number, flags)
   }
 
-  Swatches { count, levels, beyond }
+  Swatches { count, levels, channel_size: batch_size * batch_count, beyond }
 }
 
 // Returns what each band adds to one channel, given that channel's row of the matrix from XYZ to

@@ -81,8 +81,8 @@ test "many colors at once are what each is alone" (seed: u32, count: u8, start: 
   alone = surfaces.map(on_screen)
   expect swatches.list() == alone
 
-  last = min(end, count)
-  first = min(start, last)
-  expect swatches.next_beyond(first, last)
-    == alone[first..last].find_where(shown => shown.is_beyond_screen).map(n => first + n)
+  first = min(start, count)
+  size = min(min(Int(end), count - first), flags_at_once)
+  expect swatches.beyond_from(first, size)
+    == List.filled_by(size, n => u64(Int(alone[first + n].is_beyond_screen)) << n).sum()
 }

@@ -3,8 +3,8 @@
 import hint
 import ./color { Block, Color, block_size }
 import ./huffman {
-  BitCount, Bits, Code, byte_codes, distance_code, farthest_match, length_codes, longest_match,
-  near_codes, repeat_codes,
+  BitCount, Bits, Code, MatchCode, byte_codes, distance_code, farthest_match, length_codes,
+  longest_match, near_codes, repeat_codes,
 }
 
 // A number of pixels in a row. The limit is PNG's.
@@ -30,14 +30,20 @@ inline fn Tally.reduced(self) -> Tally {
   }
 }
 
+// Returns the tally of `count` pixels, which are zeros apart from some runs of the same length.
+// Over one pixel of each run, `total` adds up the bytes, `lean` each byte times its place in the
+// pixel, and `places` each byte times the number of pixels before the run.
+inline fn Tally.of_runs(count: Int, length: Length, total: Int, lean: Int, places: Int) -> Tally {
+  Tally {
+    count: 3 * count,
+    sum: total * length,
+    moment: (lean + 3 * places) * length + 3 * total * ((length * (length - 1)) >> 1),
+  }
+}
+
 inline fn Tally.of_run(color: Color, length: Length) -> Tally {
   total = Int(color.red) + Int(color.green) + Int(color.blue)
-  lean = Int(color.green) + 2 * Int(color.blue)
-  Tally {
-    count: 3 * length,
-    sum: total * length,
-    moment: lean * length + 3 * total * ((length * (length - 1)) >> 1),
-  }
+  Tally.of_runs(length, length, total, Int(color.green) + 2 * Int(color.blue), 0)
 }
 
 fn Tally.adler32(self) -> u32 {
@@ -102,26 +108,64 @@ pub inline fn Stream.add_byte(edit self, byte: u8) {
 const longest_repeat = longest_match / 3
 const farthest_pixel = farthest_match / 3
 
-// Adds one pixel, and then matches that repeat it.
-pub inline fn Stream.add_run(edit self, color: Color, length: Length) {
-  @make_room(length / longest_repeat / 4)
+// Writes one pixel, and then a match that repeats it.
+inline fn Cursor.put_pixel(edit self, edit bytes: [u8], color: Color, repeat: MatchCode) {
   (red, green, blue) = (byte_codes[color.red], byte_codes[color.green], byte_codes[color.blue])
-  rest = repeat_codes[(length - 1) % longest_repeat]
-  bits = (((((Int(rest.bits) << Int(blue.size)) | blue.bits) << Int(green.size)) | green.bits)
-      << Int(red.size))
-    | red.bits
-  var cursor = @cursor
-  cursor.put(edit @bytes, bits, Int(red.size) + green.size + blue.size + rest.size)
+  from_blue = (Int(repeat.bits) << Int(blue.size)) | blue.bits
+  from_green = (from_blue << Int(green.size)) | green.bits
+  size = Int(red.size) + green.size + blue.size + repeat.size
+  @put(edit bytes, (from_green << Int(red.size)) | red.bits, size)
+}
+
+inline fn Cursor.put_run(edit self, edit bytes: [u8], color: Color, length: Length) {
+  if length <= longest_repeat {
+    return @put_pixel(edit bytes, color, repeat_codes[length - 1])
+  }
+
+  @put_pixel(edit bytes, color, repeat_codes[(length - 1) % longest_repeat])
 
   // The longest repeat is written as two zero bits.
   var zeros = 2 * ((length - 1) / longest_repeat)
   while zeros > 0 {
-    cursor.put(edit @bytes, 0, min(zeros, 56))
+    @put(edit bytes, 0, min(zeros, 56))
     zeros -= 56
+  }
+}
+
+pub inline fn Stream.add_run(edit self, color: Color, length: Length) {
+  @make_room(length >> 8)
+  var cursor = @cursor
+  cursor.put_run(edit @bytes, color, length)
+  @cursor = cursor
+  @tally.add(Tally.of_run(color, length))
+}
+
+// A short run that starts `left` pixels from the start of its row.
+pub data Mark { left: Length, color: Color }
+
+pub const mark_size = 3
+
+// Adds zeros from pixel `start` on, with the marks among them, as far as the end of the last mark.
+// There has to be a gap before each.
+pub fn Stream.add_marks(edit self, start: Size, marks: [Mark]) {
+  last = marks.last() else return
+  @make_room(12 * marks.size + (last.left >> 8))
+  var cursor = @cursor, x = start, total = 0, lean = 0, places = 0
+  edit bytes = @bytes[..]
+  for mark in marks {
+    cursor.put_run(edit bytes, Color { red: 0, green: 0, blue: 0 }, mark.left - x)
+    cursor.put_pixel(edit bytes, mark.color, repeat_codes[mark_size - 1])
+    pixel = Tally.of_run(mark.color, 1)
+    (x, total, lean, places) = (
+      mark.left + mark_size,
+      total + pixel.sum,
+      lean + pixel.moment,
+      places + pixel.sum * mark.left,
+    )
   }
 
   @cursor = cursor
-  @tally.add(Tally.of_run(color, length))
+  @tally.add(Tally.of_runs(x - start, mark_size, total, lean, places - total * start))
 }
 
 // Adds a run that has the color of an earlier one, which began `distance` pixels back.
@@ -219,15 +263,9 @@ pub inline fn Stream.add_runs(edit self, block: Block, count: Int, is_reversed: 
     pending_size: sums & 7,
   }
 
-  // `places` is the sum of each run's bytes times the number of runs before it.
   total = bytes_in(sums)
-  places = count * total - bytes_in(sum_of_sums)
-  @tally.add(Tally {
-    count: 3 * block_run * count,
-    sum: block_run * total,
-    moment: block_run * ((sums >> lean_field) + 3 * block_run * places)
-      + 3 * block_run * (block_run - 1) / 2 * total,
-  })
+  places = block_run * (count * total - bytes_in(sum_of_sums))
+  @tally.add(Tally.of_runs(block_run * count, block_run, total, sums >> lean_field, places))
 }
 
 inline fn bytes_in(sums: Int) -> Int { (sums & ((1 << lean_field) - 1)) >> bytes_field }

@@ -3,8 +3,8 @@
 //
 // These charts are nearly all of a palette's work, and differ in little but their colors. So their
 // labels are compressed once, in a template, and so are the rows of pixels that have only labels.
-import ./color { Color, Swatches, block_size, on_screen }
-import ./deflate
+import ./color { Swatches, block_size, flags_at_once, on_screen }
+import ./deflate { Mark }
 import ./dilutions { Series }
 import ./lettering { Label, Stamp, Style, Sweep }
 import ./paint { Reflectance }
@@ -12,7 +12,8 @@ import ./palette { Palette, Tube }
 import ./png { Rows, Strip }
 import ./shelf { Shelf }
 import ./sheet {
-  Scale, Sheet, add_dot_edge, body_top, caption, dot_offset, dot_size, key_top, margin, percent,
+  Scale, Sheet, body_top, caption, close_dots, dot_on, dot_offset, dot_size, key_top, margin,
+  percent,
 }
 
 const swatch_size = deflate.block_run
@@ -130,7 +131,7 @@ pub fn Template.write<E>(self, palette: Palette, base: Int, add: fn([u8]) fails 
   title.add_label_rows(edit rows, key_top)
   @sheet.add_label_rows(edit rows, body_top)
 
-  var strips = @strips(layout, layout.columns)
+  var strips = @strips(layout, layout.columns), dots = List<Mark>()
   for group in others.chunks(layout.columns) {
     if group.size < layout.columns { strips = @strips(layout, group.size) }
     bottom = rows.y + @panel_height()
@@ -138,7 +139,10 @@ pub fn Template.write<E>(self, palette: Palette, base: Int, add: fn([u8]) fails 
     rows.add_strip(strips.source, strips.ratios)
     panels = group.map(other => @panel(palette, base, other))
     for row in 0..@scale.strength_count {
-      @add_swatch_row(edit rows, layout, strips, panels, row)
+      @add_top_edges(edit rows, layout, panels, row)
+      @find_dots(edit dots, layout, panels, row)
+      add_dot_rows(edit rows, edit dots, strips)
+      rows.add_strip(strips.source, strips.strengths[row])
       rows.flush(add)
     }
 
@@ -179,29 +183,17 @@ simd fn Template.paint_panel(self, base: Tube, other: Tube, paper: Reflectance) 
   dilutions.paint(@ratios.map(ratio => @scale.mixture(base, other, ratio)), @series, paper)
 }
 
-fn Template.add_swatch_row(
-  self,
-  edit rows: Rows,
-  layout: Layout,
-  strips: Strips,
-  panels: [Panel],
-  row: Int,
-) {
-  top = rows.y
-  @add_top_edges(edit rows, layout, panels, row)
-  dots = @dots(layout, panels, row)
-  if dots.is_empty() {
-    rows.add_strip(strips.source, strips.no_dots)
-  } else {
-    for y in [dot_offset, dot_offset + dot_size] {
-      rows.repeat_to(top + y)
-      rows.start_row()
-      for (left, color) in dots { add_dot_edge(edit rows, left, color, y == dot_offset) }
-      rows.end_row()
-    }
+// Adds the rows of pixels from below the swatches' top edges to below their dots.
+fn add_dot_rows(edit rows: Rows, edit dots: [Mark], strips: Strips) {
+  if dots.is_empty() { return rows.add_strip(strips.source, strips.no_dots) }
+  top = rows.y - 1
+  for y in [dot_offset, dot_offset + dot_size] {
+    rows.repeat_to(top + y)
+    rows.start_row()
+    rows.add_marks(dots)
+    rows.end_row()
+    close_dots(edit dots)
   }
-
-  rows.add_strip(strips.source, strips.strengths[row])
 }
 
 simd fn Template.add_top_edges(self, edit rows: Rows, layout: Layout, panels: [Panel], row: Int) {
@@ -221,21 +213,27 @@ simd fn Template.add_top_edges(self, edit rows: Rows, layout: Layout, panels: [P
   rows.end_row()
 }
 
-// Returns the left edge and the color of each swatch in this row that needs a dot.
-fn Template.dots(self, layout: Layout, panels: [Panel], row: Int) -> List<(Int, Color)> {
-  (start, end) = (row * @scale.ratio_count, (row + 1) * @scale.ratio_count)
-  var dots = List<(Int, Color)>()
+// Finds the dots in one row of swatches, from left to right.
+fn Template.find_dots(self, edit dots: List<Mark>, layout: Layout, panels: [Panel], row: Int) {
+  count = @scale.ratio_count
+  dots.clear()
   for column, panel in panels {
-    var from = start
     earlier = dots.size
-    while panel.swatches.next_beyond(from, end) is some(index) {
-      place = if panel.is_mirrored { end - 1 - index } else { index - start }
-      dots.push((layout.left(column) + place * swatch_size, panel.swatches.at(index).color))
-      from = index + 1
+    for done in 0..count by flags_at_once {
+      var flags = panel.swatches.beyond_from(row * count + done, min(count - done, flags_at_once))
+      while flags != 0 {
+        index = done + flags.trailing_zeros()
+        place = if panel.is_mirrored { count - 1 - index } else { index }
+        dots.push(
+          dot_on(
+            layout.left(column) + place * swatch_size,
+            panel.swatches.at(row * count + index).color,
+          )
+        )
+        flags &= flags - 1
+      }
     }
 
     if panel.is_mirrored { dots[earlier..].reverse() }
   }
-
-  dots
 }

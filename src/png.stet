@@ -2,7 +2,7 @@
 // shape costs nothing but its top and bottom edges, and a picture is never in memory as pixels.
 import crc
 import ./color { Block, Color, block_size }
-import ./deflate { Piece, Stream, block_run }
+import ./deflate { Mark, Piece, Stream, block_run, mark_size }
 
 // A width or a height.
 pub type Side = deflate.Length
@@ -63,6 +63,13 @@ pub inline fn Rows.add_runs(edit self, above: Block, below: Block, count: Int, i
   }
 
   @x += count * block_run
+}
+
+// Adds the marks, which are in order, and leaves the pixels between them as they are.
+pub fn Rows.add_marks(edit self, marks: [Mark]) {
+  last = marks.last() else return
+  @stream.add_marks(@x, marks)
+  @x = last.left + mark_size
 }
 
 pub inline fn Rows.add_piece(edit self, source: Stream, piece: Piece, length: Int) {

@@ -116,3 +116,21 @@ fn expect_block(colors: [Color], skipped: Int, is_reversed: Bool) {
   rows.finish(bytes => file.extend(bytes))
   expect view(file) == [row]
 }
+
+test "marks read back, however far apart they are" (start_at: u8, spaced: List<(u16, Color)>) {
+  var row = List.filled(start_at, no_change), marks = List<Mark>(), file = List<u8>()
+  for (gap, color) in spaced.first_items(20) {
+    row.grow_by(1 + gap % 3000, no_change)
+    marks.push(Mark { left: row.size, color })
+    row.grow_by(mark_size, color)
+  }
+
+  row.push(no_change)
+  var rows = start(row.size, 1, bytes => file.extend(bytes))
+  rows.start_row()
+  rows.skip_to(start_at)
+  rows.add_marks(marks)
+  rows.end_row()
+  rows.finish(bytes => file.extend(bytes))
+  expect view(file) == [row]
+}

@@ -1,9 +1,10 @@
 // What the kinds of chart share, and a sheet of paper with labels and one grid of swatches.
 import ./color { Color, ScreenColor, on_screen }
+import ./deflate { Mark }
 import ./lettering { Direction, Label, Stamp, Stamps, Style, Sweep, ink_for }
 import ./paint { Amount, Reflectance, Wash }
 import ./palette { Tube }
-import ./png { Rows, change }
+import ./png { Rows, change, no_change }
 
 // A screen has 256 levels in each channel, so a row of more swatches would show little more.
 pub type StrengthCount = Int where 1 <= it <= 256
@@ -136,13 +137,16 @@ pub fn Sheet.bare(self) -> ScreenColor { ScreenColor { color: @paper, is_beyond_
 
 // A dot is this far from its swatch's corner, both across and down.
 pub const dot_offset = 2
-pub const dot_size = 3
+pub const dot_size = deflate.mark_size
 
-// Adds a dot's top edge, or its bottom one, for a swatch that starts at `left`.
-pub inline fn add_dot_edge(edit rows: Rows, left: Int, color: Color, is_top: Bool) {
-  rows.skip_to(left + dot_offset)
-  ink = ink_for(color)
-  rows.add_run(if is_top { change(color, ink) } else { change(ink, color) }, dot_size)
+// Returns the top edge of the dot on a swatch that starts at `left`.
+pub inline fn dot_on(left: Int, color: Color) -> Mark {
+  Mark { left: left + dot_offset, color: change(color, ink_for(color)) }
+}
+
+// Turns the dots' top edges into their bottom ones.
+pub fn close_dots(edit dots: [Mark]) {
+  for edit dot in dots { dot.color = change(dot.color, no_change) }
 }
 
 // Columns and rows of cells that touch. Every label has to be above it or to its left.
@@ -163,13 +167,15 @@ pub fn Sheet.write<E>(
   sweep.add_rows_to(grid.top, @stamps, edit rows)
   for index, row_height in grid.heights {
     cells = paint_row(index)
+    var dots = grid.dots(cells)
     for y in 0..row_height {
       rows.start_row()
       sweep.add_to_row(@stamps, edit rows)
       if y == 0 {
         grid.add_top_edges(edit rows, above, cells)
       } else if y == dot_offset or y == dot_offset + dot_size {
-        grid.add_dot_edges(edit rows, cells, y == dot_offset)
+        rows.add_marks(dots)
+        close_dots(edit dots)
       }
 
       rows.end_row()
@@ -192,10 +198,12 @@ fn Grid.add_top_edges(self, edit rows: Rows, above: [ScreenColor], cells: [Scree
   }
 }
 
-fn Grid.add_dot_edges(self, edit rows: Rows, cells: [ScreenColor], is_top: Bool) {
-  var left = @left
+fn Grid.dots(self, cells: [ScreenColor]) -> List<Mark> {
+  var dots = List<Mark>(), left = @left
   for column, cell in cells {
-    if cell.is_beyond_screen { add_dot_edge(edit rows, left, cell.color, is_top) }
+    if cell.is_beyond_screen { dots.push(dot_on(left, cell.color)) }
     left += @widths[column]
   }
+
+  dots
 }
