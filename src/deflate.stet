@@ -7,8 +7,9 @@ import ./huffman {
   longest_match, near_codes, repeat_codes,
 }
 
-// A number of pixels in a row. The limit is PNG's.
+// These count pixels along a row. Their limit is PNG's.
 pub type Length = Int where 1 <= it < 1 << 31
+pub type Position = Int where 0 <= it < 1 << 31
 
 const adler_modulus = 65_521
 
@@ -132,6 +133,24 @@ inline fn Cursor.put_run(edit self, edit bytes: [u8], color: Color, length: Leng
   }
 }
 
+// Item n is a run of n pixels that are all zeros.
+data ZeroCode { bits: u32, size: u8 } where size <= 32
+
+const zero_codes: List<ZeroCode> = List.filled_by(longest_repeat + 1, length => {
+  if length == 0 { return ZeroCode { bits: 0, size: 0 } }
+  zero = byte_codes[0].wide()
+  code = zero.then(zero).then(zero).then(repeat_codes[length - 1].wide())
+  ZeroCode { bits: u32(code.bits), size: u8(code.size) }
+})
+
+inline fn Cursor.put_zeros(edit self, edit bytes: [u8], length: Position) {
+  if length > longest_repeat {
+    return @put_run(edit bytes, Color { red: 0, green: 0, blue: 0 }, length)
+  }
+
+  @put(edit bytes, zero_codes[length].bits, zero_codes[length].size)
+}
+
 pub inline fn Stream.add_run(edit self, color: Color, length: Length) {
   @make_room(length >> 8)
   var cursor = @cursor
@@ -141,19 +160,18 @@ pub inline fn Stream.add_run(edit self, color: Color, length: Length) {
 }
 
 // A short run that starts `left` pixels from the start of its row.
-pub data Mark { left: Length, color: Color }
+pub data Mark { left: Position, color: Color }
 
 pub const mark_size = 3
 
 // Adds zeros from pixel `start` on, with the marks among them, as far as the end of the last mark.
-// There has to be a gap before each.
 pub fn Stream.add_marks(edit self, start: Size, marks: [Mark]) {
   last = marks.last() else return
   @make_room(12 * marks.size + (last.left >> 8))
   var cursor = @cursor, x = start, total = 0, lean = 0, places = 0
   edit bytes = @bytes[..]
   for mark in marks {
-    cursor.put_run(edit bytes, Color { red: 0, green: 0, blue: 0 }, mark.left - x)
+    cursor.put_zeros(edit bytes, mark.left - x)
     cursor.put_pixel(edit bytes, mark.color, repeat_codes[mark_size - 1])
     pixel = Tally.of_run(mark.color, 1)
     (x, total, lean, places) = (
@@ -168,25 +186,53 @@ pub fn Stream.add_marks(edit self, start: Size, marks: [Mark]) {
   @tally.add(Tally.of_runs(x - start, mark_size, total, lean, places - total * start))
 }
 
-// Adds a run that has the color of an earlier one, which began `distance` pixels back.
-pub inline fn Stream.add_run_again(
-  edit self,
-  color: Color,
-  length: Length,
-  distance: Length,
-  earlier_length: Length,
-) {
-  if length > longest_repeat or distance > near_codes.size { return @add_run(color, length) }
-  @make_room(0)
-  copied = min(length, earlier_length)
-  (start, back) = (length_codes[copied], near_codes[distance - 1])
-  @cursor.put(
-    edit @bytes,
-    Int(start.bits) | (Int(back.bits) << Int(start.size)),
-    start.size + back.size,
+// A short run of one of two colors.
+pub data Stroke { left: Position, length: StrokeLength, color: ColorIndex }
+pub type ColorIndex = Int where 0 <= it <= 1
+pub type StrokeLength = Int where 1 <= it <= longest_repeat
+
+// Adds the pixels from the start of the first stroke to the end of the last, with zeros between
+// them. A stroke copies the last one of its color if that's near, which takes half as many bits.
+pub fn Stream.add_strokes(edit self, strokes: [Stroke], colors: [Color; 2]) {
+  (first, last) = (strokes.first() else return, strokes.last() else return)
+  @make_room(12 * strokes.size + (last.left >> 8))
+  var cursor = @cursor, x: Int = first.left, lengths = [0; 2], places = [0; 2]
+  var earlier: [Stroke?; 2] = [none; 2]
+  edit bytes = @bytes[..]
+  for stroke in strokes {
+    cursor.put_zeros(edit bytes, stroke.left - x)
+    if earlier[stroke.color] is some(source) and stroke.left - source.left <= near_codes.size {
+      copied = min(stroke.length, source.length)
+      (start, back) = (length_codes[copied], near_codes[stroke.left - source.left - 1])
+      cursor.put(
+        edit bytes,
+        Int(start.bits) | (Int(back.bits) << Int(start.size)),
+        start.size + back.size,
+      )
+      rest = repeat_codes[stroke.length - copied]
+      cursor.put(edit bytes, rest.bits, rest.size)
+    } else {
+      cursor.put_pixel(edit bytes, colors[stroke.color], repeat_codes[stroke.length - 1])
+    }
+
+    earlier[stroke.color] = stroke
+    lengths[stroke.color] += stroke.length
+    places[stroke.color] += stroke.length * (2 * (stroke.left - first.left) + stroke.length - 1) / 2
+    x = stroke.left + stroke.length
+  }
+
+  // For the checksum, each pixel is taken as a run of its own.
+  @cursor = cursor
+  (a, b) = (Tally.of_run(colors[0], 1), Tally.of_run(colors[1], 1))
+  @tally.add(
+    Tally.of_runs(
+      x - first.left,
+      1,
+      a.sum * lengths[0] + b.sum * lengths[1],
+      a.moment * lengths[0] + b.moment * lengths[1],
+      a.sum * places[0] + b.sum * places[1],
+    )
   )
-  @put(repeat_codes[length - copied].wide())
-  @tally.add(Tally.of_run(color, length))
 }
 
 // The length of each run in a block. It's fixed, so that all of their codes end alike.

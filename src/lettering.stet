@@ -2,8 +2,8 @@
 // put anywhere on a picture's bare paper.
 import unicode
 import ./color { Color }
-import ./deflate { Piece, Stream }
-import ./png { Rows, change, no_change }
+import ./deflate { Piece, Stream, Stroke }
+import ./png { Rows, change }
 
 // The ASCII characters from the space on, 16 to a strip, with a # for each dot. The last is a box.
 const font: [u8] = embed "font.txt"
@@ -15,8 +15,8 @@ const box_glyph = 95
 // A blank column follows each glyph.
 const advance = glyph_width + 1
 
-// Each row and column has a bit for each of its dots, and ends with a blank one.
-data Glyph { rows: [u16; glyph_height + 1], columns: [u16; advance] }
+// Each row and column has a bit for each of its dots.
+data Glyph { rows: [u16; glyph_height], columns: [u16; advance] }
 
 const font_glyphs: List<Glyph> = List.filled_by(box_glyph + 1, read_glyph)
 
@@ -24,7 +24,7 @@ fn read_glyph(number: Int) -> Glyph {
   line_size = glyphs_per_strip * advance
   strip_size = glyph_height * line_size + 1  // A blank line follows each strip.
   start = number / glyphs_per_strip * strip_size + number % glyphs_per_strip * advance
-  var glyph = Glyph { rows: [0; glyph_height + 1], columns: [0; advance] }
+  var glyph = Glyph { rows: [0; glyph_height], columns: [0; advance] }
   for row in 0..glyph_height {
     for column in 0..glyph_width {
       if font[start + row * line_size + column] != '#' { continue }
@@ -71,56 +71,60 @@ pub inline fn ink_for(background: Color) -> Color {
 }
 
 // A row of pixels in which ink starts or stops. `left` and `top` are from the stamp's corner.
-type Edge { left: Int, top: Int, length: Int, piece: Piece }
+type Edge { left: u32, top: u32, length: u32, piece: Piece }
 
 // `first` and `end` are its edges in the `Stamps` that made it. The ink reaches as far as `right`.
 pub type Stamp { first: Int, end: Int, right: Int = 0 }
 
-// The stamps for one color of paper.
-pub type Stamps { changes: [Color; 3], stream: Stream = Stream(), edges: List<Edge> = [] }
-
-// These are the kinds of run in an edge, and index `changes`.
-const gap = 0
-const inking = 1
-const erasing = 2
+// The stamps for one color of paper. `changes` are for where the ink stops, and where it starts.
+// `strokes` is only kept for its room.
+pub type Stamps {
+  changes: [Color; 2],
+  stream: Stream = Stream(),
+  edges: List<Edge> = [],
+  strokes: List<Stroke> = [],
+}
 
 pub fn Stamps.new(paper: Color) -> Stamps {
-  Stamps { changes: [no_change, change(paper, ink_for(paper)), change(ink_for(paper), paper)] }
+  Stamps { changes: [change(ink_for(paper), paper), change(paper, ink_for(paper))] }
 }
 
-// An edge as it's written. It remembers the latest run of each kind, for the next to copy.
-type Pen { left: Int? = none, x: Int = 0, starts: [Int; 3] = [0; 3], lengths: [Int; 3] = [0; 3] }
+// A line of dots is kept in words of this many, with the leftmost in the lowest bit.
+const word_size = 48
 
-inline fn Stamps.add_run(edit self, edit pen: Pen, kind: Int, length: Int) {
-  if pen.lengths[kind] == 0 {
-    @stream.add_run(@changes[kind], length)
-  } else {
-    @stream.add_run_again(@changes[kind], length, pen.x - pen.starts[kind], pen.lengths[kind])
+// Adds the changes from one line of dots to the line below it.
+fn Stamps.add_edge(edit self, edit stamp: Stamp, above: [u64], below: [u64], row: Int, scale: Int) {
+  require above.size == below.size
+
+  @strokes.clear()
+  for word in 0..below.size {
+    var changed = above[word] ^ below[word]
+    while changed != 0 {
+      first = changed.trailing_zeros()
+      is_inked = (below[word] >> first) & 1 == 1
+      alike = changed & if is_inked { below[word] } else { above[word] }
+      count = (~(alike >> first)).trailing_zeros()
+      @strokes.push(Stroke {
+        left: (word * word_size + first) * scale,
+        length: count * scale,
+        color: Int(is_inked),
+      })
+
+      changed &= ~((u64(1) << (first + count)) - 1)
+    }
   }
 
-  (pen.starts[kind], pen.lengths[kind]) = (pen.x, length)
-  pen.x += length
-}
+  (first, last) = (@strokes.first() else return, @strokes.last() else return)
+  right = last.left + last.length
+  @stream.add_strokes(@strokes, @changes)
+  @edges.push(Edge {
+    left: u32(first.left),
+    top: u32(row * scale),
+    length: u32(right - first.left),
+    piece: @stream.cut(),
+  })
 
-// Adds the changes from one line of dots to the line below it. Their lowest bits are at `left`.
-fn Stamps.add_dots(edit self, edit pen: Pen, left: Int, above: u16, below: u16, scale: Int) {
-  var changed = above ^ below
-  while changed != 0 {
-    first = changed.trailing_zeros()
-    is_inked = (below >> first) & 1 == 1
-    count = (~((changed & if is_inked { below } else { above }) >> first)).trailing_zeros()
-    start = left + first * scale
-    if pen.left is none { (pen.left, pen.x) = (start, start) }
-    if start > pen.x { @add_run(edit pen, gap, start - pen.x) }
-    @add_run(edit pen, if is_inked { inking } else { erasing }, count * scale)
-    changed &= ~u16((1 << (first + count)) - 1)
-  }
-}
-
-fn Stamps.end_edge(edit self, edit stamp: Stamp, pen: Pen, top: Int) {
-  left = pen.left else return
-  @edges.push(Edge { left, top, length: pen.x - left, piece: @stream.cut() })
-  (stamp.end, stamp.right) = (@edges.size, max(stamp.right, pen.x))
+  (stamp.end, stamp.right) = (@edges.size, max(stamp.right, right))
 }
 
 // The stamp's corner is that of the space that the text takes, whichever way it runs.
@@ -131,38 +135,42 @@ pub fn Stamps.add(edit self, text: Str, style: Style, direction: Direction = :ri
   }
 }
 
-// Makes one stamp of several texts in a line. Each comes with its distance from the left.
+// Makes one stamp of several texts in a line. Each comes with its distance from the left, in dots.
 pub fn Stamps.add_words(edit self, words: [(Int, Str)], style: Style) -> Stamp {
-  var letters = List<(Int, Int)>(), stamp = Stamp { first: @edges.size, end: @edges.size }
+  var letters = List<(Int, Int)>()
   for (left, text) in words {
-    for position, glyph in glyphs(text) {
-      letters.push((left + position * advance * style.scale, glyph))
+    for position, glyph in glyphs(text) { letters.push((left + position * advance, glyph)) }
+  }
+
+  // There's a blank line above the letters, and one below.
+  size = (letters.last()?.0 else 0) / word_size + 2
+  var lines = List.filled((glyph_height + 2) * size, u64(0))
+  for (left, glyph) in letters {
+    for row, dots in font_glyphs[glyph].rows {
+      (at, shifted) = ((row + 1) * size + left / word_size, u64(dots) << (left % word_size))
+      lines[at] |= shifted & ((1 << word_size) - 1)
+      lines[at + 1] |= shifted >> word_size
     }
   }
 
+  var stamp = Stamp { first: @edges.size, end: @edges.size }
   for row in 0..=glyph_height {
-    var pen = Pen {}
-    for (left, glyph) in letters {
-      above = if row == 0 { 0 } else { font_glyphs[glyph].rows[row - 1] }
-      @add_dots(edit pen, left, above, font_glyphs[glyph].rows[row], style.scale)
-    }
-
-    @end_edge(edit stamp, pen, row * style.scale)
+    @add_edge(edit stamp, lines.chunk(row, size), lines.chunk(row + 1, size), row, style.scale)
   }
 
   stamp
 }
 
 fn Stamps.add_upward(edit self, text: Str, scale: Int) -> Stamp {
-  var stamp = Stamp { first: @edges.size, end: @edges.size }, lines = List<u16>(), above: u16 = 0
-  for glyph in glyphs(text) { lines.extend(font_glyphs[glyph].columns) }
+  var lines: List<u64> = [0]
+  for glyph in glyphs(text) {
+    for dots in font_glyphs[glyph].columns { lines.push(dots) }
+  }
+
+  var stamp = Stamp { first: @edges.size, end: @edges.size }
   lines.reverse()
-  lines.push(0)
-  for row, below in lines {
-    var pen = Pen {}
-    @add_dots(edit pen, 0, above, below, scale)
-    @end_edge(edit stamp, pen, row * scale)
-    above = below
+  for row in 1..lines.size {
+    @add_edge(edit stamp, lines[row - 1..row], lines[row..=row], row, scale)
   }
 
   stamp
