@@ -48,18 +48,23 @@ expect name_for_file("Payne's  Gray") == "-paynes-gray"
 expect name_for_file("../Terre Brûlée / 2") == "-terre-brulee-2"
 expect name_for_file("藍") == "" and name_for_file("a".repeat(300)).size == 40
 
+// Returns what the pigments' own charts share, if there are any among these.
+pub fn template_for(charts: [Chart], palette: Palette, scale: Scale) -> Template? {
+  if charts.any(chart => chart is :mixes(_)) { Template(palette, scale) } else { none }
+}
+
 // Passes `add` the bytes of the file, and returns the number of swatches.
 pub fn Chart.write<E>(
   self,
   palette: Palette,
   scale: Scale,
-  template: Template,
+  template: Template?,
   add: fn([u8]) fails E,
 ) -> Int {
   match self {
     :ramps => ramps.write(palette, scale, add)
     :glazes => glazes.write(palette, scale, add)
     :overview => overview.write(palette, scale, add)
-    :mixes(base) => template.write(palette, base, add)
+    :mixes(base) => (template else panic("`template_for` made one")).write(palette, base, add)
   }
 }

@@ -7,7 +7,6 @@ import cores
 import io
 import system
 import ./charts { Chart, Kind }
-import ./mixes { Template }
 import ./paint { Amount }
 import ./palette { Palette }
 import ./shelf { Panels, Shelf }
@@ -65,7 +64,7 @@ fn save_charts(wanted: [Chart], colors: Palette, options: Options) -> List<Int> 
 
   // Charts can be painted again, so they aren't worth waiting for the disk.
   io.make_folders(folder, durable: false)
-  template = Template(colors, scale)
+  template = charts.template_for(wanted, colors, scale)
   with Shelf = Panels() {
     cores.map(wanted, chart => {
       var count = 0

@@ -3,150 +3,90 @@
 //
 // These charts are nearly all of a palette's work, and differ in little but their colors. So their
 // labels are compressed once, in a template, and so are the rows of pixels that have only labels.
-import ./color { Swatches, block_size, flags_at_once, on_screen }
+import ./color { Swatches, block_size, flags_at_once }
 import ./deflate { Mark }
 import ./dilutions { Series }
-import ./lettering { Label, Stamp, Style, Sweep }
+import ./mix_labels { Labels, Layout, Strips, panel_gap, swatch_size }
 import ./paint { Reflectance }
 import ./palette { Palette, Tube }
-import ./png { Rows, Strip }
-import ./shelf { Shelf }
+import ./png { Rows }
 import ./sheet {
-  Scale, Sheet, body_top, caption, close_dots, dot_on, dot_offset, dot_size, key_top, margin,
-  percent,
+  Scale, Sheet, body_top, caption, close_dots, dot_offset, dot_on, dot_size, key_top, margin,
 }
+import ./shelf { Shelf }
 
-const swatch_size = deflate.block_run
-
-// Room in a panel for its labels: beside the swatches, and above them.
-const indent = 28
-const heading_height = 36
-const name_height = 20
-
-const panel_gap = 24
-
-// A row of swatches has nothing but its label from here down.
-const below_dot = dot_offset + dot_size + 1
-
-// A pigment's caption, and the width of the space that it takes.
-type Name { stamp: Stamp, width: Int }
-
-// What all of a palette's mixing charts have in common. `sheet` has the key and the stamps.
-pub type Template {
-  scale: Scale,
-  ratios: List<F64>,
-  series: Series,
-  sheet: Sheet,
-  names: List<Name>,
-  ratio_labels: Stamp,
-  strength_labels: List<Stamp>,
-}
+// What all of a palette's mixing charts have in common. A chart makes strips of its own only if a
+// long name changes its layout.
+pub type Template { scale: Scale, ratios: List<F64>, series: Series, labels: Labels, usual: Strips }
 
 pub fn Template.new(palette: Palette, scale: Scale) -> Template {
-  explanation =
-    "Across each panel, the share of the other pigment grows. Down it, the wash is thinned."
-  var sheet = Sheet.blank(on_screen(palette.paper).color)
-  sheet.add_key(scale, explanation)
-  names = palette.tubes.map(tube => {
-    text = caption(tube)
-    Name { stamp: sheet.stamps.add(text, :normal), width: Style.normal.width(text) }
-  })
+  require palette.tubes.size >= 2
 
-  var words = List<(Int, Str)>()
-  percents = scale.ratios().map(percent)
-  for column, text in percents {
-    words.push((column * swatch_size + (swatch_size - Style.small.width(text)) / 2, text))
+  labels = Labels(palette, scale)
+
+  // A row of panels that's before or after a chart's own pigment is also on one of these two
+  // charts.
+  usual = labels.strips(labels.layout(labels.others(0), 0), [0, palette.tubes.size - 1])
+  Template {
+    scale,
+    ratios: scale.ratios(),
+    series: dilutions.series(scale.strengths()),
+    labels,
+    usual,
   }
-
-  ratio_labels = sheet.stamps.add_words(words, :small)
-  strength_labels = scale.strengths().map(strength => sheet.stamps.add(percent(strength), :small))
-  series = dilutions.series(scale.strengths())
-  Template { scale, ratios: scale.ratios(), series, sheet, names, ratio_labels, strength_labels }
-}
-
-// How one chart's panels are arranged. `pitch` is the distance across from one to the next.
-data Layout { width: Int, pitch: Int, columns: Int, panel_count: Int }
-
-// Returns where the swatches start in this column of panels.
-fn Layout.left(self, column: Int) -> Int { margin + column * @pitch + indent }
-
-fn Template.panel_height(self) -> Int {
-  heading_height + @scale.strength_count * swatch_size + panel_gap
-}
-
-fn Template.layout(self, others: [Int], title: Sheet) -> Layout {
-  swatches_width = @scale.ratio_count * swatch_size
-  widest_name = others.map(other => @names[other].width).max() else 0
-  pitch = indent + max(swatches_width, widest_name) + panel_gap
-
-  // This makes the sheet roughly square.
-  columns = min((others.size * @panel_height() / pitch).isqrt() + 1, others.size)
-  var layout = Layout { width: 0, pitch, columns, panel_count: others.size }
-  var right = max(title.right(), @sheet.right())
-  for index, other in others {
-    name = Label { left: layout.left(index % columns), top: 0, stamp: @names[other].stamp }
-    right = max(right, max(name.right(), name.left + swatches_width))
-  }
-
-  layout.width = right + margin
-  layout
-}
-
-// The rows of pixels that are the same in each row of panels, compressed. They're in `source`.
-type Strips { source: Rows, ratios: Strip, no_dots: Strip, strengths: List<Strip> }
-
-fn Template.strips(self, layout: Layout, copies: Int) -> Strips {
-  var source = Rows(layout.width)
-  (pitch, stamps) = (layout.pitch, @sheet.stamps)
-  ratio_top = heading_height - name_height - 11
-  var sweep =
-    Sweep([Label { left: layout.left(0), top: ratio_top, stamp: @ratio_labels, copies, pitch }])
-  sweep.add_rows_to(heading_height - name_height, stamps, edit source)
-  ratios = source.cut()
-
-  source.repeat_to(below_dot - 1)
-  no_dots = source.cut()
-
-  strengths = @strength_labels.map(stamp => {
-    top = (swatch_size - Style.small.height()) / 2 - below_dot
-    sweep = Sweep([Label { left: margin, top, stamp, copies, pitch }])
-    sweep.add_rows_to(swatch_size - below_dot, stamps, edit source)
-    source.cut()
-  })
-
-  Strips { source, ratios, no_dots, strengths }
 }
 
 // Passes `add` the bytes of the file for the pigment at this index, and returns the number of
 // swatches.
 pub fn Template.write<E>(self, palette: Palette, base: Int, add: fn([u8]) fails E) -> Int {
-  var title = Sheet.blank(@sheet.paper)
+  var title = Sheet.blank(@labels.sheet.paper)
   title.add_title("{caption(palette.tubes[base])} mixed with...")
-  others = List.filled_by(palette.tubes.size - 1, index => index + Int(index >= base))
-  layout = @layout(others, title)
-  height = body_top + others.size.ceil_div(layout.columns) * @panel_height() - panel_gap + margin
+  layout = @labels.layout(@labels.others(base), title.right())
+  if layout == @usual.layout {
+    @write_with(@usual, title, palette, base, add)
+  } else {
+    @write_with(@labels.strips(layout, []), title, palette, base, add)
+  }
 
-  var rows = png.start(layout.width, height, add)
-  rows.add_flat_row(@sheet.paper)
+  layout.panel_count * @scale.ratio_count * @scale.strength_count
+}
+
+fn Template.write_with<E>(
+  self,
+  strips: Strips,
+  title: Sheet,
+  palette: Palette,
+  base: Int,
+  add: fn([u8]) fails E,
+) {
+  (layout, panel_height) = (strips.layout, @labels.panel_height())
+  height =
+    body_top + layout.panel_count.ceil_div(layout.columns) * panel_height - panel_gap + margin
+  var rows = png.start(layout.width, height, add), dots = List<Mark>()
+  rows.add_flat_row(title.paper)
   title.add_label_rows(edit rows, key_top)
-  @sheet.add_label_rows(edit rows, body_top)
+  rows.add_strip(strips.source, strips.key)
 
-  var strips = @strips(layout, layout.columns), dots = List<Mark>()
-  for group in others.chunks(layout.columns) {
-    if group.size < layout.columns { strips = @strips(layout, group.size) }
-    bottom = rows.y + @panel_height()
-    @add_names(edit rows, layout, group)
-    rows.add_strip(strips.source, strips.ratios)
+  for group in @labels.others(base).chunks(layout.columns) {
+    bottom = rows.y + panel_height
+    if strips.names.get(group) is some(names) {
+      rows.add_strip(strips.source, names)
+    } else {
+      @labels.add_names(edit rows, layout, group)
+    }
+
+    beside = if group.size == layout.columns { strips.full_row } else { strips.last_row }
+    rows.add_strip(strips.source, beside.ratios)
     panels = group.map(other => @panel(palette, base, other))
     for row in 0..@scale.strength_count {
       @add_top_edges(edit rows, layout, panels, row)
       @find_dots(edit dots, layout, panels, row)
       add_dot_rows(edit rows, edit dots, strips)
-      rows.add_strip(strips.source, strips.strengths[row])
+      rows.add_strip(strips.source, beside.strengths[row])
       rows.flush(add)
     }
 
-    rows.add_flat_row(@sheet.paper)
+    rows.add_flat_row(title.paper)
     rows.repeat_to(bottom)
     for column, panel in take panels {
       if not panel.is_mirrored { Shelf.leave(base, group[column], take panel.swatches) }
@@ -154,15 +94,6 @@ pub fn Template.write<E>(self, palette: Palette, base: Int, add: fn([u8]) fails 
   }
 
   rows.finish(add)
-  others.size * @scale.ratio_count * @scale.strength_count
-}
-
-fn Template.add_names(self, edit rows: Rows, layout: Layout, group: [Int]) {
-  var sweep = Sweep(List.filled_by(group.size, column => {
-    Label { left: layout.left(column), top: rows.y, stamp: @names[group[column]].stamp }
-  }))
-
-  sweep.add_rows_to(rows.y + name_height, @sheet.stamps, edit rows)
 }
 
 // A pair's swatches always run from the earlier pigment to the later one, so the later one's chart
@@ -204,7 +135,12 @@ simd fn Template.add_top_edges(self, edit rows: Rows, layout: Layout, panels: [P
     for done in 0..count by block_size {
       size = min(count - done, block_size)
       start = row * count + if panel.is_mirrored { count - done - size } else { done }
-      above = if row == 0 { @sheet.paper.block() } else { panel.swatches.block_at(start - count) }
+      above = if row == 0 {
+        @labels.sheet.paper.block()
+      } else {
+        panel.swatches.block_at(start - count)
+      }
+
       panel.swatches.prefetch(start + 2 * count + block_size)
       rows.add_runs(above, panel.swatches.block_at(start), size, panel.is_mirrored)
     }

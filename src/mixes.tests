@@ -108,3 +108,30 @@ test "charts that are painted at the same time share the shelf" {
     expect cores.map([0, 1, 2, 3, 4], base => chart_file(colors, template, base)) == alone
   })
 }
+
+test "a long name can change the layout of its own chart, or of the others" {
+  var colors = small_palette()
+  colors.tubes.truncate(each(2, 4))
+  colors.tubes[each(0, 1)].name = each("Permanent Alizarin Crimson, Deep Hue", "㎯".repeat(20))
+  scale = Scale { strongest: 1.0, strength_count: 2, ratio_count: 3 }
+  for base in 0..2 { expect is_legible(read_chart(colors, base, scale)) }
+}
+
+test "a row of more swatches than a block matches the plain version, on both of its charts" {
+  set_time_limit(120s)
+  var colors = small_palette()
+  colors.tubes.truncate(3)
+  scale = Scale { strongest: 2.0, strength_count: 2, ratio_count: each(64, 130) }
+  sheet = read_chart(colors, 1, scale)
+  for index, swatch in sheet.swatches {
+    (row, column) = (index / scale.ratio_count, index % scale.ratio_count)
+    (other, amount) = (colors.tubes[row / 2 * 2], [2.0, 0.125][row % 2])
+    added = amount * F64(column) / F64(scale.ratio_count - 1)
+    expected = plain.painted(colors.paper.bands, [
+      [(colors.tubes[1].pigment, amount - added), (other.pigment, added)],
+    ])
+    expect plain.is_swatch_of(swatch.shown, expected)
+  }
+
+  expect sheet.swatches.count(swatch => swatch.shown.is_beyond_screen) > 10
+}
