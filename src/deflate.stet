@@ -92,7 +92,19 @@ fn Stream.grow(edit self, needed: Int) {
 
 inline fn Stream.put(edit self, code: Code) { @cursor.put(edit @bytes, code.bits, code.size) }
 
-pub fn Stream.start(edit self) {
+// Returns a zlib stream that follows these bytes, with room to grow to this size.
+pub fn Stream.after(bytes: [u8], room: Size) -> Stream {
+  var stream = Stream {
+    bytes: List.filled(max(room, bytes.size), 0),
+    cursor: Cursor { size: bytes.size },
+  }
+
+  stream.bytes[..bytes.size].copy_from(bytes)
+  stream.start()
+  stream
+}
+
+fn Stream.start(edit self) {
   @make_room(2 * huffman.block_header.size)
   @put(Code { bits: 0x0178, size: 16 })
   for code in huffman.block_header { @put(code) }
@@ -381,8 +393,13 @@ pub fn Stream.finish(edit self) {
   @cursor.put(edit @bytes, @tally.reduced().adler32().swap_bytes(), 32)
 }
 
-// Passes on the whole bytes that have been written, and forgets them.
-pub fn Stream.drain<E>(edit self, add: fn([u8]) fails E) {
-  add(@bytes[..@cursor.size])
-  @cursor.size = 0
+// A stream is sent in parts, and has room for this many bytes to be put before and after each.
+pub const head_size = 8
+pub const tail_size = 4
+
+// Passes on the whole bytes that have been written and room for a tail, and then forgets them.
+pub fn Stream.drain<E>(edit self, send: fn(edit [u8]) fails E) {
+  @make_room(tail_size)
+  send(edit @bytes[..@cursor.size + tail_size])
+  @cursor.size = head_size
 }

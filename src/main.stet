@@ -4,6 +4,7 @@
 // and 3 if a chart can't be written.
 import cli
 import cores
+import file_changes
 import io
 import system
 import ./charts { Chart, Kind }
@@ -68,9 +69,16 @@ fn save_charts(wanted: [Chart], colors: Palette, options: Options) -> List<Int> 
   with Shelf = Panels() {
     cores.map(wanted, chart => {
       var count = 0
-      io.save_with("{folder}/{chart.file_name(colors)}", durable: false, add => {
-        count = chart.write(colors, scale, template, add)
-      })
+      file_changes.save_by_writer(
+        "{folder}/{chart.file_name(colors)}",
+        durable: false,
+        (edit file) => {
+          count = chart.write(colors, scale, template, bytes => {
+            file.add(bytes)
+            file.flush()  // The bytes come in large chunks, so there's no need to hold more.
+          })
+        },
+      )
 
       count
     })
