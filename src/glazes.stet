@@ -2,7 +2,7 @@
 // paper and left to dry, and then a stripe of each is painted down over them.
 import ./color { ScreenColor, all_on_screen, on_screen }
 import ./lettering { Style }
-import ./paint { Wash }
+import ./paint { Glaze, Wash }
 import ./palette { Palette }
 import ./sheet { Grid, Scale, Sheet, body_top, caption, margin, percent, widest_caption }
 
@@ -13,7 +13,7 @@ const stripe_width = strengths.size * lane_width
 const gap = 12
 
 // `cell` is its row in the grid, and its column.
-type Lane { cell: Int, wash: Wash, on_paper: ScreenColor }
+type Lane { cell: Int, glaze: Glaze, on_paper: ScreenColor }
 
 // Passes `add` the bytes of the file, and returns the number of swatches.
 pub fn write<E>(palette: Palette, scale: Scale, add: fn([u8]) fails E) -> Int {
@@ -33,8 +33,8 @@ pub fn write<E>(palette: Palette, scale: Scale, add: fn([u8]) fails E) -> Int {
       offset = start + step * lane_width
       sheet.label_row(left - 28, top + offset, lane_width, percents[step], :small)
       sheet.label_narrow_column(left + offset, lane_width, top - 4, percents[step], :small)
-      wash = Wash.of(tube.pigment, scale.amount(strength))
-      lanes.push(Lane { cell: sizes.size, wash, on_paper: on_screen(wash.over(palette.paper)) })
+      glaze = Glaze.of(Wash.of(tube.pigment, scale.amount(strength)))
+      lanes.push(Lane { cell: sizes.size, glaze, on_paper: on_screen(glaze.over(palette.paper)) })
       sizes.push(lane_width)
     }
 
@@ -46,9 +46,9 @@ pub fn write<E>(palette: Palette, scale: Scale, add: fn([u8]) fails E) -> Int {
     if lanes.first_where(lane => lane.cell == row) is some(under) {
       var cells = List.filled(sizes.size, ScreenColor { ..under.on_paper, is_beyond_screen: false })
       cells[0] = under.on_paper
-      dried = under.wash.over(palette.paper)
-      crossings = all_on_screen(lanes.size, index => lanes[index].wash.over(dried))
-      for index, glaze in lanes { cells[glaze.cell] = crossings.at(index) }
+      dried = under.glaze.over(palette.paper)
+      crossings = all_on_screen(lanes.size, index => lanes[index].glaze.over(dried))
+      for index, lane in lanes { cells[lane.cell] = crossings.at(index) }
       return cells
     }
 

@@ -64,18 +64,56 @@ pub simd fn Wash.mixed(
   Wash { absorption, scattering }
 }
 
-// Returns how the ground looks once this wash has dried on it.
-pub simd fn Wash.over(self, ground: Reflectance) -> Reflectance {
+// A wash with the part of its formula that doesn't depend on the ground worked out, for laying over
+// many grounds. `gaps` has `c_minus_k` for each band.
+pub type Glaze { absorption: Spectrum, scattering: Spectrum, gaps: Spectrum }
+  claim every band in 0..band_count { is_layer(@absorption[band], @scattering[band], @gaps[band]) }
+
+spec fn is_layer(k: F32, s: F32, gap: F32) -> Bool {
+  0.0 <= k <= max_depth
+    and 0.0 <= s <= max_depth
+    and 0.0 <= gap <= 1e28
+    and (k >= 0.1 or gap >= 1e-15)
+}
+
+pub spec fn Glaze.is_clear(self) -> Bool {
+  every band in 0..band_count {
+    @absorption[band] == 0.0 and @scattering[band] == 0.0 and @gaps[band] == 1.0
+  }
+}
+
+pub simd fn Glaze.of(wash: Wash) -> Glaze {
+  claim if wash.is_clear() { result.is_clear() }
+
+  var gaps = [F32(0); band_count]
+  for band in 0..band_count {
+    gaps[band] = c_minus_k(wash.absorption[band], wash.scattering[band])
+  }
+
+  Glaze { absorption: wash.absorption, scattering: wash.scattering, gaps }
+}
+
+// Returns how the ground looks once this glaze has dried on it.
+pub simd fn Glaze.over(self, ground: Reflectance) -> Reflectance {
   claim if @is_clear() {
     every band in 0..band_count { result.bands[band] == ground.bands[band] }
   }
 
   var bands = [F32(0); band_count]
   for band in 0..band_count {
-    bands[band] = layer_over(@absorption[band], @scattering[band], ground.bands[band])
+    bands[band] = cover(@absorption[band], @scattering[band], @gaps[band], ground.bands[band])
   }
 
   Reflectance { bands }
+}
+
+// Returns how the ground looks once this wash has dried on it.
+pub fn Wash.over(self, ground: Reflectance) -> Reflectance {
+  claim if @is_clear() {
+    every band in 0..band_count { result.bands[band] == ground.bands[band] }
+  }
+
+  Glaze.of(self).over(ground)
 }
 
 pub proof fn a_glaze_with_no_pigment_changes_nothing(pigment: Pigment, ground: Reflectance) {
@@ -99,13 +137,21 @@ pub inline fn layer_over(k: F32, s: F32, ground: F32) -> F32 {
   claim 0.0 <= result <= 1.0
   claim if k == 0.0 and s == 0.0 { result == ground }
 
+  cover(k, s, c_minus_k(k, s), ground)
+}
+
+// Finishes `layer_over`, given c - k.
+inline fn cover(k: F32, s: F32, gap: F32, ground: F32) -> F32 {
+  proved require is_layer(k, s, gap) and 0.0 <= ground <= 1.0
+  claim 0.0 <= result <= 1.0
+  claim if k == 0.0 and s == 0.0 and gap == 1.0 { result == ground }
+
   veil = s * (1.0 - ground)
-  gap = c_minus_k(k, s)
-  prove if k == 0.0 and s == 0.0 {
+  prove if k == 0.0 and s == 0.0 and gap == 1.0 {
     veil == 0.0 and ground * gap == ground and gap + 2.0 * k == 1.0
   }
 
-  prove if k == 0.0 and s == 0.0 {
+  prove if k == 0.0 and s == 0.0 and gap == 1.0 {
     veil + ground * gap == ground and veil + (gap + 2.0 * k) == 1.0
   }
 
