@@ -4,8 +4,9 @@
 // washes, and what doesn't depend on the strength is worked out once for the whole series.
 import arrays
 import ./color { Light, Swatches, room_for }
-import ./paint { Dilution, Reflectance, Wash, depth_squared, layer_over, thin_layer_over }
+import ./paint { Reflectance, Wash, depth_squared, layer_over }
 import ./spectrum { Spectrum, band_count, greater }
+import ./thin { Dilution }
 
 // Dilutions from the strongest to the weakest.
 pub type Series = List<Dilution> where every i in 1..it.size { it[i].share <= it[i - 1].share }
@@ -33,47 +34,87 @@ fn twice(bands: Spectrum) -> Pair { pair(bands, bands) }
 const weights: [Pair; 3] = arrays.map(color.weights, twice)
 
 // Returns a row of swatches for each dilution, with one in it for each wash.
-pub simd fn paint(washes: [Wash], dilutions: Series, ground: Reflectance) -> Swatches {
+pub fn paint(washes: [Wash], dilutions: Series, ground: Reflectance) -> Swatches {
+  Swatches.of(lights_of(washes, dilutions, ground), washes.size * dilutions.size)
+}
+
+// Returns the same, before it's fitted to a screen.
+pub fn lights_of(washes: [Wash], dilutions: Series, ground: Reflectance) -> List<Light> {
   var lights = room_for(washes.size * dilutions.size + 1)
+  fill(edit lights, washes.size, washes.size, dilutions, ground, index => washes[index])
+  lights
+}
+
+// Sets the first `count` lights in a row for each dilution. If `count` is odd, the light after the
+// last wash's may be spoiled, unless it's also one of those.
+pub simd fn fill(
+  edit lights: [Light],
+  row_size: Size,
+  count: Size,
+  dilutions: Series,
+  ground: Reflectance,
+  wash_at: fn(Int) -> Wash,
+) {
   grounds = pair(ground.bands, ground.bands)
 
-  // An odd wash is paired with itself. Its copy lands at the start of the next row, and is then
-  // painted over, since the pairs are taken from right to left.
-  for number in reverse 0..washes.size.ceil_div(2) {
-    (first, second) = (washes[2 * number], washes[min(2 * number + 1, washes.size - 1)])
+  // An odd wash is paired with itself. Going from right to left paints over the copy.
+  for number in reverse 0..count.ceil_div(2) {
+    (first, second) = (wash_at(2 * number), wash_at(min(2 * number + 1, count - 1)))
     (k, s) = (pair(first.absorption, second.absorption), pair(first.scattering, second.scattering))
     deepest = deepest_squared(k, s)
+    var thin_from = 0
+    while thin_from < dilutions.size and not dilutions[thin_from].leaves_thin(deepest) {
+      thin_from += 1
+    }
 
-    var step = 0
-    while step < dilutions.size and not dilutions[step].leaves_thin(deepest) {
+    var faint_from = thin_from
+    while faint_from < dilutions.size and not dilutions[faint_from].leaves_faint(deepest) {
+      faint_from += 1
+    }
+
+    edit column = lights[2 * number..]
+    fill_rows(edit column, row_size, 0, thin_from, (step, row, lane) => {
       share = dilutions[step].share
-      var bands = [[F32(0); 16]; row_count]
-      for row in 0..row_count {
-        for lane in 0..16 {
-          bands[row][lane] =
-            layer_over(k[row][lane] * share, s[row][lane] * share, grounds[row][lane])
-        }
-      }
+      layer_over(k[row][lane] * share, s[row][lane] * share, grounds[row][lane])
+    })
 
-      store_lights(bands, edit lights[step * washes.size + 2 * number..][..2])
-      step += 1
-    }
+    fill_rows(edit column, row_size, thin_from, faint_from, (step, row, lane) => {
+      dilutions[step].thin_layer_over(k[row][lane], s[row][lane], grounds[row][lane])
+    })
 
-    for thin_step in step..dilutions.size {
-      dilution = dilutions[thin_step]
-      var bands = [[F32(0); 16]; row_count]
-      for row in 0..row_count {
-        for lane in 0..16 {
-          bands[row][lane] =
-            thin_layer_over(k[row][lane], s[row][lane], dilution, grounds[row][lane])
-        }
-      }
+    fill_rows(edit column, row_size, faint_from, dilutions.size, (step, row, lane) => {
+      dilutions[step].faint_layer_over(k[row][lane], s[row][lane], grounds[row][lane])
+    })
+  }
+}
 
-      store_lights(bands, edit lights[thin_step * washes.size + 2 * number..][..2])
-    }
+// Sets a pair's lights for some steps of the series. Each step's sums are finished during the next
+// one's divisions, which the processor would otherwise wait for.
+inline fn fill_rows(
+  edit lights: [Light],
+  row_size: Size,
+  start: Size,
+  end: Size,
+  reflectance: fn(Int, Int, Int) -> F32,
+) {
+  if start >= end { return }
+  var sums = weigh(bands_at(start, reflectance))
+  for step in start + 1..end {
+    bands = bands_at(step, reflectance)
+    store(sums, edit lights[(step - 1) * row_size..][..2])
+    sums = weigh(bands)
   }
 
-  Swatches.of(lights, washes.size * dilutions.size)
+  store(sums, edit lights[(end - 1) * row_size..][..2])
+}
+
+inline fn bands_at(step: Int, reflectance: fn(Int, Int, Int) -> F32) -> Pair {
+  var bands = [[F32(0); 16]; row_count]
+  for row in 0..row_count {
+    for lane in 0..16 { bands[row][lane] = reflectance(step, row, lane) }
+  }
+
+  bands
 }
 
 inline fn deepest_squared(k: Pair, s: Pair) -> F32 {
@@ -94,9 +135,8 @@ inline fn deepest_squared(k: Pair, s: Pair) -> F32 {
   deepest[0]
 }
 
-inline fn store_lights(bands: Pair, edit lights: [Light]) {
-  require lights.size == 2
-
+// Returns eight partial sums for each wash, in each channel.
+inline fn weigh(bands: Pair) -> [Row; 3] {
   var sums = [[F32(0); 16]; 3]
   for channel in 0..3 {
     for lane in 0..16 {
@@ -110,6 +150,12 @@ inline fn store_lights(bands: Pair, edit lights: [Light]) {
       }
     }
   }
+
+  sums
+}
+
+inline fn store(sums: [Row; 3], edit lights: [Light]) {
+  require lights.size == 2
 
   // This leaves four numbers for each channel: two for the first wash, and two for the second.
   parts = add_neighbors(add_neighbors(sums[0], sums[1]), add_neighbors(sums[2], sums[2]))

@@ -3,21 +3,29 @@
 //
 // These charts are nearly all of a palette's work, and differ in little but their colors. So their
 // labels are compressed once, in a template, and so are the rows of pixels that have only labels.
-import ./color { Swatches, block_size, flags_at_once }
+import ./color { Light, Swatches, block_size, flags_at_once, room_for }
 import ./deflate { Mark }
 import ./dilutions { Series }
 import ./mix_labels { Labels, Layout, Strips, panel_gap, swatch_size }
-import ./paint { Reflectance }
-import ./palette { Palette, Tube }
+import ./paint { Amount, Wash }
+import ./palette { Palette }
 import ./png { Rows }
 import ./sheet {
   Scale, Sheet, body_top, caption, close_dots, dot_offset, dot_on, dot_size, key_top, margin,
 }
 import ./shelf { Shelf }
 
-// What all of a palette's mixing charts have in common. A chart makes strips of its own only if a
+// What all of a palette's mixing charts have in common. `unmixed` has each pigment alone, for the
+// ends of the panels. A chart makes strips of its own only if a
 // long name changes its layout.
-pub type Template { scale: Scale, ratios: List<F64>, series: Series, labels: Labels, usual: Strips }
+pub type Template {
+  scale: Scale,
+  amounts: List<(Amount, Amount)>,
+  series: Series,
+  unmixed: List<Light>,
+  labels: Labels,
+  usual: Strips,
+}
 
 pub fn Template.new(palette: Palette, scale: Scale) -> Template {
   require palette.tubes.size >= 2
@@ -27,13 +35,12 @@ pub fn Template.new(palette: Palette, scale: Scale) -> Template {
   // A row of panels that's before or after a chart's own pigment is also on one of these two
   // charts.
   usual = labels.strips(labels.layout(labels.others(0), 0), [0, palette.tubes.size - 1])
-  Template {
-    scale,
-    ratios: scale.ratios(),
-    series: dilutions.series(scale.strengths()),
-    labels,
-    usual,
-  }
+
+  amounts = scale.ratios().map(ratio => scale.amounts(ratio))
+  series = dilutions.series(scale.strengths())
+  washes = palette.tubes.map(tube => Wash.of(tube.pigment, scale.strongest))
+  unmixed = dilutions.lights_of(washes, series, palette.paper)
+  Template { scale, amounts, series, unmixed, labels, usual }
 }
 
 // Passes `add` the bytes of the file for the pigment at this index, and returns the number of
@@ -103,15 +110,24 @@ type Panel { swatches: Swatches, is_mirrored: Bool }
 fn Template.panel(self, palette: Palette, base: Int, other: Int) -> Panel {
   (first, second) = (min(base, other), max(base, other))
   shelved = if base == second { Shelf.collect(first, second) } else { none }
-  Panel {
-    swatches: shelved else @paint_panel(palette.tubes[first], palette.tubes[second], palette.paper),
-    is_mirrored: base == second,
-  }
+  Panel { swatches: shelved else @paint_panel(palette, first, second), is_mirrored: base == second }
 }
 
-// Returns the swatches, row by row.
-simd fn Template.paint_panel(self, base: Tube, other: Tube, paper: Reflectance) -> Swatches {
-  dilutions.paint(@ratios.map(ratio => @scale.mixture(base, other, ratio)), @series, paper)
+// Returns the swatches of the pigments at these two indexes, row by row.
+fn Template.paint_panel(self, palette: Palette, first: Int, second: Int) -> Swatches {
+  (row_size, count) = (@scale.ratio_count, @scale.ratio_count * @scale.strength_count)
+  (from, to) = (palette.tubes[first].pigment, palette.tubes[second].pigment)
+  var lights = room_for(count)
+  dilutions.fill(edit lights[1..], row_size, row_size - 2, @series, palette.paper, index => {
+    Wash.mixed(from, @amounts[index + 1].0, to, @amounts[index + 1].1)
+  })
+
+  for row in 0..@scale.strength_count {
+    lights[row * row_size] = @unmixed[row * palette.tubes.size + first]
+    lights[(row + 1) * row_size - 1] = @unmixed[row * palette.tubes.size + second]
+  }
+
+  Swatches.of(lights, count)
 }
 
 // Adds the rows of pixels from below the swatches' top edges to below their dots.

@@ -2,6 +2,7 @@
 // row's pigment, so the two sides of the diagonal differ.
 import ./dilutions
 import ./lettering { Style }
+import ./paint { Wash }
 import ./palette { Palette }
 import ./sheet { Grid, Scale, Sheet, body_top, caption, margin, percent, widest_caption }
 
@@ -38,11 +39,14 @@ pub fn write<E>(palette: Palette, scale: Scale, add: fn([u8]) fails E) -> Int {
     }
   }
 
+  (row_amount, column_amount) = scale.amounts(column_share)
   sheet.write(grid, add, row => {
     var cells = List.filled(grid.widths.size, sheet.bare())
     strength = strengths.get(row % (strengths.size + 1)) else return cells
     first = palette.tubes[row / (strengths.size + 1)]
-    washes = palette.tubes.map(second => scale.mixture(first, second, column_share))
+    washes = palette.tubes.map(
+      second => Wash.mixed(first.pigment, row_amount, second.pigment, column_amount)
+    )
     mixtures = dilutions.paint(washes, dilutions.series([strength]), palette.paper)
     for column in 0..mixtures.count { cells[2 * column] = mixtures.at(column) }
     cells

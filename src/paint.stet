@@ -5,7 +5,7 @@ import ./spectrum { Spectrum, band_count }
 // These two limits keep the square of a layer's absorption far inside an F32's range.
 pub const max_coefficient: F32 = 1e6
 pub const max_amount: F32 = 1e6
-const max_depth: F32 = 3e12
+pub const max_depth: F32 = 3e12
 
 // How much of a pigment is laid on an area, where 1 is the wash that its curves describe.
 pub type Amount = F32 where 0.0 <= it <= max_amount
@@ -162,6 +162,9 @@ inline fn cover(k: F32, s: F32, gap: F32, ground: F32) -> F32 {
   (veil + ground * gap) / (veil + (gap + 2.0 * k))
 }
 
+// Returns q², as in `layer_over`.
+pub inline fn depth_squared(k: F32, s: F32) -> F32 { k * (k + 2.0 * s) }
+
 // In a dark wash c and k are nearly equal, and subtracting them would leave only rounding error.
 // So this divides c² - k², which is c² - q² + 2ks, by c + k.
 inline fn c_minus_k(k: F32, s: F32) -> F32 {
@@ -192,67 +195,4 @@ inline fn q_coth_q(q: F32, q_squared: F32) -> F32 {
     + 316234143225.0
   thin = 1.0 + z * above / below
   if thin > q { thin } else { q }
-}
-
-// The least that a wash is thinned to.
-const weakest_share: F32 = 1.0 / 16.0
-
-// A wash that's thinned to a share of its strength. `above` and `below` are the coefficients of
-// `thin_layer_over`'s fraction, with the powers of that share multiplied in.
-pub type Dilution { pub readonly share: Share, above: [F32; 4], below: [F32; 3] }
-
-pub type Share = F32 where weakest_share <= it <= 1.0
-
-pub fn Dilution.of(share: Share) -> Dilution {
-  t = F64(share)
-  Dilution {
-    share,
-    above: [
-      F32(0.9999996964177866 * t),
-      F32(0.12441207246976356 * t.powi(3)),
-      F32(0.0024041906047499294 * t.powi(5)),
-      F32(4.568861991968635e-6 * t.powi(7)),
-    ],
-    below: [
-      F32(0.45774285247647717 * t.powi(2)),
-      F32(0.02165541936178391 * t.powi(4)),
-      F32(0.00015653823966071183 * t.powi(6)),
-    ],
-  }
-}
-
-// Returns q², as in `layer_over`.
-pub inline fn depth_squared(k: F32, s: F32) -> F32 { k * (k + 2.0 * s) }
-
-// A layer is thin if its q is at most 6.
-pub inline fn Dilution.leaves_thin(self, q_squared: F32) -> Bool {
-  q_squared * (@share * @share) <= 36.0
-}
-
-// This is `layer_over` for k and s diluted, with one division in place of three and a square root.
-// Dividing that formula by c, above and below, gives
-//
-//   R = (g + (s (1 - g) - g k) T) / (1 + (s (1 - g) + k) T),  where T = tanh(q) / q.
-//
-// T is taken as the closest fraction of two cubics in q², which is within 3.1e-7 of it up to q = 6.
-// There kT is still 1.2e-5 short of 1, so rounding can't make the top negative.
-pub inline fn thin_layer_over(k: F32, s: F32, dilution: Dilution, ground: F32) -> F32 {
-  tested claim if is_thin_layer(k, s, dilution, ground) { 0.0 <= result <= 1.0 }
-  tested claim if is_thin_layer(k, s, dilution, ground) and k == 0.0 and s == 0.0 {
-    result == ground
-  }
-
-  (z, a, b) = (depth_squared(k, s), dilution.above, dilution.below)
-  above = a[3].mul_add(z, a[2]).mul_add(z, a[1]).mul_add(z, a[0])
-  below = b[2].mul_add(z, b[1]).mul_add(z, b[0]).mul_add(z, 1.0)
-  veil = s * (1.0 - ground)
-  (veil - ground * k).mul_add(above, ground * below) / (veil + k).mul_add(above, below)
-}
-
-spec fn is_thin_layer(k: F32, s: F32, dilution: Dilution, ground: F32) -> Bool {
-  0.0 <= k <= max_depth
-    and 0.0 <= s <= max_depth
-    and 0.0 <= ground <= 1.0
-    and dilution == Dilution.of(dilution.share)
-    and dilution.leaves_thin(depth_squared(k, s))
 }

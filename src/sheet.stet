@@ -2,7 +2,7 @@
 import ./color { Color, ScreenColor, on_screen }
 import ./deflate { Mark }
 import ./lettering { Direction, Label, Stamp, Stamps, Style, Sweep, ink_for }
-import ./paint { Amount, Reflectance, Wash }
+import ./paint { Amount, Reflectance }
 import ./palette { Tube }
 import ./png { Rows, change, no_change }
 
@@ -31,9 +31,9 @@ pub fn Scale.amount(self, share: F64) -> Amount {
   F32(F64(@strongest) * share)
 }
 
-// Returns the mixture at full strength. `ratio` is the second pigment's share.
-pub inline fn Scale.mixture(self, first: Tube, second: Tube, ratio: F64) -> Wash {
-  Wash.mixed(first.pigment, @amount(1.0 - ratio), second.pigment, @amount(ratio))
+// Returns the amounts of two pigments in a mixture at full strength. `ratio` is the second's share.
+pub fn Scale.amounts(self, ratio: F64) -> (Amount, Amount) {
+  (@amount(1.0 - ratio), @amount(ratio))
 }
 
 pub fn percent(share: F64) -> Text {
