@@ -90,7 +90,11 @@ pub inline fn Dilution.thin_layer_over(self, k: F32, s: F32, ground: F32) -> F32
 // `top / bottom` is T times the share.
 inline fn reflect(k: F32, s: F32, ground: F32, top: F32, bottom: F32) -> F32 {
   veil = s * (1.0 - ground)
-  (veil - ground * k).mul_add(top, ground * bottom) / (veil + k).mul_add(top, bottom)
+
+  // Near the smallest F32s a product is rounded so coarsely that it could outweigh the ground's own
+  // light. So it's left out there, which changes the answer by less than 1e-30.
+  absorbed = if ground < 1e-30 { 0.0 } else { ground * k }
+  (veil - absorbed).mul_add(top, ground * bottom) / (veil + k).mul_add(top, bottom)
 }
 
 spec fn Dilution.is_for(self, k: F32, s: F32, ground: F32) -> Bool {

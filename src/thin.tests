@@ -14,14 +14,18 @@ fn expect_thin_layer(k: F32, s: F32, dilution: Dilution, ground: F32) {
 
   share = F64(dilution.share)
   expected = plain.layer_over(F64(k) * share, F64(s) * share, F64(ground))
-  expect results.all(actual => 0.0 <= actual <= 1.0 and (F64(actual) - expected).abs() <= 1e-6)
+
+  // Comparing the bits also rules out -0, which a negative top would give.
+  expect results.all(
+    actual => actual.bits() <= F32(1.0).bits() and (F64(actual) - expected).abs() <= 1e-6
+  )
 }
 
 test "a thin layer matches the plain version, right up to q = 6" {
   dilution = Dilution.of(each(1.0, 0.3, 0.0625))
   for step in 0..=1200 {
     for s in [F32(0.0), 0.001, 1.0, 30.0, 1000.0] {
-      for ground in [F32(0.0), 1e-45, 0.5, 1.0] {
+      for ground in [F32(0.0), 1e-45, 1e-43, 1e-30, 0.5, 1.0] {
         expect_thin_layer(F32(step) / 200.0 / dilution.share, s, dilution, ground)
       }
     }
