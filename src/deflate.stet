@@ -256,9 +256,9 @@ expect 7 <= block_repeat.size <= 13
 
 // Three sums in one number, so that one addition does them all: the bits written, the bytes, and
 // each byte times its place in its pixel. A block's sums of these sums fit their fields too.
-type Sums = Int where 0 <= it < 1 << 51
-const bytes_field = 20
-const lean_field = 41
+type Sums = Int where 0 <= it < 1 << 48
+const bytes_field = 17
+const lean_field = 38
 
 // What each byte of a run's pixel adds, by channel. Red's codes start with `ending`, and blue's go
 // on to repeat the pixel.
@@ -309,6 +309,8 @@ pub inline fn Stream.add_runs(edit self, block: Block, count: Int, is_reversed: 
   var sums = @cursor.pending_size + first_sums
   var sum_of_sums = sums
   for step in 1..count {
+    invariant 0 <= sums <= step * (1 << 50) and 0 <= sum_of_sums <= step * (1 << 56)
+
     (word, more) = run_code(block, if is_reversed { count - 1 - step } else { step })
     out.store_le64((sums & 4095) >> 3, word >> (~sums & 7))
     sums += more
