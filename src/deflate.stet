@@ -92,22 +92,13 @@ fn Stream.grow(edit self, needed: Int) {
 
 inline fn Stream.put(edit self, code: Code) { @cursor.put(edit @bytes, code.bits, code.size) }
 
-// Returns a zlib stream that follows these bytes, with room to grow to this size.
-pub fn Stream.after(bytes: [u8], room: Size) -> Stream {
-  var stream = Stream {
-    bytes: List.filled(max(room, bytes.size), 0),
-    cursor: Cursor { size: bytes.size },
-  }
-
-  stream.bytes[..bytes.size].copy_from(bytes)
-  stream.start()
+// Starts a stream that's to be finished and read, unlike one that's only cut into pieces.
+pub fn Stream.with_header(room: Size) -> Stream {
+  var stream = Stream()
+  stream.make_room(max(room, 2 * huffman.block_header.size))
+  stream.put(Code { bits: 0x0178, size: 16 })
+  for code in huffman.block_header { stream.put(code) }
   stream
-}
-
-fn Stream.start(edit self) {
-  @make_room(2 * huffman.block_header.size)
-  @put(Code { bits: 0x0178, size: 16 })
-  for code in huffman.block_header { @put(code) }
 }
 
 // Adds the byte that starts a row. The tally is kept small here, since no row can make it overflow.
@@ -395,13 +386,8 @@ pub fn Stream.finish(edit self) {
   @cursor.put(edit @bytes, @tally.reduced().adler32().swap_bytes(), 32)
 }
 
-// A stream is sent in parts, and has room for this many bytes to be put before and after each.
-pub const head_size = 8
-pub const tail_size = 4
-
-// Passes on the whole bytes that have been written and room for a tail, and then forgets them.
-pub fn Stream.drain<E>(edit self, send: fn(edit [u8]) fails E) {
-  @make_room(tail_size)
-  send(edit @bytes[..@cursor.size + tail_size])
-  @cursor.size = head_size
+// Passes on the whole bytes that have been written, and forgets them.
+pub fn Stream.drain<E>(edit self, add: fn([u8]) fails E) {
+  add(@bytes[..@cursor.size])
+  @cursor.size = 0
 }

@@ -16,7 +16,7 @@ fn written(text: Str, direction: Direction = :rightward) -> List<Text> {
 
 fn picture_of(stamps: Stamps, labels: List<Label>, width: Int, height: Int) -> Pixels {
   var file = List<u8>(), sweep = Sweep(labels)
-  var rows = png.start(width, height)
+  var rows = png.start(width, height, bytes => file.extend(bytes))
   rows.add_flat_row(white)
   sweep.add_rows_to(height, stamps, edit rows)
   rows.finish(bytes => file.extend(bytes))

@@ -4,13 +4,13 @@
 // and 3 if a chart can't be written.
 import cli
 import cores
-import file_changes
 import io
 import system
 import ./charts { Chart, Kind }
 import ./paint { Amount }
 import ./palette { Palette }
 import ./shelf { Panels, Shelf }
+import ./saving
 import ./sheet { RatioCount, Scale, StrengthCount }
 
 // Paints charts of how a palette's watercolors will look, as PNG files in a folder.
@@ -63,22 +63,14 @@ fn save_charts(wanted: [Chart], colors: Palette, options: Options) -> List<Int> 
     }
   }
 
-  // Charts can be painted again, so they aren't worth waiting for the disk.
   io.make_folders(folder, durable: false)
   template = charts.template_for(wanted, colors, scale)
   with Shelf = Panels() {
     cores.map(wanted, chart => {
       var count = 0
-      file_changes.save_by_writer(
-        "{folder}/{chart.file_name(colors)}",
-        durable: false,
-        (edit file) => {
-          count = chart.write(colors, scale, template, bytes => {
-            file.add(bytes)
-            file.flush()  // The bytes come in large chunks, so there's no need to hold more.
-          })
-        },
-      )
+      saving.save("{folder}/{chart.file_name(colors)}", add => {
+        count = chart.write(colors, scale, template, add)
+      })
 
       count
     })

@@ -69,7 +69,7 @@ fn Template.write_with<E>(
   (layout, panel_height) = (strips.layout, @labels.panel_height())
   height =
     body_top + layout.panel_count.ceil_div(layout.columns) * panel_height - panel_gap + margin
-  var rows = png.start(layout.width, height), dots = List<Mark>()
+  var rows = png.start(layout.width, height, add), dots = List<Mark>()
   rows.add_flat_row(title.paper)
   title.add_label_rows(edit rows, key_top)
   rows.add_strip(strips.source, strips.key)

@@ -2,7 +2,7 @@
 // shape costs nothing but its top and bottom edges, and a picture is never in memory as pixels.
 import crc
 import ./color { Block, Color, block_size }
-import ./deflate { Mark, Piece, Stream, block_run, head_size, mark_size, tail_size }
+import ./deflate { Mark, Piece, Stream, block_run, mark_size }
 
 // A width or a height.
 pub type Side = deflate.Length
@@ -18,15 +18,13 @@ pub inline fn change(above: Color, below: Color) -> Color {
   }
 }
 
-// Rows of a picture, which are written from left to right. `x` and `y` are the next pixel, and
-// `chunk_start` is where in the stream's bytes their chunk of the file starts.
+// Rows of a picture, which are written from left to right. `x` and `y` are the next pixel.
 pub type Rows {
   width: Side,
   height: Int = 0,
   x: Int = 0,
   pub readonly y: Int = 0,
   stream: Stream = Stream(),
-  chunk_start: Size = 0,
 }
 
 // Returns rows that belong to no file, for cutting into strips.
@@ -126,65 +124,42 @@ pub fn Rows.add_strip(edit self, source: Rows, strip: Strip) {
   @y += strip.height
 }
 
-// Starts a file. Its rows should be flushed as they're added.
-pub fn start(width: Side, height: Side) -> Rows {
+// Starts a file, whose bytes go to `add`. Its rows should be flushed as they're added.
+pub fn start<E>(width: Side, height: Side, add: fn([u8]) fails E) -> Rows {
   var header = List<u8>()
   header.put_be32(u32(width))
   header.put_be32(u32(height))
   header.extend([8, 2, 0, 0, 0])  // Eight bits each of red, green and blue, and no interlacing.
 
-  var file: List<u8> = [0x89, 'P', 'N', 'G', '\r', '\n', 0x1a, '\n']
-  add_chunk(edit file, "IHDR", header)
-  add_chunk(edit file, "sRGB", [1])  // Asks a viewer to keep the colors as they are.
+  add([0x89, 'P', 'N', 'G', '\r', '\n', 0x1a, '\n'])
+  add_chunk("IHDR", header, add)
+  add_chunk("sRGB", [1], add)  // Asks a viewer to keep the colors as they are.
 
-  chunk_start = file.size
-  file.grow_by(head_size, 0)
-  Rows {
-    width,
-    height,
-    stream: Stream.after(file, data_chunk_size + data_chunk_size / 4),
-    chunk_start,
-  }
+  Rows { width, height, stream: Stream.with_header(room: 3 * data_chunk_size / 2) }
 }
 
-const data_chunk_size = 1 << 16
-
-// Passes `add` the file so far, if there's enough of it to be worth it.
-pub inline fn Rows.flush<E>(edit self, add: fn([u8]) fails E) {
-  if @stream.size() >= data_chunk_size { @send(add) }
-}
-
-// Repeats the last row down to the bottom of the picture, and passes `add` the rest of its file.
+// Repeats the last row down to the bottom of the picture, and ends its file.
 pub fn Rows.finish<E>(take self, add: fn([u8]) fails E) {
   @repeat_to(@height)
   @stream.finish()
-  @send(add)
-
-  var end = List<u8>()
-  add_chunk(edit end, "IEND", [])
-  add(end)
+  @stream.drain(bytes => add_data(bytes, add))
+  add_chunk("IEND", [], add)
 }
 
-fn Rows.send<E>(edit self, add: fn([u8]) fails E) {
-  chunk_start = replace(edit @chunk_start, 0)
-  @stream.drain((edit bytes) => {
-    seal("IDAT", edit bytes[chunk_start..])
-    add(bytes)
-  })
+const data_chunk_size = 1 << 15
+
+// Passes `add` the rows so far, if there are enough of them to be worth it.
+pub inline fn Rows.flush<E>(edit self, add: fn([u8]) fails E) {
+  if @stream.size() >= data_chunk_size { @stream.drain(bytes => add_data(bytes, add)) }
 }
 
-fn add_chunk(edit file: List<u8>, kind: Str, contents: [u8]) {
-  chunk_start = file.size
-  file.grow_by(head_size, 0)
-  file.extend(contents)
-  file.grow_by(tail_size, 0)
-  seal(kind, edit file[chunk_start..])
+fn add_data<E>(bytes: [u8], add: fn([u8]) fails E) {
+  for part in bytes.chunks(1 << 30) { add_chunk("IDAT", part, add) }
 }
 
-// Fills in the size and the kind before a chunk's contents, and the checksum after them.
-fn seal(kind: Str, edit chunk: [u8]) {
-  end = chunk.size - tail_size
-  chunk.store_be32(0, u32(end - head_size))
-  chunk[4..head_size].copy_from(kind)
-  chunk.store_be32(end, crc.crc32(0, chunk[4..end]))
+fn add_chunk<E>(kind: Str, contents: [u8], add: fn([u8]) fails E) {
+  add(u32(contents.size).be_bytes())
+  add(kind)
+  add(contents)
+  add(crc.crc32(crc.crc32(0, kind), contents).be_bytes())
 }

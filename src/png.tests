@@ -6,7 +6,7 @@ type Repeats = Int where 1 <= it <= 3
 // Returns a file of these pixels. It adds each run of a row, and repeats a row that's unchanged.
 fn file_of(pixels: Pixels) -> List<u8> {
   var file = List<u8>(), above = List.filled(pixels[0].size, no_change)
-  var rows = start(above.size, pixels.size)
+  var rows = start(above.size, pixels.size, bytes => file.extend(bytes))
   for row in pixels {
     if row == above {
       rows.repeat_to(rows.y + 1)
@@ -77,7 +77,7 @@ test "strips of any size read back, in any order" (colors: List<(Color, u8)>, or
   chosen = ([u8(0)].list() + order.first_items(8).list()).map(n => strips[n % strips.size])
   pixels = chosen.flat_map(strip => strip.1)
   var file = List<u8>()
-  var rows = start(90, pixels.size)
+  var rows = start(90, pixels.size, bytes => file.extend(bytes))
   for (strip, _) in chosen { rows.add_strip(source, strip) }
   rows.finish(bytes => file.extend(bytes))
   expect view(file) == pixels
@@ -108,7 +108,7 @@ fn expect_block(colors: [Color], skipped: Int, is_reversed: Bool) {
   row = List.filled(skipped, no_change)
     + in_order.flat_map(color => List.filled(block_run, color))
     + [no_change]
-  var rows = start(row.size, 1)
+  var rows = start(row.size, 1, bytes => file.extend(bytes))
   rows.start_row()
   rows.skip_to(skipped)
   rows.add_runs(no_change.block(), block, colors.size, is_reversed)
@@ -126,7 +126,7 @@ test "marks read back, however far apart they are" (start_at: u8, spaced: List<(
   }
 
   row.push(no_change)
-  var rows = start(row.size, 1)
+  var rows = start(row.size, 1, bytes => file.extend(bytes))
   rows.start_row()
   rows.skip_to(start_at)
   rows.add_marks(marks)

@@ -161,7 +161,7 @@ pub fn Sheet.write<E>(
 ) {
   width = max(@right(), grid.left + grid.widths.sum()) + margin
   height = grid.top + grid.heights.sum() + margin
-  var rows = png.start(width, height)
+  var rows = png.start(width, height, add)
   var sweep = Sweep(@labels), above = List.filled(grid.widths.size, @bare())
   rows.add_flat_row(@paper)
   sweep.add_rows_to(grid.top, @stamps, edit rows)

@@ -1,0 +1,20 @@
+// Saves a file that arrives in pieces.
+import file_changes
+import io
+
+// A file system takes least time over writes that are large, and start at a multiple of their size.
+const write_size = 1 << 17
+
+// Replaces the file as a whole, with the bytes that `fill` passes to the function that it's given.
+// Charts can be painted again, so this doesn't wait for the disk.
+pub fn save(path: Path, fill: fn(fn([u8]) fails io.Error) fails io.Error) {
+  file_changes.save_by_writer(path, durable: false, (edit file) => fill(bytes => {
+    var rest = bytes
+    while not rest.is_empty() {
+      piece = rest.first_items(write_size - file.position() % write_size)
+      file.add(piece)
+      if file.position() % write_size == 0 { file.flush() }
+      rest = rest[piece.size..]
+    }
+  }))
+}
