@@ -17,11 +17,12 @@ pub const batch_size = 16
 // Many colors, kept compactly. `levels` has all of the reds, then the greens and then the blues,
 // each padded to a whole batch, and a block to spare. `beyond` has a bit for each color that's
 // beyond the screen.
-pub type Swatches {
-  pub readonly count: Size,
-  pub readonly levels: List<u8>,
-  channel_size: Size,
-  beyond: List<u8>,
+pub data Swatches { count: Size, channel_size: Size, levels: List<u8>, beyond: List<u8> }
+
+pub inline fn Swatches.black(count: Size) -> Swatches {
+  channel_size = count.round_up(batch_size)
+  levels = List.filled(3 * channel_size + block_size, u8(0))
+  Swatches { count, channel_size, levels, beyond: List.filled(channel_size / 8 + 8, 0) }
 }
 
 pub inline fn Swatches.at(self, index: Int) -> ScreenColor {
@@ -54,11 +55,6 @@ pub inline fn Swatches.block_at(self, index: Size) -> Block {
   }
 
   block
-}
-
-// Starts to fetch a color that will soon be needed, if there's one at this index.
-pub inline fn Swatches.prefetch(self, index: Size) {
-  for channel in 0..3 { @levels.prefetch(channel * @channel_size + index) }
 }
 
 // Returns a bit for each of `count` colors from this index on, which is set if it's beyond the
@@ -96,8 +92,7 @@ pub simd fn Swatches.of(lights: [Light], count: Size) -> Swatches {
   require lights.size >= count.round_up(batch_size)
 
   batch_count = count.ceil_div(batch_size)
-  var levels = List.filled(3 * batch_size * batch_count + block_size, u8(0))
-  var beyond = List.filled(2 * batch_count + 8, u8(0))
+  var swatches = Swatches.black(count)
   for number in 0..batch_count {
     batch = lights.chunk(number, batch_size)
     var linear = [[F32(0); batch_size]; 3], flags: u16 = 0
@@ -125,13 +120,13 @@ pub simd fn Swatches.of(lights: [Light], count: Size) -> Swatches {
     for channel in 0..3 {
       var row = [u8(0); batch_size]
       for lane in 0..batch_size { row[lane] = nearest_level(linear[channel][lane]) }
-      levels.chunk(channel * batch_count + number, batch_size).copy_from(row)
+      swatches.levels.chunk(channel * batch_count + number, batch_size).copy_from(row)
     }
 
-    beyond.store_le16(2 * number, flags)
+    swatches.beyond.store_le16(2 * number, flags)
   }
 
-  Swatches { count, levels, channel_size: batch_size * batch_count, beyond }
+  swatches
 }
 
 // Returns what each band adds to one channel, given that channel's row of the matrix from XYZ to

@@ -7,6 +7,7 @@ import ./color { Light, Swatches, block_size, flags_at_once, room_for }
 import ./deflate { Mark }
 import ./dilutions { Series }
 import ./mix_labels { Labels, Layout, Strips, panel_gap, swatch_size }
+import ./packing { pack }
 import ./paint { Amount, Wash }
 import ./palette { Palette }
 import ./png { Rows }
@@ -95,8 +96,9 @@ fn Template.write_with<E>(
 
     rows.add_flat_row(title.paper)
     rows.repeat_to(bottom)
-    for column, panel in take panels {
-      if not panel.is_mirrored { Shelf.leave(base, group[column], take panel.swatches) }
+    for column, panel in panels {
+      if panel.is_mirrored { continue }
+      Shelf.leave(base, group[column], pack(panel.swatches, @scale.ratio_count))
     }
   }
 
@@ -110,7 +112,10 @@ type Panel { swatches: Swatches, is_mirrored: Bool }
 fn Template.panel(self, palette: Palette, base: Int, other: Int) -> Panel {
   (first, second) = (min(base, other), max(base, other))
   shelved = if base == second { Shelf.collect(first, second) } else { none }
-  Panel { swatches: shelved else @paint_panel(palette, first, second), is_mirrored: base == second }
+  Panel {
+    swatches: shelved?.unpack() else @paint_panel(palette, first, second),
+    is_mirrored: base == second,
+  }
 }
 
 // Returns the swatches of the pigments at these two indexes, row by row.
@@ -157,7 +162,6 @@ simd fn Template.add_top_edges(self, edit rows: Rows, layout: Layout, panels: [P
         panel.swatches.block_at(start - count)
       }
 
-      panel.swatches.prefetch(start + 2 * count + block_size)
       rows.add_runs(above, panel.swatches.block_at(start), size, panel.is_mirrored)
     }
   }
