@@ -4,7 +4,7 @@
 // washes, and what doesn't depend on the strength is worked out once for the whole series.
 import arrays
 import ./color { Light, Swatches, room_for }
-import ./paint { Reflectance, Wash, depth_squared, layer_over }
+import ./paint { Reflectance, Wash, depth_squared }
 import ./spectrum { Spectrum, band_count, greater }
 import ./thin { Dilution }
 
@@ -73,18 +73,18 @@ pub simd fn fill(
     }
 
     edit column = lights[2 * number..]
-    fill_rows(edit column, row_size, 0, thin_from, (step, row, lane) => {
+    fill_rows(edit column, row_size, 0, thin_from, step => {
       share = dilutions[step].share
-      layer_over(k[row][lane] * share, s[row][lane] * share, grounds[row][lane])
+      pair(first.thinned(share).over(ground).bands, second.thinned(share).over(ground).bands)
     })
 
-    fill_rows(edit column, row_size, thin_from, faint_from, (step, row, lane) => {
+    fill_rows(edit column, row_size, thin_from, faint_from, step => pair_of((row, lane) => {
       dilutions[step].thin_layer_over(k[row][lane], s[row][lane], grounds[row][lane])
-    })
+    }))
 
-    fill_rows(edit column, row_size, faint_from, dilutions.size, (step, row, lane) => {
+    fill_rows(edit column, row_size, faint_from, dilutions.size, step => pair_of((row, lane) => {
       dilutions[step].faint_layer_over(k[row][lane], s[row][lane], grounds[row][lane])
-    })
+    }))
   }
 }
 
@@ -95,12 +95,12 @@ inline fn fill_rows(
   row_size: Size,
   start: Size,
   end: Size,
-  reflectance: fn(Int, Int, Int) -> F32,
+  bands_at: fn(Int) -> Pair,
 ) {
   if start >= end { return }
-  var sums = weigh(bands_at(start, reflectance))
+  var sums = weigh(bands_at(start))
   for step in start + 1..end {
-    bands = bands_at(step, reflectance)
+    bands = bands_at(step)
     store(sums, edit lights[(step - 1) * row_size..][..2])
     sums = weigh(bands)
   }
@@ -108,10 +108,10 @@ inline fn fill_rows(
   store(sums, edit lights[(end - 1) * row_size..][..2])
 }
 
-inline fn bands_at(step: Int, reflectance: fn(Int, Int, Int) -> F32) -> Pair {
+inline fn pair_of(band_at: fn(Int, Int) -> F32) -> Pair {
   var bands = [[F32(0); 16]; row_count]
   for row in 0..row_count {
-    for lane in 0..16 { bands[row][lane] = reflectance(step, row, lane) }
+    for lane in 0..16 { bands[row][lane] = band_at(row, lane) }
   }
 
   bands

@@ -10,6 +10,9 @@ pub const max_depth: F32 = 3e12
 // How much of a pigment is laid on an area, where 1 is the wash that its curves describe.
 pub type Amount = F32 where 0.0 <= it <= max_amount
 
+// The share of its strength that a wash is thinned to.
+pub type Share = F32 where 0.0625 <= it <= 1.0
+
 pub fn is_within(bands: Spectrum, high: F32) -> Bool {
   every band in 0..band_count { 0.0 <= bands[band] <= high }
 }
@@ -64,6 +67,16 @@ pub simd fn Wash.mixed(
   Wash { absorption, scattering }
 }
 
+// Returns the same paint with more water.
+pub simd fn Wash.thinned(self, share: Share) -> Wash {
+  var absorption = [F32(0); band_count], scattering = [F32(0); band_count]
+  for band in 0..band_count {
+    (absorption[band], scattering[band]) = (@absorption[band] * share, @scattering[band] * share)
+  }
+
+  Wash { absorption, scattering }
+}
+
 // A wash with the part of its formula that doesn't depend on the ground worked out, for laying over
 // many grounds. `gaps` has `c_minus_k` for each band.
 pub type Glaze { absorption: Spectrum, scattering: Spectrum, gaps: Spectrum }
@@ -101,14 +114,14 @@ pub simd fn Glaze.over(self, ground: Reflectance) -> Reflectance {
 
   var bands = [F32(0); band_count]
   for band in 0..band_count {
-    bands[band] = cover(@absorption[band], @scattering[band], @gaps[band], ground.bands[band])
+    bands[band] = layer_over(@absorption[band], @scattering[band], @gaps[band], ground.bands[band])
   }
 
   Reflectance { bands }
 }
 
 // Returns how the ground looks once this wash has dried on it.
-pub fn Wash.over(self, ground: Reflectance) -> Reflectance {
+pub simd fn Wash.over(self, ground: Reflectance) -> Reflectance {
   claim if @is_clear() {
     every band in 0..band_count { result.bands[band] == ground.bands[band] }
   }
@@ -132,16 +145,8 @@ pub proof fn a_glaze_with_no_pigment_changes_nothing(pigment: Pigment, ground: R
 //   R = (s (1 - g) + g (c - k)) / (s (1 - g) + (c - k) + 2k).
 //
 // No term is negative, and the top is never more than the bottom, so R needs no clamping.
-pub inline fn layer_over(k: F32, s: F32, ground: F32) -> F32 {
-  proved require 0.0 <= k <= max_depth and 0.0 <= s <= max_depth and 0.0 <= ground <= 1.0
-  claim 0.0 <= result <= 1.0
-  claim if k == 0.0 and s == 0.0 { result == ground }
-
-  cover(k, s, c_minus_k(k, s), ground)
-}
-
-// Finishes `layer_over`, given c - k.
-inline fn cover(k: F32, s: F32, gap: F32, ground: F32) -> F32 {
+// `gap` is c - k.
+inline fn layer_over(k: F32, s: F32, gap: F32, ground: F32) -> F32 {
   proved require is_layer(k, s, gap) and 0.0 <= ground <= 1.0
   claim 0.0 <= result <= 1.0
   claim if k == 0.0 and s == 0.0 and gap == 1.0 { result == ground }

@@ -40,7 +40,7 @@ test "one band matches the plain version on both sides of q = 8, where the formu
     for s in [F32(0.0), 0.001, 1.0, 30.0] {
       for ground in [F32(0.0), 0.5, 1.0] {
         expected = plain.layer_over(F64(k), F64(s), F64(ground))
-        expect (F64(layer_over(k, s, ground)) - expected).abs() <= 1e-6
+        expect (F64(layer_over(k, s, c_minus_k(k, s), ground)) - expected).abs() <= 1e-6
       }
     }
   }

@@ -9,10 +9,7 @@
 // They're quadratics for a faint layer, where q is at most 2.4, and cubics for a thin one, where
 // it's at most
 // 6. Even there kT is 1.2e-5 short of 1, so rounding can't make the top negative.
-import ./paint { depth_squared, max_depth }
-
-// The share of its strength that a wash is thinned to.
-pub type Share = F32 where 0.0625 <= it <= 1.0
+import ./paint { Share, depth_squared, max_depth }
 
 // The fractions' coefficients, with the powers of a share multiplied in. Each bottom starts with 1.
 pub type Dilution {
