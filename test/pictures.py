@@ -8,13 +8,16 @@ import time
 import zlib
 from pathlib import Path
 
+import maker
+
 FORTY = Path(__file__).resolve().parent.parent / "palettes" / "forty.csv"
 
 
-def paint(*arguments):
+def paint(*arguments, **variables):
     """Returns the last line that the program prints."""
     command = [os.environ["PROGRAM"], *map(str, arguments)]
-    return subprocess.run(command, check=True, capture_output=True, text=True).stdout.splitlines()[-1]
+    result = subprocess.run(command, check=True, capture_output=True, text=True, env=os.environ | variables)
+    return result.stdout.splitlines()[-1]
 
 
 def read_png(path):
@@ -83,6 +86,17 @@ def test_the_most_ratios_and_strengths():
         read_png(path)
 
 
+def test_a_makers_range_is_the_same_on_one_core_as_on_all():
+    Path("range.csv").write_text(maker.palette(120))
+    options = "--ratios 41 --strengths 20".split()
+    assert paint("range.csv", "all", *options) == "11,873,520 swatches on 123 charts"
+    paint("range.csv", "one", *options, STET_CORES="1")
+    for path in Path("all").iterdir():
+        assert path.read_bytes() == Path("one", path.name).read_bytes()
+    for name in ["glazes", "mixes-60-transparent-violet"]:
+        read_png(Path("all", f"{name}.png"))
+
+
 def test_a_stain_follows_beers_law():
     Path("stain.csv").write_text(
         "name,curve,550\nStain,absorption,0.4\nStain,scattering,0\nPaper,reflectance,0.8\n"
@@ -95,4 +109,5 @@ def test_a_stain_follows_beers_law():
 
 test_forty_pigments_take_seconds()
 test_the_most_ratios_and_strengths()
+test_a_makers_range_is_the_same_on_one_core_as_on_all()
 test_a_stain_follows_beers_law()
