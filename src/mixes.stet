@@ -17,8 +17,7 @@ import ./sheet {
 import ./shelf { Shelf }
 
 // What all of a palette's mixing charts have in common. `unmixed` has each pigment alone, for the
-// ends of the panels. A chart makes strips of its own only if a
-// long name changes its layout.
+// ends of the panels. A chart uses the `usual` strips unless a long name changes its layout.
 pub type Template {
   scale: Scale,
   amounts: List<(Amount, Amount)>,
@@ -33,8 +32,7 @@ pub fn Template.new(palette: Palette, scale: Scale) -> Template {
 
   labels = Labels(palette, scale)
 
-  // A row of panels that's before or after a chart's own pigment is also on one of these two
-  // charts.
+  // Any row of panels that's before or after a chart's own pigment is on one of these two charts.
   usual = labels.strips(labels.layout(labels.others(0), 0), [0, palette.tubes.size - 1])
 
   amounts = scale.ratios().map(ratio => scale.amounts(ratio))
@@ -180,12 +178,8 @@ fn Template.find_dots(self, edit dots: List<Mark>, layout: Layout, panels: [Pane
       while flags != 0 {
         index = done + flags.trailing_zeros()
         place = if panel.is_mirrored { count - 1 - index } else { index }
-        dots.push(
-          dot_on(
-            layout.left(column) + place * swatch_size,
-            panel.swatches.at(row * count + index).color,
-          )
-        )
+        shown = panel.swatches.at(row * count + index)
+        dots.push(dot_on(layout.left(column) + place * swatch_size, shown.color))
         flags &= flags - 1
       }
     }

@@ -5,10 +5,9 @@
 //
 //   R = (g + (s (1 - g) - g k) T) / (1 + (s (1 - g) + k) T),  where T = tanh(q) / q.
 //
-// T is taken as the closest fraction of two polynomials in q², which is within 3.4e-7 of it.
-// They're quadratics for a faint layer, where q is at most 2.4, and cubics for a thin one, where
-// it's at most
-// 6. Even there kT is 1.2e-5 short of 1, so rounding can't make the top negative.
+// T is the closest fraction of two polynomials in q², which is within 3.4e-7 of it. They're
+// quadratics for a faint layer, with q up to 2.4, and cubics for a thin one, with q up to 6. Even
+// there kT is 1.2e-5 short of 1, so rounding can't make the top negative.
 import ./paint { Share, depth_squared, max_depth }
 
 // The fractions' coefficients, with the powers of a share multiplied in. Each bottom starts with 1.
@@ -76,13 +75,8 @@ pub inline fn Dilution.faint_layer_over(self, k: F32, s: F32, ground: F32) -> F3
   claim if is_in_range(k, s, ground) and k == 0.0 and s == 0.0 { result == ground }
 
   (z, a, b) = (depth_squared(k, s), @faint_top, @faint_bottom)
-  reflect(
-    k,
-    s,
-    ground,
-    a[2].mul_add(z, a[1]).mul_add(z, a[0]),
-    b[1].mul_add(z, b[0]).mul_add(z, 1.0),
-  )
+  top = a[2].mul_add(z, a[1]).mul_add(z, a[0])
+  reflect(k, s, ground, top, b[1].mul_add(z, b[0]).mul_add(z, 1.0))
 }
 
 // Returns the reflectance of a layer of k and s over the ground, if this dilution leaves it thin.
