@@ -4,6 +4,9 @@
 - The spec names no palette format, units or paper. README.md gives the ones that were chosen.
 - It doesn't say how close "within rounding" is. Here it's 0.000001 of the light in each band, and
   0.51 of a level, out of 255, in each channel of a color.
+- It says that each swatch is predicted by Kubelka-Munk, with vectors across wavelengths. So every
+  mixture gets a whole spectrum, and none is interpolated from its neighbors, though that would be
+  faster.
 - It names Kubelka-Munk alone, so there's no correction for light that the surface reflects.
 - It gives no limits. Coefficients and strengths stop at 1,000,000 so that the arithmetic can't
   overflow, and ratios and dilutions at 256, which is all the levels that a screen has.
@@ -24,7 +27,8 @@
 - Each dilution is the same fraction of the one before. Percentages on labels are rounded.
 - `--strengths` and `--ratios` don't change glazes.png or mixes.png, whose steps are fixed.
 - Swatches have a fixed size, so large counts make large pictures. Forty pigments at 256 ratios and
-  256 strengths take 4 GB, in pictures over 40,000 pixels wide, which some viewers won't open.
+  256 strengths take 0.7 GB of disk, in pictures over 40,000 pixels wide, which some viewers won't
+  open.
 - A color that misses the screen's range by less than 0.2% of white gets no dot.
 - A pigment's number is its place in the palette file, even with `--pigment`. There a name is tried
   before a number.
@@ -32,5 +36,7 @@
 - A palette whose wavelengths all miss the visible range is refused, as being in the wrong unit.
 - Labels cut names to 32 characters, drop accents, and show other non-ASCII characters as boxes.
 - The folder is made if it's missing. Charts of the same name are replaced, each as a whole, and
-  other files stay. If one chart can't be written, others may have been.
+  other files stay. If one chart can't be written, others may have been. A run that's killed may
+  leave a hidden, unfinished file for each chart that it was painting.
+- Two pigments' panel has exactly the same colors on both of their charts, mirrored.
 - With a single pigment, there's no sheet of its mixes with others.

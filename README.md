@@ -9,7 +9,9 @@ to 770 nm with vector instructions, and shown in sRGB as it would look in daylig
     tmp/swatches palettes/forty.csv tmp/triad -p "Hansa Yellow" -p 13 -p ultramarine --ratios 11
 
 palettes/forty.csv has forty pigments whose curves are made up, despite their familiar names. Its
-346,240 swatches take about a tenth of a second on four cores.
+346,240 swatches take about a hundredth of a second on four cores. A range of 120 pigments at 41
+ratios and 20 strengths is 12 million swatches, and takes about a tenth of a second and 15 MB of
+memory. `python3 test/maker.py 120` makes one up.
 
 | File | What it shows |
 |-|-|
@@ -48,14 +50,20 @@ Each pigment has an `absorption` row (K) and a `scattering` row (S), with values
 `reflectance` row, with values from 0 to 1, may describe the paper. Otherwise it's a warm white.
 
 ## How sure it is
-**Proved,** for the vector code in src/paint.stet, with its rounding and without clamping:
-- Reflectance is always between none of the light and all of it, in every band, for any pigments,
-  amounts, paper and number of layers.
+**Proved,** with rounding and without clamping:
+- On the glazing grid, and for a thick wash on any chart, reflectance is always between none of the
+  light and all of it. That's in every band, for any pigments, amounts, paper and number of layers
+  (src/paint.stet).
 - A glaze with an amount of 0 leaves the reflectance beneath it exactly as it was.
+- Most washes on the other charts are thin, and take a shorter formula (src/thin.stet). It never
+  gives more than all of the light, and with no pigment it gives exactly the paper.
 
 **Only tested:**
+- The shorter formula never gives less than none of the light, and is only used for thin washes.
 - Reflectances and colors match a plain version that takes one wavelength at a time
   (src/plain.tests), on random and extreme pigments and on every pair of the forty.
+- Every pixel of a chart is where a plain version draws it (src/layouts.tests, src/canvas.tests).
+- The files are the same on one core as on several.
 - Each swatch shows what its labels say.
 - Mistakes in a palette are reported by line, before anything is painted.
 - The files are valid PNGs, as read by Python's zlib and by a decoder in the tests.
