@@ -1,6 +1,5 @@
 // Compresses pixels into a zlib stream (RFC 1950 and 1951). It never looks for matches, and is told
 // of them instead, so its work grows with the number of runs and not with the number of pixels.
-import hint
 import ./color { Block, Color, block_size }
 import ./huffman {
   BitCount, Bits, Code, MatchCode, byte_codes, distance_code, farthest_match, length_codes,
@@ -86,7 +85,6 @@ inline fn Stream.make_room(edit self, size: Int) {
 }
 
 fn Stream.grow(edit self, needed: Int) {
-  hint.no_inline()
   @bytes.grow_to(max(needed, max(2 * @bytes.size, 1024)), 0)
 }
 

@@ -2,7 +2,6 @@
 //
 // Every swatch gets its own reflectance in every band. A vector holds eight bands of each of two
 // washes, and what doesn't depend on the strength is worked out once for the whole series.
-import arrays
 import ./color { Light, Swatches, room_for }
 import ./paint { Reflectance, Wash, depth_squared }
 import ./spectrum { Spectrum, band_count, greater }
@@ -31,7 +30,11 @@ inline fn pair(first: Spectrum, second: Spectrum) -> Pair {
 
 fn twice(bands: Spectrum) -> Pair { pair(bands, bands) }
 
-const weights: [Pair; 3] = arrays.map(color.weights, twice)
+const weights: [Pair; 3] = [
+  twice(color.weights[0]),
+  twice(color.weights[1]),
+  twice(color.weights[2]),
+]
 
 // Returns a row of swatches for each dilution, with one in it for each wash.
 pub fn paint(washes: [Wash], dilutions: Series, ground: Reflectance) -> Swatches {
