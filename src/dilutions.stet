@@ -3,7 +3,7 @@
 // Every swatch gets its own reflectance in every band. A vector holds eight bands of each of two
 // washes, and what doesn't depend on the strength is worked out once for the whole series.
 import ./color { Light, Swatches, room_for }
-import ./paint { Reflectance, Wash, depth_squared }
+import ./paint { Reflectance, Wash, depth_squared, max_depth }
 import ./spectrum { Spectrum, band_count, greater }
 import ./thin { Dilution }
 
@@ -17,7 +17,20 @@ type Pair = [Row; row_count]
 type Row = [F32; 16]
 const row_count = band_count / 8
 
+spec fn is_pair_of(rows: Pair, first: Spectrum, second: Spectrum) -> Bool {
+  every row in 0..row_count {
+    every lane in 0..16 {
+      identical(
+        rows[row][lane],
+        if lane < 8 { first[8 * row + lane] } else { second[8 * row + lane - 8] },
+      )
+    }
+  }
+}
+
 inline fn pair(first: Spectrum, second: Spectrum) -> Pair {
+  claim is_pair_of(result, first, second)
+
   var rows = [[F32(0); 16]; row_count]
   for row in 0..row_count {
     for lane in 0..16 {
@@ -35,6 +48,78 @@ const weights: [Pair; 3] = [
   twice(color.weights[1]),
   twice(color.weights[2]),
 ]
+
+// Two reflectances. Only these are weighed, so every swatch's color comes from one.
+type Reflectances { rows: Pair }
+  // They're always between none of the light and all of it.
+  claim every row in 0..row_count {
+    every lane in 0..16 { 0.0 <= @rows[row][lane] <= 1.0 }
+  }
+
+inline fn Reflectances.of(first: Reflectance, second: Reflectance) -> Reflectances {
+  Reflectances { rows: pair(first.bands, second.bands) }
+}
+
+// Two washes on one ground. `deepest` is the largest q² in any band of either.
+type Job {
+  first: read Wash,
+  second: read Wash,
+  ground: read Reflectance,
+  k: Pair,
+  s: Pair,
+  grounds: Pair,
+  deepest: F32,
+}
+  claim is_pair_of(@k, @first.absorption, @second.absorption)
+  claim is_pair_of(@s, @first.scattering, @second.scattering)
+  claim is_pair_of(@grounds, @ground.bands, @ground.bands)
+  claim is_no_deeper(@k, @s, @deepest)
+
+spec fn is_no_deeper(k: Pair, s: Pair, deepest: F32) -> Bool {
+  every row in 0..row_count {
+    every lane in 0..16 { depth_squared(k[row][lane], s[row][lane]) <= deepest }
+  }
+}
+
+// A thick wash takes paint.stet's formula, which suits any wash. The other two are in thin.stet.
+type Formula = thick | thin | faint
+
+inline fn Formula.suits(self, dilution: Dilution, q_squared: F32) -> Bool {
+  match self {
+    :thick => true
+    :thin => dilution.leaves_thin(q_squared)
+    :faint => dilution.leaves_faint(q_squared)
+  }
+}
+
+inline fn Job.dried(self, dilution: Dilution, formula: Formula) -> Reflectances {
+  proved require formula.suits(dilution, @deepest)
+
+  if formula is :thick {
+    share = dilution.share
+    return Reflectances.of(
+      @first.thinned(share).over(@ground),
+      @second.thinned(share).over(@ground),
+    )
+  }
+
+  var rows = [[F32(0); 16]; row_count]
+  for row in 0..row_count {
+    for lane in 0..16 {
+      (k, s, ground) = (@k[row][lane], @s[row][lane], @grounds[row][lane])
+      prove 0.0 <= k <= max_depth and 0.0 <= s <= max_depth and 0.0 <= ground <= 1.0
+      prove 0.0 <= depth_squared(k, s) <= @deepest
+      prove formula.suits(dilution, depth_squared(k, s))
+      rows[row][lane] = if formula is :thin {
+        dilution.thin_layer_over(k, s, ground)
+      } else {
+        dilution.faint_layer_over(k, s, ground)
+      }
+    }
+  }
+
+  Reflectances { rows }
+}
 
 // Returns a row of swatches for each dilution, with one in it for each wash.
 pub fn paint(washes: [Wash], dilutions: Series, ground: Reflectance) -> Swatches {
@@ -64,31 +149,28 @@ pub simd fn fill(
   for number in reverse 0..count.ceil_div(2) {
     (first, second) = (wash_at(2 * number), wash_at(min(2 * number + 1, count - 1)))
     (k, s) = (pair(first.absorption, second.absorption), pair(first.scattering, second.scattering))
-    deepest = deepest_squared(k, s)
-    var thin_from = 0
-    while thin_from < dilutions.size and not dilutions[thin_from].leaves_thin(deepest) {
-      thin_from += 1
-    }
-
-    var faint_from = thin_from
-    while faint_from < dilutions.size and not dilutions[faint_from].leaves_faint(deepest) {
-      faint_from += 1
-    }
-
-    edit column = lights[2 * number..]
-    fill_rows(edit column, row_size, 0, thin_from, step => {
-      share = dilutions[step].share
-      pair(first.thinned(share).over(ground).bands, second.thinned(share).over(ground).bands)
-    })
-
-    fill_rows(edit column, row_size, thin_from, faint_from, step => pair_of((row, lane) => {
-      dilutions[step].thin_layer_over(k[row][lane], s[row][lane], grounds[row][lane])
-    }))
-
-    fill_rows(edit column, row_size, faint_from, dilutions.size, step => pair_of((row, lane) => {
-      dilutions[step].faint_layer_over(k[row][lane], s[row][lane], grounds[row][lane])
-    }))
+    job = Job { first, second, ground, k, s, grounds, deepest: deepest_squared(k, s) }
+    fill_column(edit lights[2 * number..], row_size, job, dilutions)
   }
+}
+
+// Sets the first two lights of each row, each by the shortest formula that suits both washes.
+inline fn fill_column(edit lights: [Light], row_size: Size, job: Job, dilutions: Series) {
+  thin_from = first_suited(dilutions, 0, :thin, job.deepest)
+  faint_from = first_suited(dilutions, thin_from, :faint, job.deepest)
+  fill_rows(edit lights, row_size, job, dilutions, 0, thin_from, :thick)
+  fill_rows(edit lights, row_size, job, dilutions, thin_from, faint_from, :thin)
+  fill_rows(edit lights, row_size, job, dilutions, faint_from, dilutions.size, :faint)
+}
+
+inline fn first_suited(dilutions: Series, start: Size, formula: Formula, q_squared: F32) -> Size {
+  proved require start <= dilutions.size and q_squared >= 0.0
+  claim start <= result <= dilutions.size
+  claim every step in result..dilutions.size { formula.suits(dilutions[step], q_squared) }
+
+  var step = start
+  while step < dilutions.size and not formula.suits(dilutions[step], q_squared) { step += 1 }
+  step
 }
 
 // Sets a pair's lights for some steps of the series. Each step's sums are finished during the next
@@ -96,50 +178,86 @@ pub simd fn fill(
 inline fn fill_rows(
   edit lights: [Light],
   row_size: Size,
+  job: Job,
+  dilutions: Series,
   start: Size,
   end: Size,
-  bands_at: fn(Int) -> Pair,
+  formula: Formula,
 ) {
+  proved require end <= dilutions.size
+  proved require every step in start..end { formula.suits(dilutions[step], job.deepest) }
+
   if start >= end { return }
-  var sums = weigh(bands_at(start))
+  var sums = weigh(job.dried(dilutions[start], formula))
   for step in start + 1..end {
-    bands = bands_at(step)
+    dried = job.dried(dilutions[step], formula)
     store(sums, edit lights[(step - 1) * row_size..][..2])
-    sums = weigh(bands)
+    sums = weigh(dried)
   }
 
   store(sums, edit lights[(end - 1) * row_size..][..2])
 }
 
-inline fn pair_of(band_at: fn(Int, Int) -> F32) -> Pair {
-  var bands = [[F32(0); 16]; row_count]
-  for row in 0..row_count {
-    for lane in 0..16 { bands[row][lane] = band_at(row, lane) }
+inline fn deepest_squared(k: Pair, s: Pair) -> F32 {
+  proved require every row in 0..row_count {
+    every lane in 0..16 {
+      0.0 <= k[row][lane] <= max_depth and 0.0 <= s[row][lane] <= max_depth
+    }
   }
 
-  bands
-}
+  claim is_no_deeper(k, s, result)
 
-inline fn deepest_squared(k: Pair, s: Pair) -> F32 {
   var deepest = [F32(0); 16]
   for row in 0..row_count {
-    for lane in 0..16 {
-      deepest[lane] = greater(deepest[lane], depth_squared(k[row][lane], s[row][lane]))
+    invariant every lane in 0..16 { deepest[lane] >= 0.0 }
+    invariant every done in 0..row {
+      every lane in 0..16 { depth_squared(k[done][lane], s[done][lane]) <= deepest[lane] }
     }
+
+    deepest = deeper(deepest, k[row], s[row])
   }
 
-  for distance in [8, 4, 2, 1] {
-    before = deepest
-    for lane in 0..16 {
-      deepest[lane] = greater(before[lane], before[lane ^ distance])
-    }
+  greatest(deepest)
+}
+
+inline fn deeper(so_far: Row, k: Row, s: Row) -> Row {
+  proved require every lane in 0..16 {
+    so_far[lane] >= 0.0 and 0.0 <= k[lane] <= max_depth and 0.0 <= s[lane] <= max_depth
   }
 
-  deepest[0]
+  claim every lane in 0..16 {
+    result[lane] >= so_far[lane] and result[lane] >= depth_squared(k[lane], s[lane])
+  }
+
+  var deepest = so_far
+  for lane in 0..16 {
+    deepest[lane] = greater(so_far[lane], depth_squared(k[lane], s[lane]))
+  }
+
+  deepest
+}
+
+inline fn greatest(row: Row) -> F32 {
+  proved require every lane in 0..16 { row[lane] >= 0.0 }
+  claim every lane in 0..16 { row[lane] <= result }
+
+  greater_of_two(greater_of_two(greater_of_two(greater_of_two(row, 8), 4), 2), 1)[0]
+}
+
+inline fn greater_of_two(row: Row, distance: Int) -> Row {
+  proved require 0 <= distance < 16 and every lane in 0..16 { row[lane] >= 0.0 }
+  claim every lane in 0..16 {
+    result[lane] >= row[lane] and result[lane] >= row[lane ^ distance]
+  }
+
+  var both = row
+  for lane in 0..16 { both[lane] = greater(row[lane], row[lane ^ distance]) }
+  both
 }
 
 // Returns eight partial sums for each wash, in each channel.
-inline fn weigh(bands: Pair) -> [Row; 3] {
+inline fn weigh(reflectances: Reflectances) -> [Row; 3] {
+  bands = reflectances.rows
   var sums = [[F32(0); 16]; 3]
   for channel in 0..3 {
     for lane in 0..16 {

@@ -83,44 +83,35 @@ pub inline fn Dilution.leaves_thin(self, q_squared: F32) -> Bool {
 
 // Returns the reflectance of a layer of k and s over the ground, once it's diluted.
 pub inline fn Dilution.faint_layer_over(self, k: F32, s: F32, ground: F32) -> F32 {
-  claim if is_in_range(k, s, ground) and @leaves_faint(depth_squared(k, s)) { 0.0 <= result <= 1.0 }
-  claim if is_in_range(k, s, ground) and k == 0.0 and s == 0.0 { result == ground }
+  proved require is_in_range(k, s, ground) and @leaves_faint(depth_squared(k, s))
+  claim 0.0 <= result <= 1.0
+  claim if k == 0.0 and s == 0.0 { result == ground }
 
   z = depth_squared(k, s)
   (top, bottom) = @faint.at(z)
-  prove if is_in_range(k, s, ground) and @leaves_faint(z) {
-    can_reflect(k, top, bottom) and (z != 0.0 or bottom == 1.0)
-  } by {
-    faint_fraction_fits(@share, z)
-    absorbs_less_than_all(k, s, top, bottom)
-  }
-
-  prove if is_in_range(k, s, ground) and k == 0.0 and s == 0.0 { z == 0.0 and @leaves_faint(z) }
+  proof faint_fraction_fits(@share, z)
+  proof absorbs_less_than_all(k, s, top, bottom)
   reflect(k, s, ground, top, bottom)
 }
 
 pub inline fn Dilution.thin_layer_over(self, k: F32, s: F32, ground: F32) -> F32 {
-  claim if is_in_range(k, s, ground) and @leaves_thin(depth_squared(k, s)) { 0.0 <= result <= 1.0 }
-  claim if is_in_range(k, s, ground) and k == 0.0 and s == 0.0 { result == ground }
+  proved require is_in_range(k, s, ground) and @leaves_thin(depth_squared(k, s))
+  claim 0.0 <= result <= 1.0
+  claim if k == 0.0 and s == 0.0 { result == ground }
 
   z = depth_squared(k, s)
   (top, bottom) = @thin.at(z)
-  prove if is_in_range(k, s, ground) and @leaves_thin(z) {
-    can_reflect(k, top, bottom) and (z != 0.0 or bottom == 1.0)
-  } by {
-    thin_fraction_fits(@share, z)
-    absorbs_less_than_all(k, s, top, bottom)
-  }
-
-  prove if is_in_range(k, s, ground) and k == 0.0 and s == 0.0 { z == 0.0 and @leaves_thin(z) }
+  proof thin_fraction_fits(@share, z)
+  proof absorbs_less_than_all(k, s, top, bottom)
   reflect(k, s, ground, top, bottom)
 }
 
 // `top / bottom` is T times the share.
 inline fn reflect(k: F32, s: F32, ground: F32, top: F32, bottom: F32) -> F32 {
-  spec is_fit = is_in_range(k, s, ground) and can_reflect(k, top, bottom)
-  claim if is_fit { 0.0 <= result <= 1.0 }
-  claim if is_fit and k == 0.0 and s == 0.0 and bottom == 1.0 { result == ground }
+  proved require is_in_range(k, s, ground) and 0.0 <= top <= 1e3 and 1.0 <= bottom <= 1e3
+  proved require F64(k) * F64(top) <= 0.999999 * F64(bottom)
+  claim 0.0 <= result <= 1.0
+  claim if k == 0.0 and s == 0.0 and bottom == 1.0 { result == ground }
 
   veil = s * (1.0 - ground)
 
@@ -129,17 +120,14 @@ inline fn reflect(k: F32, s: F32, ground: F32, top: F32, bottom: F32) -> F32 {
   absorbed = if ground < 1e-30 { 0.0 } else { ground * k }
   above = (veil - absorbed).mul_add(top, ground * bottom)
   below = (veil + k).mul_add(top, bottom)
-  prove if is_fit { 0.0 <= veil <= max_depth }
-  prove if is_fit { above >= 0.0 }
-  prove if is_fit and k == 0.0 and s == 0.0 { veil - absorbed == 0.0 and veil + k == 0.0 }
-  prove if is_fit and k == 0.0 and s == 0.0 and bottom == 1.0 { above == ground and below == 1.0 }
+  prove 0.0 <= veil <= max_depth
+  prove above >= 0.0
+  prove above <= below
+  prove if k == 0.0 and s == 0.0 { veil - absorbed == 0.0 and veil + k == 0.0 }
+  prove if k == 0.0 and s == 0.0 and bottom == 1.0 { above == ground and below == 1.0 }
   above / below
 }
 
 spec fn is_in_range(k: F32, s: F32, ground: F32) -> Bool {
   0.0 <= k <= max_depth and 0.0 <= s <= max_depth and 0.0 <= ground <= 1.0
-}
-
-spec fn can_reflect(k: F32, top: F32, bottom: F32) -> Bool {
-  0.0 <= top <= 1e3 and 1.0 <= bottom <= 1e3 and F64(k) * F64(top) <= 0.999999 * F64(bottom)
 }
