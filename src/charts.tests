@@ -1,11 +1,13 @@
 // Paints every chart of generated palettes, and compares each pixel with the plain version's.
 import random
+import ./canvas
+import ./color { Color, ScreenColor, on_screen }
 import ./layouts
-import ./paint { Pigment }
+import ./paint { Amount, Pigment, Reflectance }
 import ./palette { Tube }
 import ./plain { Recipe }
 import ./reading { file_of, read_back }
-import ./samples { any_ground, any_pigment, any_size }
+import ./samples { any_ground, any_pigment, any_size, flat_pigment, grounds_at_a_tie }
 import ./shelf { Panels, Shelf }
 import ./spectrum { Spectrum, band_count }
 
@@ -118,6 +120,76 @@ test "any palette's charts match the plain version" (seed: u32) {
         sheet.swatches[index].shown,
         plain.painted(painting.ground, painting.washes),
       )
+    }
+  }
+}
+
+// Paints the chart, and returns what's in its pixels. `read_back` checks that each swatch is flat.
+fn painted_sheet(chart: Chart, colors: Palette, scale: Scale) -> canvas.Sheet {
+  template = template_for([chart], colors, scale)
+  file = file_of(add => chart.write(colors, scale, template, add))
+  read_back(file, plain_chart(chart, colors, scale).0, colors)
+}
+
+fn palette_of(paper: Reflectance, pigments: [Pigment]) -> Palette {
+  tubes = List.filled_by(pigments.size, index => Tube {
+    number: index + 1,
+    name: "A",
+    pigment: pigments[index],
+  })
+
+  Palette { paper, tubes }
+}
+
+const ink = ScreenColor { color: Color { red: 39, green: 39, blue: 39 }, is_beyond_screen: false }
+
+// Each paper here is on the edge between two colors, where any difference in rounding would show.
+fn expect_bare_paper(seed: u32, strongest: F32, pigment_of: fn(edit random.Rng) -> Pigment) {
+  var rng = random.new(seed)
+  paper = grounds_at_a_tie(edit rng)[rng.below(2)]
+  colors = palette_of(paper, [pigment_of(edit rng), pigment_of(edit rng)])
+  scale = Scale { strongest, strength_count: 2, ratio_count: 5 }
+  for chart in [Chart.ramps, :glazes, :overview, :mixes(rng.below(2))] {
+    sheet = painted_sheet(chart, colors, scale)
+    bare = ScreenColor { ..on_screen(paper), color: sheet.paper }
+    for index, swatch in sheet.swatches {
+      expect swatch.shown == if chart is :ramps and index % 2 == 1 { ink } else { bare }
+    }
+  }
+}
+
+test "at a strength of 0, every swatch's pixels are exactly the paper's" (seed: u32) {
+  set_time_limit(120s)
+  expect_bare_paper(seed, 0.0, any_pigment)
+}
+
+test "so are those of pigments that neither absorb nor scatter, at any strength" (
+  seed: u32,
+  strongest: Amount,
+) {
+  set_time_limit(120s)
+  expect_bare_paper(seed, strongest, (edit _) => flat_pigment(0.0, 0.0))
+}
+
+test "water on this paper was once a level greener than the paper" {
+  expect_bare_paper(2, 0.0, any_pigment)
+}
+
+test "a stripe's pixels are exactly the same where a clear one crosses it" (seed: u32) {
+  set_time_limit(120s)
+  var rng = random.new(seed)
+  colors = palette_of(grounds_at_a_tie(edit rng)[rng.below(2)], [
+    any_pigment(edit rng),
+    flat_pigment(0.0, 0.0),
+  ])
+  scale = Scale { strongest: any_size(edit rng), strength_count: 1, ratio_count: 2 }
+  shown = painted_sheet(:glazes, colors, scale).swatches.map(swatch => swatch.shown)
+
+  // Each of the six lanes is painted across and down, and then come their crossings, row by row.
+  for lane in 0..6 {
+    for clear in 3..6 {
+      expect shown[12 + 6 * lane + clear] == shown[2 * lane]
+      expect shown[12 + 6 * clear + lane] == shown[2 * lane + 1]
     }
   }
 }

@@ -154,7 +154,8 @@ inline fn light_of(reflectance: Reflectance) -> Light {
   ]
 }
 
-// Keeps eight running sums, one in each lane of a vector.
+// Keeps eight running sums, one in each lane of a vector. dilutions.stet adds in the same order, so
+// that a wash with no pigment rounds to the same color as the bare paper.
 inline fn weighted_sum(bands: Spectrum, shares: Spectrum) -> F32 {
   var sums = [F32(0); 8]
   for group in 0..band_count / 8 {
@@ -163,7 +164,7 @@ inline fn weighted_sum(bands: Spectrum, shares: Spectrum) -> F32 {
     }
   }
 
-  ((sums[0] + sums[4]) + (sums[2] + sums[6])) + ((sums[1] + sums[5]) + (sums[3] + sums[7]))
+  ((sums[0] + sums[1]) + (sums[2] + sums[3])) + ((sums[4] + sums[5]) + (sums[6] + sums[7]))
 }
 
 // Item n is sRGB's factor for numbers whose exponent, as an F32 stores it, ends in those four bits.

@@ -1,7 +1,7 @@
 import random
 import ./paint { Pigment }
 import ./plain
-import ./samples { any_ground, any_pigment, any_size, flat_ground, flat_pigment }
+import ./samples { any_ground, any_pigment, any_size, flat_ground, flat_pigment, grounds_at_a_tie }
 
 type Count = Int where 1 <= it <= 7
 
@@ -60,4 +60,21 @@ test "water alone is the color of the ground" (seed: u32) {
   ground = any_ground(edit rng)
   swatches = paint([Wash.of(any_pigment(edit rng), 0.0)], series([1.0, 0.3, 0.0625]), ground)
   expect swatches.list() == List.filled(3, color.on_screen(ground))
+}
+
+test "it's that color even at a tie, and by whichever formula the wash beside it needs" (
+  seed: u32,
+  count: Count,
+) {
+  var rng = random.new(seed)
+  var washes =
+    List.filled_by(count, _ => Wash.of(ordinary_pigment(edit rng), F32(2.0 * rng.float())))
+  clear = rng.below(count)
+  washes[clear] = Wash.of(any_pigment(edit rng), 0.0)
+  for ground in grounds_at_a_tie(edit rng) {
+    swatches = paint(washes, series([1.0, 0.3, 0.0625]), ground)
+    for step in 0..3 {
+      expect swatches.at(step * count + clear) == color.on_screen(ground)
+    }
+  }
 }

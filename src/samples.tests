@@ -1,7 +1,8 @@
 // Pigments and grounds for the tests.
 import random
+import ./color { on_screen }
 import ./paint { Pigment, Reflectance }
-import ./spectrum { band_count }
+import ./spectrum { Spectrum, band_count }
 
 pub fn flat_pigment(absorption: F32, scattering: F32) -> Pigment {
   Pigment.of([absorption; band_count], [scattering; band_count]) else panic("it's in range")
@@ -43,4 +44,29 @@ pub fn any_ground(edit rng: random.Rng) -> Reflectance {
   }
 
   Reflectance.of(bands) else panic("it's in range")
+}
+
+// Returns two grounds that differ by the least possible step in one band, and yet are different
+// colors on a screen. The slightest change to how either is added up can show.
+pub fn grounds_at_a_tie(edit rng: random.Rng) -> [Reflectance; 2] {
+  bands = any_ground(edit rng).bands
+  band = 14 + rng.below(8)
+  var low = F32(0.0).bits(), high = F32(1.0).bits()
+  darkest = on_screen(with_bits(bands, band, low)).color
+  while high - low > 1 {
+    middle = (low + high) / 2
+    if on_screen(with_bits(bands, band, middle)).color == darkest {
+      low = middle
+    } else {
+      high = middle
+    }
+  }
+
+  [with_bits(bands, band, low), with_bits(bands, band, high)]
+}
+
+fn with_bits(bands: Spectrum, band: Int, bits: u32) -> Reflectance {
+  var changed = bands
+  changed[band] = F32.from_bits(bits)
+  Reflectance.of(changed) else panic("it's in range")
 }
