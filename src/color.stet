@@ -73,10 +73,17 @@ pub fn Swatches.list(self) -> List<ScreenColor> { List.filled_by(@count, index =
 pub fn room_for(count: Size) -> List<Light> { List.filled(count.round_up(batch_size), [0.0; 4]) }
 
 pub fn on_screen(reflectance: Reflectance) -> ScreenColor {
+  claim result.color == color_of(light_of(reflectance))
+
   all_on_screen(1, _ => reflectance).at(0)
 }
 
 pub simd fn all_on_screen(count: Size, reflectance_at: fn(Int) -> Reflectance) -> Swatches {
+  claim result.count == count
+  claim every index in 0..count {
+    result.shows(index, color_of(light_of(reflectance_at(index))))
+  }
+
   var lights = room_for(count)
   for index in 0..count { lights[index] = light_of(reflectance_at(index)) }
   Swatches.of(lights, count)
@@ -85,48 +92,117 @@ pub simd fn all_on_screen(count: Size, reflectance_at: fn(Int) -> Reflectance) -
 // A color that a screen misses by less than this much of white isn't reported as beyond it.
 const gamut_tolerance: F32 = 0.002
 
-// Returns the nearest things that a screen can show. Cutting off one channel would shift the hue.
+inline fn is_beyond_screen(red: F32, green: F32, blue: F32) -> Bool {
+  (low, high) = (lesser(red, lesser(green, blue)), greater(red, greater(green, blue)))
+  (low < -gamut_tolerance) | (high > 1.0 + gamut_tolerance)
+}
+
+// Returns the nearest thing that a screen can show. Cutting off one channel would shift the hue.
 // So a color that's too pure is moved toward the gray of the same luminance, and one that's too
 // bright is dimmed, each just until it fits.
+inline fn fitted(red: F32, green: F32, blue: F32) -> [F32; 3] {
+  (low, high) = (lesser(red, lesser(green, blue)), greater(red, greater(green, blue)))
+
+  // Adding white brings the lowest channel up to 0, and the gain takes that luminance out again.
+  gray = red.mul_add(0.2126, green.mul_add(0.7152, blue * 0.0722))
+  white = greater(-low, 0.0)
+  kept = gray / (gray + white)
+  gain = lesser(if low < 0.0 { kept } else { 1.0 }, 1.0 / (high + white))
+  [(red + white) * gain, (green + white) * gain, (blue + white) * gain]
+}
+
+spec fn level_of(light: Light, channel: Int) -> u8 {
+  opaque
+
+  require 0 <= channel < 3
+
+  nearest_level(fitted(light[0] + 0.0, light[1] + 0.0, light[2] + 0.0)[channel])
+}
+
+// A swatch's color depends on its own light alone.
+pub spec fn color_of(light: Light) -> Color {
+  Color { red: level_of(light, 0), green: level_of(light, 1), blue: level_of(light, 2) }
+}
+
+pub spec fn Swatches.shows(self, index: Int, color: Color) -> Bool {
+  0 <= index < @count
+    and 2 * @channel_size + index < @levels.size
+    and @levels[index] == color.red
+    and @levels[@channel_size + index] == color.green
+    and @levels[2 * @channel_size + index] == color.blue
+}
+
 pub simd fn Swatches.of(lights: [Light], count: Size) -> Swatches {
   require lights.size >= count.round_up(batch_size)
+  claim result.count == count
+  claim every index in 0..count { result.shows(index, color_of(lights[index])) }
 
   batch_count = count.ceil_div(batch_size)
   var swatches = Swatches.black(count)
+  spec size = batch_count * batch_size
   for number in 0..batch_count {
-    batch = lights.chunk(number, batch_size)
-    var linear = [[F32(0); batch_size]; 3], flags: u16 = 0
-    for channel in 0..3 {
-      for lane in 0..batch_size { linear[channel][lane] = batch[lane][channel] }
+    invariant swatches.count == count
+      and swatches.channel_size == size
+      and swatches.levels.size == 3 * size + block_size
+    invariant every index in 0..number * batch_size {
+      swatches.levels[index] == level_of(lights[index], 0)
     }
 
-    for lane in 0..batch_size {
-      (red, green, blue) = (linear[0][lane], linear[1][lane], linear[2][lane])
-      (low, high) = (lesser(red, lesser(green, blue)), greater(red, greater(green, blue)))
-      is_beyond = (low < -gamut_tolerance) | (high > 1.0 + gamut_tolerance)
-      flags |= if is_beyond { u16(1) << lane } else { 0 }
-
-      // Adding white brings the lowest channel up to 0, and the gain takes that luminance out
-      // again.
-      gray = red.mul_add(0.2126, green.mul_add(0.7152, blue * 0.0722))
-      white = greater(-low, 0.0)
-      kept = gray / (gray + white)
-      gain = lesser(if low < 0.0 { kept } else { 1.0 }, 1.0 / (high + white))
-      for channel in 0..3 {
-        linear[channel][lane] = (linear[channel][lane] + white) * gain
-      }
+    invariant every index in 0..number * batch_size {
+      swatches.levels[size + index] == level_of(lights[index], 1)
     }
 
+    invariant every index in 0..number * batch_size {
+      swatches.levels[2 * size + index] == level_of(lights[index], 2)
+    }
+
+    (levels, flags) = batch_on_screen(lights.chunk(number, batch_size))
     for channel in 0..3 {
-      var row = [u8(0); batch_size]
-      for lane in 0..batch_size { row[lane] = nearest_level(linear[channel][lane]) }
-      swatches.levels.chunk(channel * batch_count + number, batch_size).copy_from(row)
+      swatches.levels.chunk(channel * batch_count + number, batch_size).copy_from(levels[channel])
     }
 
     swatches.beyond.store_le16(2 * number, flags)
   }
 
   swatches
+}
+
+// Returns each channel's levels, and a bit for each color that's beyond the screen.
+inline fn batch_on_screen(batch: [Light]) -> ([[u8; batch_size]; 3], u16) {
+  require batch.size == batch_size
+  claim every channel in 0..3 {
+    every lane in 0..batch_size { result.0[channel][lane] == level_of(batch[lane], channel) }
+  }
+
+  var linear = [[F32(0); batch_size]; 3], levels = [[u8(0); batch_size]; 3], flags: u16 = 0
+
+  // Adding 0 turns -0 into 0, so that lights that are equal have the same bits.
+  for channel in 0..3 {
+    for lane in 0..batch_size { linear[channel][lane] = batch[lane][channel] + 0.0 }
+  }
+
+  var shown = [[F32(0); batch_size]; 3]
+  for lane in 0..batch_size {
+    (red, green, blue) = (linear[0][lane], linear[1][lane], linear[2][lane])
+    flags |= if is_beyond_screen(red, green, blue) { u16(1) << lane } else { 0 }
+    fit = fitted(red, green, blue)
+    for channel in 0..3 { shown[channel][lane] = fit[channel] }
+  }
+
+  for channel in 0..3 {
+    for lane in 0..batch_size { levels[channel][lane] = nearest_level(shown[channel][lane]) }
+  }
+
+  (levels, flags)
+}
+
+pub proof fn equal_lights_look_alike(a: Light, b: Light) {
+  require a[0] == b[0], a[1] == b[1], a[2] == b[2]
+  claim color_of(a) == color_of(b)
+
+  prove identical(a[0] + 0.0, b[0] + 0.0)
+  prove identical(a[1] + 0.0, b[1] + 0.0)
+  prove identical(a[2] + 0.0, b[2] + 0.0)
 }
 
 // Returns what each band adds to one channel, given that channel's row of the matrix from XYZ to
@@ -145,7 +221,7 @@ pub const weights: [Spectrum; 3] = [
   channel_weights(0.0557, -0.2040, 1.0570),
 ]
 
-inline fn light_of(reflectance: Reflectance) -> Light {
+pub inline fn light_of(reflectance: Reflectance) -> Light {
   [
     weighted_sum(reflectance.bands, weights[0]),
     weighted_sum(reflectance.bands, weights[1]),
