@@ -1,4 +1,6 @@
 // Turns a reflectance into the sRGB color that it has in daylight.
+part proofs/color
+
 import ./cie
 import ./paint { Reflectance }
 import ./spectrum { Spectrum, band_count, greater, lesser }
@@ -81,7 +83,7 @@ pub fn on_screen(reflectance: Reflectance) -> ScreenColor {
 pub simd fn all_on_screen(count: Size, reflectance_at: fn(Int) -> Reflectance) -> Swatches {
   claim result.count == count
   claim every index in 0..count {
-    result.shows(index, color_of(light_of(reflectance_at(index))))
+    if reflectance_at(index) returns surface { result.shows(index, color_of(light_of(surface))) }
   }
 
   var lights = room_for(count)
@@ -196,15 +198,6 @@ inline fn batch_on_screen(batch: [Light]) -> ([[u8; batch_size]; 3], u16) {
   (levels, flags)
 }
 
-pub proof fn equal_lights_look_alike(a: Light, b: Light) {
-  require a[0] == b[0], a[1] == b[1], a[2] == b[2]
-  claim color_of(a) == color_of(b)
-
-  prove identical(a[0] + 0.0, b[0] + 0.0)
-  prove identical(a[1] + 0.0, b[1] + 0.0)
-  prove identical(a[2] + 0.0, b[2] + 0.0)
-}
-
 // Returns what each band adds to one channel, given that channel's row of the matrix from XYZ to
 // sRGB. The weights add up to 1, so that a flat spectrum is a neutral gray.
 fn channel_weights(x: F64, y: F64, z: F64) -> Spectrum {
@@ -222,24 +215,28 @@ pub const weights: [Spectrum; 3] = [
 ]
 
 pub inline fn light_of(reflectance: Reflectance) -> Light {
-  [
-    weighted_sum(reflectance.bands, weights[0]),
-    weighted_sum(reflectance.bands, weights[1]),
-    weighted_sum(reflectance.bands, weights[2]),
-    0.0,
-  ]
+  [weighted_sum(reflectance, 0), weighted_sum(reflectance, 1), weighted_sum(reflectance, 2), 0.0]
 }
 
 // Keeps eight running sums, one in each lane of a vector. dilutions.stet adds in the same order, so
 // that a wash with no pigment rounds to the same color as the bare paper.
-inline fn weighted_sum(bands: Spectrum, shares: Spectrum) -> F32 {
+inline fn weighted_sum(reflectance: Reflectance, channel: Int) -> F32 {
+  require 0 <= channel < 3
+  claim identical(result, total(lane_sums(reflectance, channel)))
+
+  (bands, shares) = (reflectance.bands, weights[channel])
   var sums = [F32(0); 8]
-  for group in 0..band_count / 8 {
+  for lane in 0..8 { sums[lane] = bands[lane] * shares[lane] }
+  for group in 1..band_count / 8 {
     for lane in 0..8 {
       sums[lane] = bands[8 * group + lane].mul_add(shares[8 * group + lane], sums[lane])
     }
   }
 
+  total(sums)
+}
+
+pub inline fn total(sums: [F32; 8]) -> F32 {
   ((sums[0] + sums[1]) + (sums[2] + sums[3])) + ((sums[4] + sums[5]) + (sums[6] + sums[7]))
 }
 

@@ -69,6 +69,8 @@ pub simd fn Wash.mixed(
 
 // Returns the same paint with more water.
 pub simd fn Wash.thinned(self, share: Share) -> Wash {
+  claim if @is_clear() { result.is_clear() }
+
   var absorption = [F32(0); band_count], scattering = [F32(0); band_count]
   for band in 0..band_count {
     (absorption[band], scattering[band]) = (@absorption[band] * share, @scattering[band] * share)
