@@ -218,7 +218,7 @@ pub inline fn light_of(reflectance: Reflectance) -> Light {
   [weighted_sum(reflectance, 0), weighted_sum(reflectance, 1), weighted_sum(reflectance, 2), 0.0]
 }
 
-// Keeps eight running sums, one in each lane of a vector. dilutions.stet adds in the same order, so
+// Keeps eight running sums, one in each lane of a vector. weighing.stet adds in the same order, so
 // that a wash with no pigment rounds to the same color as the bare paper.
 inline fn weighted_sum(reflectance: Reflectance, channel: Int) -> F32 {
   require 0 <= channel < 3

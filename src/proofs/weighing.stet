@@ -1,6 +1,6 @@
 // Why a wash that leaves the ground's bands as they were also has the ground's very color: two
 // washes at once are added up in the same order as one surface is in color.stet.
-part of dilutions
+part of weighing
 
 spec fn in_lane(rows: Pair, lane: Int) -> [F32; 5] {
   require 0 <= lane < 16
@@ -108,7 +108,7 @@ proof fn adds_alike(sums: [Row; 3], side: Int, ground: Reflectance) {
   color.equal_lights_look_alike(add_up(sums)[side], light_of(ground))
 }
 
-proof fn stays_bare(dried: Reflectances, side: Int, ground: Reflectance) {
+pub proof fn stays_bare(dried: Reflectances, side: Int, ground: Reflectance) {
   require 0 <= side < 2, dried.has(side, ground)
   claim looks_bare(add_up(weigh(dried))[side], ground)
 
