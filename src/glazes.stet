@@ -1,8 +1,8 @@
 // The glazing grid, laid out as it would be by hand. A stripe of each pigment is painted across the
 // paper and left to dry, and then a stripe of each is painted down over them.
-import ./color { ScreenColor, all_on_screen, on_screen }
+import ./color { ScreenColor, Swatches, all_on_screen, color_of, light_of, on_screen }
 import ./lettering { Style }
-import ./paint { Glaze, Wash }
+import ./paint { Amount, Glaze, Pigment, Reflectance, Wash }
 import ./palette { Palette }
 import ./sheet { Grid, Scale, Sheet, body_top, caption, margin, percent, widest_caption }
 
@@ -13,7 +13,41 @@ const stripe_width = strengths.size * lane_width
 const gap = 12
 
 // `cell` is its row in the grid, and its column.
-type Lane { cell: Int, glaze: Glaze, on_paper: ScreenColor }
+type Lane { cell: Int, glaze: Glaze, dried: Reflectance, on_paper: ScreenColor }
+  claim @on_paper.color == color_of(light_of(@dried))
+
+fn Lane.new(cell: Int, pigment: Pigment, amount: Amount, paper: Reflectance) -> Lane {
+  // A lane with no pigment has exactly the color of the paper.
+  claim if pigment.is_absent(amount) {
+    result.glaze.is_clear() and result.on_paper.color == color_of(light_of(paper))
+  }
+
+  glaze = Glaze.of(Wash.of(pigment, amount))
+  dried = glaze.over(paper)
+  prove if glaze.is_clear() { color_of(light_of(dried)) == color_of(light_of(paper)) } by {
+    color.equal_surfaces_look_alike(dried, paper)
+  }
+
+  Lane { cell, glaze, dried, on_paper: on_screen(dried) }
+}
+
+// Returns the color of each of the lanes where it's glazed over this one.
+fn Lane.crossed_by(self, lanes: [Lane]) -> Swatches {
+  // A glaze with no pigment leaves this lane exactly the color that it was.
+  claim every index in 0..lanes.size {
+    if lanes[index].glaze.is_clear() { result.shows(index, @on_paper.color) }
+  }
+
+  prove every index in 0..lanes.size {
+    if lanes[index].glaze.is_clear() {
+      color_of(light_of(lanes[index].glaze.over(@dried))) == @on_paper.color
+    }
+  } by {
+    color.equal_surfaces_look_alike(lanes[index].glaze.over(@dried), @dried)
+  }
+
+  all_on_screen(lanes.size, index => lanes[index].glaze.over(@dried))
+}
 
 // Passes `add` the bytes of the file, and returns the number of swatches.
 pub fn write<E>(palette: Palette, scale: Scale, add: fn([u8]) fails E) -> Int {
@@ -33,8 +67,7 @@ pub fn write<E>(palette: Palette, scale: Scale, add: fn([u8]) fails E) -> Int {
       offset = start + step * lane_width
       sheet.label_row(left - 28, top + offset, lane_width, percents[step], :small)
       sheet.label_narrow_column(left + offset, lane_width, top - 4, percents[step], :small)
-      glaze = Glaze.of(Wash.of(tube.pigment, scale.amount(strength)))
-      lanes.push(Lane { cell: sizes.size, glaze, on_paper: on_screen(glaze.over(palette.paper)) })
+      lanes.push(Lane(sizes.size, tube.pigment, scale.amount(strength), palette.paper))
       sizes.push(lane_width)
     }
 
@@ -46,8 +79,7 @@ pub fn write<E>(palette: Palette, scale: Scale, add: fn([u8]) fails E) -> Int {
     if lanes.first_where(lane => lane.cell == row) is some(under) {
       var cells = List.filled(sizes.size, ScreenColor { ..under.on_paper, is_beyond_screen: false })
       cells[0] = under.on_paper
-      dried = under.glaze.over(palette.paper)
-      crossings = all_on_screen(lanes.size, index => lanes[index].glaze.over(dried))
+      crossings = under.crossed_by(lanes)
       for index, lane in lanes { cells[lane.cell] = crossings.at(index) }
       return cells
     }

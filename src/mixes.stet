@@ -3,12 +3,12 @@
 //
 // These charts are nearly all of a palette's work, and differ in little but their colors. So their
 // labels are compressed once, in a template, and so are the rows of pixels that have only labels.
-import ./color { Light, Swatches, block_size, flags_at_once, room_for }
+import ./color { Light, Swatches, block_size, color_of, flags_at_once, light_of, room_for }
 import ./deflate { Mark }
-import ./dilutions { Series }
+import ./dilutions { Series, is_bare }
 import ./mix_labels { Labels, Layout, Strips, panel_gap, swatch_size }
 import ./packing { pack }
-import ./paint { Amount, Wash }
+import ./paint { Amount, Pigment, Reflectance, Wash }
 import ./palette { Palette }
 import ./png { Rows }
 import ./sheet {
@@ -20,12 +20,25 @@ import ./shelf { Shelf }
 // ends of the panels. A chart uses the `usual` strips unless a long name changes its layout.
 pub type Template {
   scale: Scale,
+  paper: Reflectance,
+  pigments: List<Pigment>,
   amounts: List<(Amount, Amount)>,
   series: Series,
   unmixed: List<Light>,
   labels: Labels,
   usual: Strips,
 }
+  claim @series.size == @scale.strength_count and @amounts.size == @scale.ratio_count
+  claim if @scale.strongest == 0.0 {
+    every amount in @amounts { amount.0 == 0.0 and amount.1 == 0.0 }
+  }
+  claim every row in 0..@series.size {
+    every index in 0..@pigments.size {
+      if @pigments[index].is_absent(@scale.strongest) {
+        is_bare(@unmixed, row * @pigments.size + index, @paper)
+      }
+    }
+  }
 
 pub fn Template.new(palette: Palette, scale: Scale) -> Template {
   require palette.tubes.size >= 2
@@ -37,9 +50,10 @@ pub fn Template.new(palette: Palette, scale: Scale) -> Template {
 
   amounts = scale.ratios().map(ratio => scale.amounts(ratio))
   series = dilutions.series(scale.strengths())
-  washes = palette.tubes.map(tube => Wash.of(tube.pigment, scale.strongest))
+  pigments = palette.tubes.map(tube => tube.pigment)
+  washes = pigments.map(pigment => Wash.of(pigment, scale.strongest))
   unmixed = dilutions.lights_of(washes, series, palette.paper)
-  Template { scale, amounts, series, unmixed, labels, usual }
+  Template { scale, paper: palette.paper, pigments, amounts, series, unmixed, labels, usual }
 }
 
 // Passes `add` the bytes of the file for the pigment at this index, and returns the number of
@@ -49,22 +63,15 @@ pub fn Template.write<E>(self, palette: Palette, base: Int, add: fn([u8]) fails 
   title.add_title("{caption(palette.tubes[base])} mixed with...")
   layout = @labels.layout(@labels.others(base), title.right())
   if layout == @usual.layout {
-    @write_with(@usual, title, palette, base, add)
+    @write_with(@usual, title, base, add)
   } else {
-    @write_with(@labels.strips(layout, []), title, palette, base, add)
+    @write_with(@labels.strips(layout, []), title, base, add)
   }
 
   layout.panel_count * @scale.ratio_count * @scale.strength_count
 }
 
-fn Template.write_with<E>(
-  self,
-  strips: Strips,
-  title: Sheet,
-  palette: Palette,
-  base: Int,
-  add: fn([u8]) fails E,
-) {
+fn Template.write_with<E>(self, strips: Strips, title: Sheet, base: Int, add: fn([u8]) fails E) {
   (layout, panel_height) = (strips.layout, @labels.panel_height())
   height =
     body_top + layout.panel_count.ceil_div(layout.columns) * panel_height - panel_gap + margin
@@ -83,7 +90,7 @@ fn Template.write_with<E>(
 
     beside = if group.size == layout.columns { strips.full_row } else { strips.last_row }
     rows.add_strip(strips.source, beside.ratios)
-    panels = group.map(other => @panel(palette, base, other))
+    panels = group.map(other => @panel(base, other))
     for row in 0..@scale.strength_count {
       @add_top_edges(edit rows, layout, panels, row)
       @find_dots(edit dots, layout, panels, row)
@@ -107,27 +114,48 @@ fn Template.write_with<E>(
 // shows them mirrored.
 type Panel { swatches: Swatches, is_mirrored: Bool }
 
-fn Template.panel(self, palette: Palette, base: Int, other: Int) -> Panel {
+fn Template.panel(self, base: Int, other: Int) -> Panel {
   (first, second) = (min(base, other), max(base, other))
   shelved = if base == second { Shelf.collect(first, second) } else { none }
   Panel {
-    swatches: shelved?.unpack() else @paint_panel(palette, first, second),
+    swatches: shelved?.unpack() else @paint_panel(first, second),
     is_mirrored: base == second,
   }
 }
 
 // Returns the swatches of the pigments at these two indexes, row by row.
-fn Template.paint_panel(self, palette: Palette, first: Int, second: Int) -> Swatches {
+fn Template.paint_panel(self, first: Int, second: Int) -> Swatches {
+  require 0 <= first < @pigments.size, 0 <= second < @pigments.size
+
+  // With no pigment, the whole panel has exactly the color of the paper.
+  claim if @pigments[first].is_absent(@scale.strongest)
+      and @pigments[second].is_absent(@scale.strongest) {
+    every row in 0..@scale.strength_count {
+      every column in 0..@scale.ratio_count {
+        result.shows(row * @scale.ratio_count + column, color_of(light_of(@paper)))
+      }
+    }
+  }
+
   (row_size, count) = (@scale.ratio_count, @scale.ratio_count * @scale.strength_count)
-  (from, to) = (palette.tubes[first].pigment, palette.tubes[second].pigment)
+  (from, to) = (@pigments[first], @pigments[second])
   var lights = room_for(count)
-  dilutions.fill(edit lights[1..], row_size, row_size - 2, @series, palette.paper, index => {
+  dilutions.fill(edit lights[1..], row_size, row_size - 2, @series, @paper, index => {
     Wash.mixed(from, @amounts[index + 1].0, to, @amounts[index + 1].1)
   })
 
+  spec is_clear = from.is_absent(@scale.strongest) and to.is_absent(@scale.strongest)
   for row in 0..@scale.strength_count {
-    lights[row * row_size] = @unmixed[row * palette.tubes.size + first]
-    lights[(row + 1) * row_size - 1] = @unmixed[row * palette.tubes.size + second]
+    invariant every step in 0..@scale.strength_count {
+      every column in 0..row_size {
+        if is_clear and (step < row or 0 < column < row_size - 1) {
+          is_bare(lights, step * row_size + column, @paper)
+        }
+      }
+    }
+
+    lights[row * row_size] = @unmixed[row * @pigments.size + first]
+    lights[(row + 1) * row_size - 1] = @unmixed[row * @pigments.size + second]
   }
 
   Swatches.of(lights, count)

@@ -68,7 +68,7 @@ test "every pair of the forty pigments matches the plain version" {
   template = Template(colors, scale)
   for base in colors.tubes {
     for other in colors.tubes.filter(tube => tube != base) {
-      panel = template.paint_panel(colors, base.number - 1, other.number - 1)
+      panel = template.paint_panel(base.number - 1, other.number - 1)
       var next = 0
       for amount in [2.0, 1.0, 0.5, 0.25, 0.125] {
         for tenths in 0..=10 {

@@ -27,6 +27,12 @@ pub fn Pigment.of(absorption: Spectrum, scattering: Spectrum) -> Pigment? {
   Pigment { absorption, scattering }
 }
 
+// There's no pigment if there's none of it, or if it neither absorbs nor scatters.
+pub spec fn Pigment.is_absent(self, amount: F32) -> Bool {
+  amount == 0.0
+    or every band in 0..band_count { @absorption[band] == 0.0 and @scattering[band] == 0.0 }
+}
+
 // The share of the light that a surface sends back.
 pub type Reflectance { pub readonly bands: Spectrum }
   // It's always between none of the light and all of it.
@@ -45,6 +51,8 @@ pub spec fn Wash.is_clear(self) -> Bool {
 }
 
 pub fn Wash.of(pigment: Pigment, amount: Amount) -> Wash {
+  claim if pigment.is_absent(amount) { result.is_clear() }
+
   Wash.mixed(pigment, amount, pigment, 0.0)
 }
 
@@ -54,7 +62,7 @@ pub simd fn Wash.mixed(
   second: Pigment,
   second_amount: Amount,
 ) -> Wash {
-  claim if first_amount == 0.0 and second_amount == 0.0 { result.is_clear() }
+  claim if first.is_absent(first_amount) and second.is_absent(second_amount) { result.is_clear() }
 
   var absorption = [F32(0); band_count], scattering = [F32(0); band_count]
   for band in 0..band_count {
@@ -131,9 +139,14 @@ pub simd fn Wash.over(self, ground: Reflectance) -> Reflectance {
   Glaze.of(self).over(ground)
 }
 
-pub proof fn a_glaze_with_no_pigment_changes_nothing(pigment: Pigment, ground: Reflectance) {
+pub proof fn a_glaze_with_no_pigment_changes_nothing(
+  pigment: Pigment,
+  amount: Amount,
+  ground: Reflectance,
+) {
+  require pigment.is_absent(amount)
   claim every band in 0..band_count {
-    Wash.of(pigment, 0.0).over(ground).bands[band] == ground.bands[band]
+    Wash.of(pigment, amount).over(ground).bands[band] == ground.bands[band]
   }
 }
 

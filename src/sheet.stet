@@ -16,6 +16,8 @@ pub data Scale { strongest: Amount, strength_count: StrengthCount, ratio_count: 
 // Returns strengths from 1 down to 1/16. Each is the same fraction of the one before, since that
 // looks more even than equal steps do.
 pub fn Scale.strengths(self) -> List<F64> {
+  claim result.size == @strength_count
+
   if @strength_count == 1 { return [1.0] }
   List.filled_by(@strength_count, step => (-4.0 * F64(step) / F64(@strength_count - 1)).exp2())
 }
@@ -27,6 +29,7 @@ pub fn Scale.ratios(self) -> List<F64> {
 
 pub fn Scale.amount(self, share: F64) -> Amount {
   require 0.0 <= share <= 1.0
+  claim if @strongest == 0.0 { result == 0.0 }
 
   F32(F64(@strongest) * share)
 }

@@ -75,3 +75,30 @@ pub proof fn equal_lights_look_alike(a: Light, b: Light) {
   prove identical(a[1] + 0.0, b[1] + 0.0)
   prove identical(a[2] + 0.0, b[2] + 0.0)
 }
+
+pub proof fn equal_surfaces_look_alike(a: Reflectance, b: Reflectance) {
+  require every band in 0..band_count { a.bands[band] == b.bands[band] }
+  claim color_of(light_of(a)) == color_of(light_of(b))
+
+  prove every channel in 0..3 {
+    every lane in 0..8 {
+      are_alike(lane_sum(a, channel, lane), lane_sum(b, channel, lane), 6.0)
+    }
+  } by {
+    prove every band in 0..band_count {
+      are_alike(weights[channel][band], weights[channel][band], 1.0)
+    }
+
+    equal_dots(
+      in_lane(a.bands, lane),
+      in_lane(weights[channel], lane),
+      in_lane(b.bands, lane),
+      in_lane(weights[channel], lane),
+    )
+  }
+
+  equal_totals(lane_sums(a, 0), lane_sums(b, 0))
+  equal_totals(lane_sums(a, 1), lane_sums(b, 1))
+  equal_totals(lane_sums(a, 2), lane_sums(b, 2))
+  equal_lights_look_alike(light_of(a), light_of(b))
+}
