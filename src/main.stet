@@ -28,6 +28,11 @@ Options is cli.Cli {
   palette as "PALETTE", folder as "FOLDER", charts as "-c --chart", pigments as "-p --pigment NAME"
 }
 
+// Nothing is painted, and no folder is made, unless the whole palette was read without a mistake.
+claim before saving.save(_, _) { palette.parse returned _ }
+claim before io.make_folders(_, _) { palette.parse returned _ }
+claim never uses files except [files.read, io.make_folders, saving.save]
+
 type Failure { exit_code: u8, message: Text }
 
 fn read_palette(options: Options) -> Palette {
@@ -46,6 +51,13 @@ fn read_palette(options: Options) -> Palette {
 
 // Returns the number of swatches on each chart.
 fn save_charts(wanted: [Chart], colors: Palette, options: Options) -> List<Int> {
+  // A chart is only saved under a name that was found not to lead to the palette.
+  claim before saving.save(path, _) {
+    any io.is_same_file(checked, other) returned same {
+      checked == path and other == options.palette.path() and not same
+    }
+  }
+
   folder = options.folder.path()
   scale = Scale {
     strongest: options.strength,
@@ -53,8 +65,8 @@ fn save_charts(wanted: [Chart], colors: Palette, options: Options) -> List<Int> 
     ratio_count: options.ratios,
   }
 
-  for chart in wanted {
-    path: Path = "{folder}/{chart.file_name(colors)}"
+  files: List<(Chart, Path)> = wanted.map(chart => (chart, "{folder}/{chart.file_name(colors)}"))
+  for (chart, path) in files {
     if io.is_same_file(path, options.palette.path()) {
       fail Failure {
         exit_code: 2,
@@ -66,11 +78,9 @@ fn save_charts(wanted: [Chart], colors: Palette, options: Options) -> List<Int> 
   io.make_folders(folder, durable: false)
   template = charts.template_for(wanted, colors, scale)
   with Shelf = Panels() {
-    cores.map(wanted, chart => {
+    cores.map(files, ((chart, path)) => {
       var count = 0
-      saving.save("{folder}/{chart.file_name(colors)}", add => {
-        count = chart.write(colors, scale, template, add)
-      })
+      saving.save(path, add => { count = chart.write(colors, scale, template, add) })
 
       count
     })

@@ -25,5 +25,34 @@ test -s charts/ink/ramps.png
 expect_exit 2 "$PROGRAM" missing.csv charts
 expect_text err 'no such file or folder'
 
+# The palette is never overwritten, by whatever way a chart's name leads to it.
+cp ink.csv original.csv
+mkdir soft hard inside outward
+cp ink.csv soft/ink.csv
+ln -s ink.csv soft/glazes.png
+ln ink.csv hard/mixes.png
+cp ink.csv inside/ramps.png
+ln -s inside shortcut
+ln -s inside/ramps.png alias.csv
+for operands in 'soft/ink.csv soft' 'ink.csv hard' 'inside/ramps.png shortcut' 'alias.csv inside' \
+  'inside/ramps.png soft/../inside'; do
+  expect_exit 2 "$PROGRAM" $operands
+  expect_text err 'would overwrite the palette'
+done
+
+# A link that leaves the folder isn't followed at all.
+ln -s ../ink.csv outward/glazes.png
+expect_exit 3 "$PROGRAM" ink.csv outward
+expect_text err 'access is denied'
+
+# This only leads to the palette once the missing folder is there.
+expect_exit 3 "$PROGRAM" inside/ramps.png inside/missing/..
+for palette in ink.csv soft/ink.csv inside/ramps.png; do cmp $palette original.csv; done
+
+printf 'name,curve,550\nInk,absorption,2\nInk,scattering,-1\n' > bad.csv
+expect_exit 1 "$PROGRAM" bad.csv unmade
+expect_text err 'bad.csv:3: scattering has to be from 0'
+test ! -e unmade
+
 expect_exit 0 "$PROGRAM" --help
 expect_text out usage
