@@ -1,57 +1,13 @@
 #!/usr/bin/env python3
 """Runs the built program at full size, and reads what it writes with Python's own zlib."""
 import math
-import os
-import struct
-import subprocess
 import time
-import zlib
 from pathlib import Path
 
 import maker
+from painting import paint, read_png
 
 FORTY = Path(__file__).resolve().parent.parent / "palettes" / "forty.csv"
-
-
-def paint(*arguments, **variables):
-    """Returns the last line that the program prints."""
-    command = [os.environ["PROGRAM"], *map(str, arguments)]
-    result = subprocess.run(command, check=True, capture_output=True, text=True, env=os.environ | variables)
-    return result.stdout.splitlines()[-1]
-
-
-def read_png(path):
-    """Checks the file, and returns its distinct rows as bytes."""
-    file = path.read_bytes()
-    assert file[:8] == b"\x89PNG\r\n\x1a\n"
-    chunks, at = [], 8
-    while at < len(file):
-        end = at + 8 + int.from_bytes(file[at : at + 4], "big")
-        assert zlib.crc32(file[at + 4 : end]) == int.from_bytes(file[end : end + 4], "big")
-        chunks.append((file[at + 4 : at + 8], file[at + 8 : end]))
-        at = end + 4
-
-    assert chunks[0][0] == b"IHDR" and chunks[-1][0] == b"IEND"
-    width, height, *pixel_format = struct.unpack(">IIBBBBB", chunks[0][1])
-    assert pixel_format == [8, 2, 0, 0, 0]
-    data = zlib.decompress(b"".join(body for kind, body in chunks if kind == b"IDAT"))
-    stride = 1 + 3 * width
-    assert len(data) == height * stride
-
-    # A row may hold its differences from the one above. Large integers add all of its bytes at once.
-    low_bits = int.from_bytes(b"\x7f" * (3 * width), "big")
-    same_as_above = b"\x02" + bytes(3 * width)
-    rows, above = [], 0
-    for start in range(0, len(data), stride):
-        if data[start : start + stride] == same_as_above:
-            continue
-        assert data[start] in (0, 2)
-        row = int.from_bytes(data[start + 1 : start + stride], "big")
-        if data[start] == 2:
-            row = ((row & low_bits) + (above & low_bits)) ^ ((row ^ above) & ~low_bits)
-        rows.append(row.to_bytes(3 * width, "big"))
-        above = row
-    return rows
 
 
 def runs_of_color(row):
