@@ -82,7 +82,8 @@ def layer_over(k, s, ground):
     """Solves Kubelka and Munk's two equations, for the light going down and the light going up."""
     q = math.sqrt(k * (k + 2 * s))
     depth = math.tanh(q) / q if q else 1
-    up = ground + depth * (s - ground * (k + s))
+    unabsorbed = max(1 - k * depth, 0)  # In a thick stain, rounding could make this negative.
+    up = ground * unabsorbed + depth * s * (1 - ground)
     down = 1 + depth * (k + s - ground * s)
     return up / down
 

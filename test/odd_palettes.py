@@ -1,0 +1,84 @@
+#!/usr/bin/env python3
+"""Paints drawn palettes, odd names and the extreme counts. Python's zlib reads every chart, and
+its swatches are compared with the reference. To draw more: odd_palettes.py FIRST_SEED END_SEED
+"""
+import csv
+import io
+import random
+import sys
+
+from swatches import check_palette
+
+ODD_NAMES = [
+    "A",
+    "7",
+    "../../up/and/out",
+    'Rose, "Deep"',
+    "Two\nlines",
+    "Tab\tand bell\a",
+    "Terre Brûlée",
+    "藍",
+    "🎨 أزرق",
+    "\u0301",  # An accent alone draws nothing.
+    "e" + "\u0301" * 40,
+    "㎯" * 32,  # Each of these is drawn as six letters,
+    "ﷺ" * 32,  # and each of these as eighteen.
+    "#" * 32,
+    "_" * 33,
+    "|" + " " * 30 + "|",
+    "x" * 5000,
+]
+
+# These are on each side of the sizes of the program's batches, words and blocks.
+EDGE_COUNTS = [15, 16, 17, 55, 56, 57, 63, 64, 65, 66, 112, 113, 128, 129]
+
+
+def any_size(rng):
+    return rng.choices([0, 1e6, 10 ** rng.uniform(-45, 6), 10 ** rng.uniform(-2.5, 1)], [1, 1, 1, 12])[0]
+
+
+def any_palette(rng, names):
+    """Returns a palette as CSV, with uneven wavelengths, and its rows in any order."""
+    count = rng.choice([0, 1, 3, 12, 90])
+    wavelengths = sorted({rng.randrange(380, 771), *(rng.randrange(3000, 8500) / 10 for _ in range(count))})
+    rows = []
+    for name in names:
+        for curve in ["absorption", "scattering"]:
+            is_missing = rng.random() < 0.2
+            rows.append([name, curve, *(0 if is_missing else any_size(rng) for _ in wavelengths)])
+    if rng.random() < 0.7:
+        rows.append(["Paper", "reflectance", *(rng.choice([0, 1, rng.random(), rng.random()]) for _ in wavelengths)])
+    rng.shuffle(rows)
+    text = io.StringIO()
+    csv.writer(text).writerows([["name", "curve", *wavelengths], *rows])
+    return text.getvalue()
+
+
+def test_drawn_palettes(seeds):
+    for seed in seeds:
+        print("seed", seed)
+        rng = random.Random(seed)
+        palette = any_palette(rng, rng.sample(ODD_NAMES, rng.randint(1, 4)))
+        counts = [rng.randint(1, 5), rng.randint(2, 12)]
+        if rng.random() < 0.3:
+            counts[rng.randrange(2)] = rng.choice(EDGE_COUNTS)
+        check_palette(palette, rng.choice([1, any_size(rng)]), *counts)
+
+
+def test_every_odd_name_at_once():
+    check_palette(any_palette(random.Random(1), ODD_NAMES), strengths=1, ratios=2)
+
+
+def test_the_smallest_and_largest_counts():
+    for names in [["A"], ["A", "B"], ["A", "B", "C"]]:
+        for strengths in [1, 256]:
+            for ratios in [2, 256]:
+                check_palette(any_palette(random.Random(len(names)), names), 1, strengths, ratios)
+
+
+if len(sys.argv) == 3:
+    test_drawn_palettes(range(int(sys.argv[1]), int(sys.argv[2])))
+else:
+    test_drawn_palettes(range(30))
+    test_every_odd_name_at_once()
+    test_the_smallest_and_largest_counts()
