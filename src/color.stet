@@ -141,23 +141,7 @@ pub simd fn Swatches.of(lights: [Light], count: Size) -> Swatches {
 
   batch_count = count.ceil_div(batch_size)
   var swatches = Swatches.black(count)
-  spec size = batch_count * batch_size
   for number in 0..batch_count {
-    invariant swatches.count == count
-      and swatches.channel_size == size
-      and swatches.levels.size == 3 * size + block_size
-    invariant every index in 0..number * batch_size {
-      swatches.levels[index] == level_of(lights[index], 0)
-    }
-
-    invariant every index in 0..number * batch_size {
-      swatches.levels[size + index] == level_of(lights[index], 1)
-    }
-
-    invariant every index in 0..number * batch_size {
-      swatches.levels[2 * size + index] == level_of(lights[index], 2)
-    }
-
     (levels, flags) = batch_on_screen(lights.chunk(number, batch_size))
     for channel in 0..3 {
       swatches.levels.chunk(channel * batch_count + number, batch_size).copy_from(levels[channel])

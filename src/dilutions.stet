@@ -151,6 +151,8 @@ inline fn fill_rows(
 
     dried = job.dried(dilutions[step], formula)
     store(edit lights, column, step - 1, sums)
+
+    // The sums that are carried to the next step keep a clear wash bare, as the first ones did.
     proof clear_washes_stay_bare(job, dried)
     sums = weigh(dried)
   }

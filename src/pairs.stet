@@ -156,7 +156,6 @@ inline fn deepest_squared(k: Pair, s: Pair) -> F32 {
 
   var deepest = [F32(0); 16]
   for row in 0..row_count {
-    invariant every lane in 0..16 { deepest[lane] >= 0.0 }
     invariant every done in 0..row {
       every lane in 0..16 { depth_squared(k[done][lane], s[done][lane]) <= deepest[lane] }
     }

@@ -85,10 +85,6 @@ pub proof fn equal_surfaces_look_alike(a: Reflectance, b: Reflectance) {
       are_alike(lane_sum(a, channel, lane), lane_sum(b, channel, lane), 6.0)
     }
   } by {
-    prove every band in 0..band_count {
-      are_alike(weights[channel][band], weights[channel][band], 1.0)
-    }
-
     equal_dots(
       in_lane(a.bands, lane),
       in_lane(weights[channel], lane),

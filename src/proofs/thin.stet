@@ -11,6 +11,7 @@ proof fn absorbs_less_than_all(k: F32, s: F32, top: F32, bottom: F32) {
   require 0.0 <= k <= max_depth, 0.0 <= s <= max_depth, fits(depth_squared(k, s), top, bottom)
   claim F64(k) * F64(top) <= 0.999999 * F64(bottom)
 
+  // k is at most q, apart from rounding and from a square that's too small for an F32.
   prove F64(k) <= 1.000001 * F64(depth_squared(k, s)).sqrt() + 1e-15
 }
 
