@@ -1,3 +1,4 @@
+import ./dilutions
 import ./samples { flat_ground, flat_pigment }
 import ./spectrum { band_count }
 import ./viewer { view }
@@ -7,6 +8,37 @@ test "strengths fall from 100% to a 16th" {
     == ["100%"]
   expect Scale { strongest: 1.0, strength_count: 3, ratio_count: 2 }.strengths().map(percent)
     == ["100%", "25%", "6.3%"]
+}
+
+// The plain layouts share these with the program, so they're checked here at every count.
+fn expect_label(share: F64) {
+  said = percent(share).trim_suffix("%").to_float() else panic("it's a number")
+  expect (said - 100.0 * share).abs() <= if share < 0.0995 { 0.050001 } else { 0.500001 }
+}
+
+test "any number of strengths are even steps, are a series, and have true labels" {
+  for count in 2..=256 {
+    strengths = Scale { strongest: 1.0, strength_count: count, ratio_count: 2 }.strengths()
+    expect dilutions.series(strengths).size == count
+    expect strengths[0] == 1.0 and strengths[count - 1] == 0.0625
+    for step in 1..count {
+      expect (strengths[step - 1] / strengths[step]).powi(count - 1).is_near(16.0, 1e-9)
+      expect_label(strengths[step])
+    }
+  }
+}
+
+test "any number of ratios are even steps, keep the total amount, and have true labels" {
+  for count in 2..=256 {
+    scale = Scale { strongest: 3.0, strength_count: 1, ratio_count: count }
+    expect scale.ratios().size == count
+    for step, ratio in scale.ratios() {
+      (first, second) = scale.amounts(ratio)
+      expect (F64(second) * F64(count - 1)).is_near(3.0 * F64(step), 1e-4)
+      expect (first + second).is_near(3.0, 1e-6)
+      expect_label(ratio)
+    }
+  }
 }
 
 test "a long name is cut" {
