@@ -15,7 +15,8 @@
 1. Every swatch has the color that the plain, one-wavelength-at-a-time version gives, within
    rounding.
 2. A swatch never reflects less than none of the light, or more than all of it.
-3. A glaze with no pigment leaves what's beneath it exactly as it was.
+3. A glaze with no pigment leaves what's beneath it exactly as it was, down to its color on the
+   chart.
 4. Each swatch shows the pigments, ratio and strength that its labels say.
 5. A mistake in my palette is reported with its line, and nothing is painted from it.
 6. Every chart is a valid PNG, and painting never overwrites my palette.
@@ -30,6 +31,7 @@
   256 strengths take 0.7 GB of disk, in pictures over 40,000 pixels wide, which some viewers won't
   open.
 - A color that misses the screen's range by less than 0.2% of white gets no dot.
+- Bare paper never has a dot. If a screen can't show the paper, a wash with no pigment has one.
 - A pigment's number is its place in the palette file, even with `--pigment`. There a name is tried
   before a number.
 - Names are compared without regard to case. Blank rows, and spaces around cells, are ignored.
@@ -38,5 +40,7 @@
 - The folder is made if it's missing. Charts of the same name are replaced, each as a whole, and
   other files stay. If one chart can't be written, others may have been. A run that's killed may
   leave a hidden, unfinished file for each chart that it was painting.
+- If a chart's name in the folder is a link to somewhere outside it, nothing is painted, and the
+  exit code is 3.
 - Two pigments' panel has exactly the same colors on both of their charts, mirrored.
 - With a single pigment, there's no sheet of its mixes with others.

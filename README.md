@@ -51,23 +51,42 @@ Each pigment has an `absorption` row (K) and a `scattering` row (S), with values
 
 ## How sure it is
 **Proved,** with rounding and without clamping:
-- On the glazing grid, and for a thick wash on any chart, reflectance is always between none of the
-  light and all of it. That's in every band, for any pigments, amounts, paper and number of layers
-  (src/paint.stet).
-- A glaze with an amount of 0 leaves the reflectance beneath it exactly as it was.
-- Most washes on the other charts are thin, and take a shorter formula (src/thin.stet). It never
-  gives more than all of the light, and with no pigment it gives exactly the paper.
+- Every swatch on every chart reflects between none of the light and all of it. That's in every
+  band, for any pigments, amounts, paper and number of layers (src/paint.stet, src/pairs.stet).
+- Most washes take one of two shorter formulas (src/thin.stet). Each is only ever given a wash
+  that's thin enough for it in every band.
+- A glaze with no pigment leaves the reflectance beneath it exactly as it was, by any of the
+  formulas. That's for an amount of 0, and for a pigment that neither absorbs nor scatters.
+- It also gets exactly the same levels of red, green and blue as what's beneath it. That's proved
+  for a lane or a crossing of the glazing grid (src/glazes.stet), a wash in a row of ramps.png or
+  mixes.png (src/dilutions.stet), and a mixing panel with no pigment in it (src/mixes.stet). These
+  proofs stop at the levels. Choosing each swatch's pigments, its dot, keeping a panel for its
+  second chart and turning levels into pixels are only tested.
+- No chart is saved, and no folder is made, until the palette has been read without a mistake being
+  found. Finding the mistakes is only tested.
+- A chart is only saved under a name that was checked, and didn't lead to the palette
+  (src/main.stet). That doesn't cover another program moving files during the run.
+
+No proof says that a color is right, or that a file is a valid PNG.
 
 **Only tested:**
-- The shorter formula never gives less than none of the light, and is only used for thin washes.
 - Reflectances and colors match a plain version that takes one wavelength at a time
   (src/plain.tests), on random and extreme pigments and on every pair of the forty.
+- The built program's pixels match a second plain version, in Python, which reads the palette itself
+  and has its own copy of the tables (test/reference.py). On a large chart, 400 swatches are sampled.
+- Each band of the CIE table agrees with the CIE's chromaticity diagram and its recipe for daylight
+  (src/cie.tests). Four stains show the published colors of glowing bodies (test/colors.py).
+- A wash with no pigment has exactly the pixels of what's beneath it, on every kind of chart, even
+  on a paper that's on the edge between two levels (src/charts.tests).
 - Every pixel of a chart is where a plain version draws it (src/layouts.tests, src/canvas.tests).
 - The files are the same on one core as on several.
 - Each swatch shows what its labels say.
-- Mistakes in a palette are reported by line, before anything is painted.
-- The files are valid PNGs, as read by Python's zlib and by a decoder in the tests.
+- Mistakes in a palette are reported by line.
+- The files are valid PNGs, as read by a decoder in the tests and by Python's zlib. zlib reads every
+  chart of the forty, of 30 drawn palettes, of odd names, and of the smallest and largest counts
+  (test/odd_palettes.py).
 - The forty pigments take less than ten seconds.
 
-**Checked as it runs:** the range of each number that comes in, that no chart would overwrite the
-palette, and that only the palette and the output folder are touched.
+**Checked as it runs:** the range of each number that comes in, that dilutions go from strong to
+weak, whether a chart's name leads to the palette, and that only the palette and the output folder
+are touched.
