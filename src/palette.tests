@@ -36,6 +36,17 @@ test "a spreadsheet's file is read, and gets white paper if it names none" {
   expect at(palette.paper.bands, 550) == 0.92
 }
 
+test "columns can be lined up with spaces, even around a name in quotes" {
+  palette = parse("""
+    name,         curve,      550
+    "Rose, Deep", absorption, 2
+     "Rose, Deep" , "scattering", "1"
+    """)
+  expect palette.tubes.map(tube => tube.name) == ["Rose, Deep"]
+  expect palette.tubes[0].pigment.absorption == [F32(2); band_count]
+  expect palette.tubes[0].pigment.scattering == [F32(1); band_count]
+}
+
 test "mistakes in the header" {
   expect mistake_in("\n") == "1: the palette is empty"
   expect mistake_in("name,curve,400") == "1: no pigments follow the header"
