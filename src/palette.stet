@@ -100,7 +100,8 @@ fn read_rows(file: [u8]) -> List<Row> {
     fail Mistake { line: index + 1, problem: "this isn't UTF-8 text" }
   }
 
-  var reader = csv.reader(text, ','), rows = List<Row>()
+  strict = csv.repair(text, ',', csv.Leniency { trim_around_quotes: true })
+  var reader = csv.reader(strict, ','), rows = List<Row>()
   loop {
     has_row = reader.next() catch e { fail Mistake { line: e.line, problem: "{e.kind.message()}" } }
     if not has_row { return rows }

@@ -1,3 +1,5 @@
+import random
+
 const sample = """
   name,curve,400,500,700
   "Rose, Deep",absorption,1,3,0
@@ -83,6 +85,47 @@ test "mistakes in a row" {
     == "5: the paper already has a reflectance row"
   expect mistake_after_ink([0xe9, '\n']) == "4: this isn't UTF-8 text"
   expect mistake_after_ink(`"A,absorption,1`).starts_with("4: ")
+}
+
+test "a quote that's out of place is still a mistake" {
+  expect mistake_after_ink(`5" Rose,absorption,1`) == "4: an unquoted cell contains a quote"
+  expect mistake_after_ink(`"Rose" Deep,absorption,1`)
+    == "4: there's text after a cell's closing quote"
+  expect mistake_after_ink(" \"Rose,absorption,1\n\n").starts_with("4: ")
+}
+
+fn any_of(edit rng: random.Rng, choices: [Text]) -> Text { choices[rng.below(choices.size)] }
+
+// Writes a row as a person or a spreadsheet might: quoted or not, padded, and with blank rows after
+// it.
+fn any_spelling(edit rng: random.Rng, cells: [Text]) -> Text {
+  spaces: List<Text> = ["", "", " ", "\t", "  \t "]
+  var row = ""
+  for index, cell in cells {
+    is_quoted = cell.has(',') or cell.has('"') or rng.below(2) == 0
+    row.add(if index == 0 { "" } else { "," })
+    row.add(any_of(edit rng, spaces))
+    row.add(if is_quoted { "\"{cell.replace("\"", "\"\"")}\"" } else { "{cell}" })
+    row.add(any_of(edit rng, spaces))
+  }
+
+  row + any_of(edit rng, ["\n", "\r\n", "\n\n", "\n , \"\" ,\r\n"])
+}
+
+test "however its rows are spelled, a palette is the same, and a mistake keeps its line" (
+  seed: u32,
+) {
+  var rng = random.new(seed)
+  var file = any_of(edit rng, ["", "\u{feff}"])
+  name = any_of(edit rng, ["Rose", "Rose, Deep", `Rose , "Deep" ,`, `"`])
+  file.add(any_spelling(edit rng, ["name", "curve", "550"]))
+  file.add(any_spelling(edit rng, [name, "absorption", "2"]))
+  file.add(any_spelling(edit rng, [name, "scattering", "1"]))
+
+  pigment = Pigment.of([2.0; band_count], [1.0; band_count]) else panic("it's in range")
+  expect parse(file).tubes == [Tube { number: 1, name, pigment }]
+  expect mistake_in(file + any_spelling(edit rng, ["A", "absorption", "x"]))
+    == "{file.count("\n") + 1}: expected a number, but found \"x\""
 }
 
 test "a damaged palette is read or refused, and never panics" (position: u8, new_byte: u8?) {
