@@ -33,6 +33,9 @@ claim before saving.save(_, _) { palette.parse returned _ }
 claim before io.make_folders(_, _) { palette.parse returned _ }
 claim never uses files except [files.read, io.make_folders, saving.save]
 
+// Only `save_charts` writes, so nothing gets around its check for the palette.
+claim never uses files except [files.read, save_charts]
+
 type Failure { exit_code: u8, message: Text }
 
 fn read_palette(options: Options) -> Palette {

@@ -8,6 +8,14 @@ const write_size = 1 << 17
 // Replaces the file as a whole, with the bytes that `fill` passes to the function that it's given.
 // Charts can be painted again, so this doesn't wait for the disk.
 pub fn save(path: Path, fill: fn(fn([u8]) fails io.Error) fails io.Error) {
+  // It touches no file but the one that it's given, which is the one that was checked.
+  claim before file_changes.save_by_writer(saved, _, _) { saved == path }
+  claim never uses files except [
+    file_changes.save_by_writer,
+    file_changes.Writer.add,
+    file_changes.Writer.flush,
+  ]
+
   file_changes.save_by_writer(path, durable: false, (edit file) => fill(bytes => {
     var rest = bytes
     while not rest.is_empty() {
