@@ -1,5 +1,8 @@
 // These tests run the real main on a simulated machine.
-import server/scenarios { CommandResult, read_file, read_file_bytes, run_command, write_file }
+import server/scenarios {
+  CommandResult, check_concurrent, read_file, read_file_bytes, run_command, set_disk_fault,
+  write_file,
+}
 
 const two_colors = """
   name,curve,450,600
@@ -71,6 +74,46 @@ test "files that can't be read or written are reported" with scenarios {
     write_file("file", "")
     expect run_command("two.csv file").exit_code == 3
   })
+}
+
+// Returns the two charts that `paint_two` writes.
+fn charts_in(folder: Str) -> List<List<u8>?> {
+  ["ramps.png", "glazes.png"].map(name => read_file_bytes("{folder}/{name}"))
+}
+
+fn paint_two(folder: Str, strength: Int) -> CommandResult {
+  run_command("two.csv {folder} -p 1 -c ramps -c glazes --strength {strength}")
+}
+
+test "a full disk is reported, and the old charts stay" with scenarios {
+  with_tool(() => {
+    expect paint_two("out", 1).exit_code == 0
+    before = charts_in("out")
+    set_disk_fault(:full)
+    expect paint_two("out", 2) == refusal(3, `"out/ramps.png": the disk is full`)
+    expect charts_in("out") == before
+  })
+}
+
+test "a kill or a bad disk leaves each chart old or new, and never a part" with scenarios {
+  with_tool(() => {
+    expect paint_two("out", 1).exit_code == 0 and paint_two("new", 2).exit_code == 0
+    (before, after) = (charts_in("out"), charts_in("new"))
+    expect before[0] != after[0] and before[1] != after[1]
+
+    // Charts aren't synced, so a power cut may lose them.
+    result = simulate(except: [:power_loss], () => paint_two("out", 2))
+    for index, chart in charts_in("out") {
+      expect chart == after[index] or (result.exit_code != 0 and chart == before[index])
+    }
+
+    expect read_file("two.csv") == two_colors
+    expect paint_two("out", 2).exit_code == 0 and charts_in("out") == after
+  })
+}
+
+test "two runs can paint into one folder at the same time" with scenarios {
+  with_tool(() => check_concurrent("two.csv out -p 1 -c ramps", "two.csv out -p 2 -c ramps"))
 }
 
 test "options that are out of range are refused" with scenarios {
