@@ -10,6 +10,21 @@
 - It names Kubelka-Munk alone, so there's no correction for light that the surface reflects.
 - It gives no limits. Coefficients and strengths stop at 1,000,000 so that the arithmetic can't
   overflow, and ratios and dilutions at 256, which is all the levels that a screen has.
+- Should a palette be read through a link that's in the output folder and leads out of it? Today
+  `swatches mine.csv .` is refused with exit code 2 if mine.csv is such a link, and so is a palette
+  in a linked folder there. Naming the real file, or another output folder, works. Allowing it takes
+  `may read anything` in package.stet, which gives up the check that only the palette is read.
+- Should finely measured curves be averaged into each band? Today they're read at every 10 nm, so a
+  peak from 551 to 559 nm changes nothing, and one from 546 to 554 nm fills a whole band. Averaging
+  would slightly change the colors of smooth curves too.
+- Should labels be more exact at large counts? Today they're whole percentages from 10% up, so
+  neighbors can share one. With over 200 ratios, the last mixture before the pure pigment also says
+  100%. Another digit would need wider swatches.
+- Should a run remove an earlier run's mixing charts? Today they stay, so after a pigment is renamed
+  or renumbered, its old chart sits beside the new one. Removing them could lose a chart that's
+  wanted.
+- Should charts survive a power cut? Today the program doesn't wait for the disk, so a cut soon after
+  a run can leave them missing or empty, until it's run again. Waiting would be slower.
 
 ## Rules that must always hold
 1. Every swatch has the color that the plain, one-wavelength-at-a-time version gives, within
@@ -34,13 +49,18 @@
 - Bare paper never has a dot. If a screen can't show the paper, a wash with no pigment has one.
 - A pigment's number is its place in the palette file, even with `--pigment`. There a name is tried
   before a number.
-- Names are compared without regard to case. Blank rows, and spaces around cells, are ignored.
-- A palette whose wavelengths all miss the visible range is refused, as being in the wrong unit.
+- Names are compared without regard to case. Blank rows, and spaces around cells, are ignored,
+  whether or not a cell is in quotes. An empty column is a mistake, and so is a line that ends in a
+  CR alone.
+- A palette whose wavelengths are all below the visible range, or all above it, is refused, as being
+  in the wrong unit.
 - Labels cut names to 32 characters, drop accents, and show other non-ASCII characters as boxes.
 - The folder is made if it's missing. Charts of the same name are replaced, each as a whole, and
   other files stay. If one chart can't be written, others may have been. A run that's killed may
-  leave a hidden, unfinished file for each chart that it was painting.
-- If a chart's name in the folder is a link to somewhere outside it, nothing is painted, and the
-  exit code is 3.
+  leave a hidden, unfinished file for each chart that it was painting, until that chart is saved
+  again.
+- A chart is never saved through a link. If its name is a link to somewhere outside the folder, even
+  to the palette, nothing is painted and the exit code is 3. If it's a link to another file in the
+  folder, other than the palette, the exit code is 3 too, but other charts may have been painted.
 - Two pigments' panel has exactly the same colors on both of their charts, mirrored.
 - With a single pigment, there's no sheet of its mixes with others.

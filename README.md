@@ -31,12 +31,13 @@ bright, just until it fits.
 | `--strengths N` | How many dilutions, from the strongest down to a 16th of it: 1 to 256 (default 10) |
 | `--ratios N` | How many ratios for each pair: 2 to 256 (default 21) |
 
-The exit code is 1 for a mistake in the palette, 2 for a wrong option or a palette that can't be
-read, and 3 if a chart can't be written.
+The exit code is 1 for a mistake in the palette, and 3 if a chart can't be written. It's 2 for a
+wrong option, a palette that can't be read, or a chart that would overwrite the palette.
 
 ## Palettes
 A palette is a CSV file. Its header lists rising wavelengths in nanometers, as many as you have.
 Curves are joined by straight lines between them, and are level beyond the first and the last.
+They're then read at every 10 nm, so any detail between those points is left out.
 
     name,curve,400,450,500,550,600,700
     Yellow,absorption,3,2.9,0.7,0.02,0.01,0.01
@@ -54,7 +55,7 @@ Each pigment has an `absorption` row (K) and a `scattering` row (S), with values
 - Every swatch on every chart reflects between none of the light and all of it. That's in every
   band, for any pigments, amounts, paper and number of layers (src/paint.stet, src/pairs.stet).
 - Most washes take one of two shorter formulas (src/thin.stet). Each is only ever given a wash
-  that's thin enough for it in every band.
+  that's within its limit in every band. That it's accurate up to that limit is only tested.
 - A glaze with no pigment leaves the reflectance beneath it exactly as it was, by any of the
   formulas. That's for an amount of 0, and for a pigment that neither absorbs nor scatters.
 - It also gets exactly the same levels of red, green and blue as what's beneath it. That's proved
@@ -64,8 +65,8 @@ Each pigment has an `absorption` row (K) and a `scattering` row (S), with values
   second chart and turning levels into pixels are only tested.
 - No chart is saved, and no folder is made, until the palette has been read without a mistake being
   found. Finding the mistakes is only tested.
-- A chart is only saved under a name that was checked, and didn't lead to the palette
-  (src/main.stet). That doesn't cover another program moving files during the run.
+- A file is only saved under a name that was checked, and didn't lead to the palette (src/main.stet,
+  src/saving.stet). That doesn't cover another program moving files during the run.
 
 No proof says that a color is right, or that a file is a valid PNG.
 
@@ -81,7 +82,9 @@ No proof says that a color is right, or that a file is a valid PNG.
 - Every pixel of a chart is where a plain version draws it (src/layouts.tests, src/canvas.tests).
 - The files are the same on one core as on several.
 - Each swatch shows what its labels say.
-- Mistakes in a palette are reported by line.
+- Mistakes in a palette are reported by line. Quotes, spaces and blank rows don't change a palette.
+- After a kill, a full disk or a failed write, each chart is the old one or the new one, and the
+  exit code is 0 only if all are new. Two runs can share a folder (src/main.tests).
 - The files are valid PNGs, as read by a decoder in the tests and by Python's zlib. zlib reads every
   chart of the forty, of 30 drawn palettes, of odd names, and of the smallest and largest counts
   (test/odd_palettes.py).
