@@ -1,30 +1,8 @@
 # Notes
 
 ## Open questions about the spec
-- The spec names no palette format, units or paper. README.md gives the ones that were chosen.
-- It doesn't say how close "within rounding" is. Here it's 0.000001 of the light in each band, and
-  0.51 of a level, out of 255, in each channel of a color.
-- It says that each swatch is predicted by Kubelka-Munk, with vectors across wavelengths. So every
-  mixture gets a whole spectrum, and none is interpolated from its neighbors, though that would be
-  faster.
-- It names Kubelka-Munk alone, so there's no correction for light that the surface reflects.
-- It gives no limits. Coefficients and strengths stop at 1,000,000 so that the arithmetic can't
-  overflow, and ratios and dilutions at 256, which is all the levels that a screen has.
-- Should a palette be read through a link that's in the output folder and leads out of it? Today
-  `swatches mine.csv .` is refused with exit code 2 if mine.csv is such a link, and so is a palette
-  in a linked folder there. Naming the real file, or another output folder, works. Allowing it takes
-  `may read anything` in package.stet, which gives up the check that only the palette is read.
-- Should finely measured curves be averaged into each band? Today they're read at every 10 nm, so a
-  peak from 551 to 559 nm changes nothing, and one from 546 to 554 nm fills a whole band. Averaging
-  would slightly change the colors of smooth curves too.
-- Should labels be more exact at large counts? Today they're whole percentages from 10% up, so
-  neighbors can share one. With over 200 ratios, the last mixture before the pure pigment also says
-  100%. Another digit would need wider swatches.
-- Should a run remove an earlier run's mixing charts? Today they stay, so after a pigment is renamed
-  or renumbered, its old chart sits beside the new one. Removing them could lose a chart that's
-  wanted.
-- Should charts survive a power cut? Today the program doesn't wait for the disk, so a cut soon after
-  a run can leave them missing or empty, until it's run again. Waiting would be slower.
+- When two mixes tie, which has "more parts"? Here they're compared as they add up to one less than
+  `--ratios`, before they're put in lowest terms. So 1:1, which is 10:10, comes before 9:11.
 
 ## Rules that must always hold
 1. Every swatch has the color that the plain, one-wavelength-at-a-time version gives, within
@@ -36,11 +14,21 @@
 5. A mistake in my palette is reported with its line, and nothing is painted from it.
 6. Every chart is a valid PNG, and painting never overwrites my palette.
 7. Forty pigments, in a few hundred thousand swatches, take seconds at most.
+8. No recipe of the same kind is closer than one that I'm shown, and no recipe at all is closer than
+   the last.
+9. Each recipe, mixed as written, has the color that's printed and painted for it.
+10. Matching 24 colors against forty pigments, at the default counts, takes seconds.
 
 ## Other rules
+- "Within rounding" is 0.000001 of the light in each band, and 0.51 of a level, out of 255, in each
+  channel of a color.
+- Every mixture gets a whole spectrum, and none is interpolated from its neighbors. There's no
+  correction for light that the surface reflects.
 - A mixture has the same total amount of pigment at every ratio, and a glaze doesn't lift the wash
   beneath it.
-- Each dilution is the same fraction of the one before. Percentages on labels are rounded.
+- Each dilution is the same fraction of the one before. Percentages on labels and in recipes are
+  rounded, to whole numbers from 10% up. So at large counts neighbors can share one, and with over
+  200 ratios the last mixture before the pure pigment also says 100%.
 - `--strengths` and `--ratios` don't change glazes.png or mixes.png, whose steps are fixed.
 - Swatches have a fixed size, so large counts make large pictures. Forty pigments at 256 ratios and
   256 strengths take 0.7 GB of disk, in pictures over 40,000 pixels wide, which some viewers won't
@@ -56,11 +44,25 @@
   in the wrong unit.
 - Labels cut names to 32 characters, drop accents, and show other non-ASCII characters as boxes.
 - The folder is made if it's missing. Charts of the same name are replaced, each as a whole, and
-  other files stay. If one chart can't be written, others may have been. A run that's killed may
-  leave a hidden, unfinished file for each chart that it was painting, until that chart is saved
-  again.
+  other files stay, even the old chart of a pigment that was renamed. If one chart can't be written,
+  others may have been. A run that's killed may leave a hidden, unfinished file for each chart that
+  it was painting, until that chart is saved again.
+- The program doesn't wait for the disk, so a power cut soon after a run can leave charts missing or
+  empty.
+- A palette isn't read through a link that's in the output folder and leads out of it. That's
+  refused with exit code 2.
 - A chart is never saved through a link. If its name is a link to somewhere outside the folder, even
   to the palette, nothing is painted and the exit code is 3. If it's a link to another file in the
   folder, other than the palette, the exit code is 3 too, but other charts may have been painted.
 - Two pigments' panel has exactly the same colors on both of their charts, mirrored.
 - With a single pigment, there's no sheet of its mixes with others.
+- A recipe has the very levels of its swatch on ramps.png for a wash, on a pigment's own chart for a
+  mix of two, and on glazes.png for a glaze that's there. If a layer of a glaze has no pigment, the
+  glaze has the levels of the other layer's wash, so it's never shown.
+- Distances use the four-digit matrix of the sRGB standard, and its white.
+- A printed recipe is always one line. A line break, a tab or another control character in a name is
+  printed as U+FFFD.
+- On matches.png, a color's recipes run from left to right, simplest first. Pigments are labeled by
+  number and name, as on the other charts.
+- A wrong color is reported before the palette is read. The limit on recipes only applies with
+  `--match`, and doesn't depend on how many colors there are.
