@@ -7,6 +7,16 @@ import ./spectrum { Spectrum, band_count, greater, lesser }
 
 pub data Color { red: u8, green: u8, blue: u8 }
 
+// Reads six hex digits, in either case, with or without a # before them.
+pub fn Color.from_hex(text: Str) -> Color? {
+  digits = text.trim_prefix("#")
+  if digits.size != 6 { return none }
+  number = try digits.parse_digits(16)
+  Color { red: u8(number / 65_536), green: u8(number / 256 % 256), blue: u8(number % 256) }
+}
+
+pub fn Color.hex(self) -> Text { "#{@red.hex(2)}{@green.hex(2)}{@blue.hex(2)}" }
+
 // `is_beyond_screen` says that the real color is more vivid than `color`, which stands in for it.
 pub data ScreenColor { color: Color, is_beyond_screen: Bool }
 

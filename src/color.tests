@@ -86,3 +86,16 @@ test "many colors at once are what each is alone" (seed: u32, count: u8, start: 
   expect swatches.beyond_from(first, size)
     == List.filled_by(size, n => u64(Int(alone[first + n].is_beyond_screen)) << n).sum()
 }
+
+test "a color is six hex digits, in either case, with or without a #" {
+  expect Color.from_hex(each("0b49Fa", "#0B49fA")) == Color { red: 11, green: 73, blue: 250 }
+  expect Color { red: 11, green: 73, blue: 250 }.hex() == "#0b49fa"
+  for wrong in [
+    "", "#", "#c96", "c2968", "c296820", "#c29682ff", "##c29682", "##c2968", "c29682#", "c2968g",
+    "+c2968", "-c2968", "0xc296", "c2_968", " c29682", "c2968 ", "c296é", "orange",
+  ] {
+    expect Color.from_hex(wrong) is none
+  }
+}
+
+test "a printed color reads back" (shown: Color) { expect Color.from_hex(shown.hex()) == shown }

@@ -100,3 +100,28 @@ pub fn is_swatch_of(shown: ScreenColor, reflectance: [F64]) -> Bool {
   is_color_of(shown.color, reflectance)
     and (shown.is_beyond_screen == (excess > 0.002) or excess.is_near(0.002, 2e-6))
 }
+
+// Returns L*, a* and b*, by the sRGB standard and the CIE's formulas.
+fn cielab(color: Color) -> List<F64> {
+  rgb = [color.red, color.green, color.blue].map(whole => {
+    value = F64(whole) / 255.0
+    if value <= 0.04045 { value / 12.92 } else { ((value + 0.055) / 1.055).pow(2.4) }
+  })
+
+  f = [
+    (0.4124 * rgb[0] + 0.3576 * rgb[1] + 0.1805 * rgb[2]) / 0.9505,
+    0.2126 * rgb[0] + 0.7152 * rgb[1] + 0.0722 * rgb[2],
+    (0.0193 * rgb[0] + 0.1192 * rgb[1] + 0.9505 * rgb[2]) / 1.089,
+  ].map(t => {
+    delta = 6.0 / 29.0
+    if t > delta.powi(3) { t.pow(1.0 / 3.0) } else { t / (3.0 * delta * delta) + 4.0 / 29.0 }
+  })
+
+  [116.0 * f[1] - 16.0, 500.0 * (f[0] - f[1]), 200.0 * (f[1] - f[2])]
+}
+
+// Returns ΔE 1976.
+pub fn distance(first: Color, second: Color) -> F64 {
+  (a, b) = (cielab(first), cielab(second))
+  List.filled_by(3, axis => (a[axis] - b[axis]).powi(2)).sum().sqrt()
+}
