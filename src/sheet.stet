@@ -27,6 +27,9 @@ pub fn Scale.ratios(self) -> List<F64> {
   List.filled_by(@ratio_count, step => F64(step) / F64(@ratio_count - 1))
 }
 
+// Returns the number of parts in a whole mixture, where one part is a step from ratio to ratio.
+pub fn Scale.whole(self) -> Int { @ratio_count - 1 }
+
 pub fn Scale.amount(self, share: F64) -> Amount {
   require 0.0 <= share <= 1.0
   claim if @strongest == 0.0 { result == 0.0 }
