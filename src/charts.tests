@@ -4,10 +4,15 @@ import ./canvas
 import ./color { Color, ScreenColor, on_screen }
 import ./layouts
 import ./paint { Amount, Pigment, Reflectance }
+import ./paintbox { Paintbox }
 import ./palette { Tube }
 import ./plain { Recipe }
 import ./reading { file_of, read_back }
-import ./samples { any_ground, any_pigment, any_size, flat_pigment, grounds_at_a_tie }
+import ./recipes { Family }
+import ./samples {
+  any_ground, any_pigment, any_size, flat_pigment, grounds_at_a_tie, grounds_at_a_tie_of,
+  mild_pigment, palette_of,
+}
 import ./shelf { Panels, Shelf }
 import ./spectrum { Spectrum, band_count }
 
@@ -131,16 +136,6 @@ fn painted_sheet(chart: Chart, colors: Palette, scale: Scale) -> canvas.Sheet {
   read_back(file, plain_chart(chart, colors, scale).0, colors)
 }
 
-fn palette_of(paper: Reflectance, pigments: [Pigment]) -> Palette {
-  tubes = List.filled_by(pigments.size, index => Tube {
-    number: index + 1,
-    name: "A",
-    pigment: pigments[index],
-  })
-
-  Palette { paper, tubes }
-}
-
 const ink = ScreenColor { color: Color { red: 39, green: 39, blue: 39 }, is_beyond_screen: false }
 
 // Each paper here is on the edge between two colors, where any difference in rounding would show.
@@ -191,5 +186,31 @@ test "a stripe's pixels are exactly the same where a clear one crosses it" (seed
       expect shown[12 + 6 * lane + clear] == shown[2 * lane]
       expect shown[12 + 6 * clear + lane] == shown[2 * lane + 1]
     }
+  }
+}
+
+// Each paper here puts one of the recipes on the edge between two colors.
+test "a recipe has exactly the pixels of its swatch on a chart" (seed: u32) {
+  set_time_limit(120s)
+  var rng = random.new(seed)
+  pigments = [mild_pigment(edit rng), mild_pigment(edit rng)]
+  scale = Scale { strongest: F32(0.5 + rng.float()), strength_count: 3, ratio_count: 7 }
+
+  // These are the recipes that a chart has, each with its index there.
+  (step, run) = (rng.below(3), rng.below(5))
+  (chart, place, family, index): (Chart, Int, Family, Int) = match rng.below(3) {
+    0 => (:ramps, 6 + 2 * step, :wash(1), step)
+    1 => (:mixes(0), 7 * step + run + 1, :pair([0, 1]), 3 * run + step)
+    else => (:glazes, 12 + 3, :glaze([1, 0]), 0)
+  }
+
+  papers = grounds_at_a_tie_of(edit rng, paper => {
+    Paintbox(palette_of(paper, pigments), scale).paint(family)[index].color
+  })
+
+  for paper in papers {
+    colors = palette_of(paper, pigments)
+    expect Paintbox(colors, scale).paint(family)[index]
+      == painted_sheet(chart, colors, scale).swatches[place].shown
   }
 }

@@ -1,4 +1,6 @@
-// The plain version of which recipes there are. It tries every choice, and sorts those that count.
+// The plain version of which recipes there are, and of the light that each reflects.
+import ./palette { Palette }
+import ./plain
 import ./recipes { Recipe }
 import ./sheet { Scale }
 
@@ -37,4 +39,21 @@ fn rank(recipe: Recipe) -> List<Int> {
     :triple([a, b, c], [i, j, k], step) => [a, b, c, -i, -j, -k, step]
     :glaze([a, b], [top, under]) => [a, b, top, under]
   }
+}
+
+pub fn reflectance_of(recipe: Recipe, colors: Palette, scale: Scale) -> List<F64> {
+  // Each layer has its step, and its pigments with their parts. The lowest comes first.
+  layers: List<(Int, List<(Int, Int)>)> = match recipe {
+    :paper => []
+    :wash(a, step) => [(step, [(a, 1)])]
+    :pair([a, b], [i, j], step) => [(step, [(a, i), (b, j)])]
+    :triple([a, b, c], [i, j, k], step) => [(step, [(a, i), (b, j), (c, k)])]
+    :glaze([a, b], [top, under]) => [(under, [(b, 1)]), (top, [(a, 1)])]
+  }
+
+  plain.painted(colors.paper.bands, layers.map(((step, portions)) => {
+    share = F64(16.0).pow(-F64(step) / F64(max(scale.strength_count - 1, 1)))
+    part = F64(scale.strongest) * share / F64(portions.sum(portion => portion.1))
+    portions.map(((pigment, parts)) => (colors.tubes[pigment].pigment, part * F64(parts)))
+  }))
 }

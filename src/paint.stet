@@ -75,6 +75,27 @@ pub simd fn Wash.mixed(
   Wash { absorption, scattering }
 }
 
+pub simd fn Wash.of_three(
+  first: Pigment,
+  first_amount: Amount,
+  second: Pigment,
+  second_amount: Amount,
+  third: Pigment,
+  third_amount: Amount,
+) -> Wash {
+  var absorption = [F32(0); band_count], scattering = [F32(0); band_count]
+  for band in 0..band_count {
+    absorption[band] = first.absorption[band] * first_amount
+      + second.absorption[band] * second_amount
+      + third.absorption[band] * third_amount
+    scattering[band] = first.scattering[band] * first_amount
+      + second.scattering[band] * second_amount
+      + third.scattering[band] * third_amount
+  }
+
+  Wash { absorption, scattering }
+}
+
 // Returns the same paint with more water.
 pub simd fn Wash.thinned(self, share: Share) -> Wash {
   claim if @is_clear() { result.is_clear() }

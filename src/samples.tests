@@ -1,7 +1,8 @@
 // Pigments and grounds for the tests.
 import random
-import ./color { on_screen }
+import ./color { Color, on_screen }
 import ./paint { Pigment, Reflectance }
+import ./palette { Palette, Tube }
 import ./spectrum { Spectrum, band_count }
 
 pub fn flat_pigment(absorption: F32, scattering: F32) -> Pigment {
@@ -33,6 +34,28 @@ pub fn any_pigment(edit rng: random.Rng) -> Pigment {
   Pigment.of(absorption, scattering) else panic("it's in range")
 }
 
+// Returns a pigment that lets its ground show through in every band.
+pub fn mild_pigment(edit rng: random.Rng) -> Pigment {
+  var absorption = [F32(0); band_count], scattering = [F32(0); band_count]
+  depth = 3.0 * rng.float()
+  for band in 0..band_count {
+    absorption[band] = F32(depth * rng.float().powi(3))
+    scattering[band] = F32(0.3 * rng.float())
+  }
+
+  Pigment.of(absorption, scattering) else panic("it's in range")
+}
+
+pub fn palette_of(paper: Reflectance, pigments: [Pigment]) -> Palette {
+  tubes = List.filled_by(pigments.size, index => Tube {
+    number: index + 1,
+    name: "A",
+    pigment: pigments[index],
+  })
+
+  Palette { paper, tubes }
+}
+
 pub fn any_ground(edit rng: random.Rng) -> Reflectance {
   var bands = [F32(0); band_count]
   for edit band in bands {
@@ -49,17 +72,21 @@ pub fn any_ground(edit rng: random.Rng) -> Reflectance {
 // Returns two grounds that differ by the least possible step in one band, and yet are different
 // colors on a screen. The slightest change to how either is added up can show.
 pub fn grounds_at_a_tie(edit rng: random.Rng) -> [Reflectance; 2] {
+  grounds_at_a_tie_of(edit rng, ground => on_screen(ground).color)
+}
+
+// The same, for the color of something that's painted on them.
+pub fn grounds_at_a_tie_of(
+  edit rng: random.Rng,
+  color_on: fn(Reflectance) -> Color,
+) -> [Reflectance; 2] {
   bands = any_ground(edit rng).bands
   band = 14 + rng.below(8)
   var low = F32(0.0).bits(), high = F32(1.0).bits()
-  darkest = on_screen(with_bits(bands, band, low)).color
+  darkest = color_on(with_bits(bands, band, low))
   while high - low > 1 {
     middle = (low + high) / 2
-    if on_screen(with_bits(bands, band, middle)).color == darkest {
-      low = middle
-    } else {
-      high = middle
-    }
+    if color_on(with_bits(bands, band, middle)) == darkest { low = middle } else { high = middle }
   }
 
   [with_bits(bands, band, low), with_bits(bands, band, high)]

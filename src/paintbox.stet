@@ -1,0 +1,97 @@
+// Works out the swatches of recipes. Each kind is painted just as its chart paints it, since
+// another formula, or another wash beside it in a vector, can round to another level.
+import ./color { ScreenColor, all_on_screen, on_screen }
+import ./dilutions { Series }
+import ./paint { Glaze, Pigment, Reflectance, Wash }
+import ./palette { Palette }
+import ./recipes { Family }
+import ./sheet { Scale }
+
+pub type Paintbox {
+  paper: Reflectance,
+  pub readonly pigments: List<Pigment>,
+  pub readonly scale: Scale,
+  strengths: List<F64>,
+  series: Series,
+}
+
+pub fn Paintbox.new(palette: Palette, scale: Scale) -> Paintbox {
+  (pigments, strengths) = (palette.tubes.map(tube => tube.pigment), scale.strengths())
+  Paintbox { paper: palette.paper, pigments, scale, strengths, series: dilutions.series(strengths) }
+}
+
+// As on any chart, bare paper never has a dot.
+pub fn Paintbox.bare(self) -> ScreenColor {
+  ScreenColor { color: on_screen(@paper).color, is_beyond_screen: false }
+}
+
+// Returns a swatch for each of the family's recipes, in their order.
+pub fn Paintbox.paint(self, family: Family) -> List<ScreenColor> {
+  match family {
+    :wash(pigment) => @alone(pigment)
+    :pair([first, second]) => @diluted(@mixes_of_two(first, second))
+    :triple(pigments, first_parts) => @diluted(@mixes_of_three(pigments, first_parts))
+    :glaze([top, under]) => @glazed(top, under)
+  }
+}
+
+// Returns a run of swatches for each wash, from its strongest dilution to its weakest.
+fn Paintbox.diluted(self, washes: [Wash]) -> List<ScreenColor> {
+  rows = dilutions.paint(washes, @series, @paper)
+  var runs = List<ScreenColor>()
+  runs.reserve(rows.count)
+  for column in 0..washes.size {
+    for step in 0..@series.size { runs.push(rows.at(step * washes.size + column)) }
+  }
+
+  runs
+}
+
+fn Paintbox.alone(self, pigment: Int) -> List<ScreenColor> {
+  @diluted([Wash.of(@pigments[pigment], @scale.strongest)])
+}
+
+fn Paintbox.mixes_of_two(self, first: Int, second: Int) -> List<Wash> {
+  @scale.ratios()[1..@scale.whole()].map(ratio => {
+    amounts = @scale.amounts(ratio)
+    Wash.mixed(@pigments[first], amounts.0, @pigments[second], amounts.1)
+  })
+}
+
+fn Paintbox.mixes_of_three(self, pigments: [Int; 3], first_parts: Int) -> List<Wash> {
+  (whole, rest) = (F64(@scale.whole()), @scale.whole() - first_parts)
+  List.filled_by(
+    rest - 1,
+    run => Wash.of_three(
+      @pigments[pigments[0]],
+      @scale.amount(F64(first_parts) / whole),
+      @pigments[pigments[1]],
+      @scale.amount(F64(rest - run - 1) / whole),
+      @pigments[pigments[2]],
+      @scale.amount(F64(run + 1) / whole),
+    ),
+  )
+}
+
+fn Paintbox.glazed(self, top: Int, under: Int) -> List<ScreenColor> {
+  steps = @strengths.size
+
+  // A glaze's formula isn't a wash's. So where one layer is only water, this takes the other's
+  // wash, or else rounding could make it seem that water changes a color.
+  if @is_water(top) { return @alone(under).repeat(steps) }
+  if @is_water(under) {
+    return @alone(top).flat_map(wash => List.filled(steps, wash))
+  }
+
+  (glazes, grounds) = (@layers(top), @layers(under).map(layer => layer.over(@paper)))
+  all_on_screen(steps * steps, index => glazes[index / steps].over(grounds[index % steps])).list()
+}
+
+fn Paintbox.is_water(self, pigment: Int) -> Bool {
+  (absorption, scattering) = (@pigments[pigment].absorption, @pigments[pigment].scattering)
+  @scale.strongest == 0.0 or (absorption.all(k => k == 0.0) and scattering.all(s => s == 0.0))
+}
+
+fn Paintbox.layers(self, pigment: Int) -> List<Glaze> {
+  @strengths.map(strength => Glaze.of(Wash.of(@pigments[pigment], @scale.amount(strength))))
+}

@@ -1,0 +1,64 @@
+import random
+import ./cookbook { reflectance_of }
+import ./plain
+import ./recipes { Kind }
+import ./samples {
+  any_ground, any_pigment, any_size, flat_pigment, grounds_at_a_tie_of, mild_pigment, palette_of,
+}
+
+fn expect_plain_colors(colors: Palette, scale: Scale) {
+  box = Paintbox(colors, scale)
+  for kind in Kind.all {
+    for first in 0..colors.tubes.size {
+      for family in recipes.families(kind, first, colors.tubes.size, scale) {
+        swatches = box.paint(family)
+        expect swatches.size == family.size(scale)
+        for index, swatch in swatches {
+          recipe = family.recipe(index, scale)
+          expect plain.is_swatch_of(swatch, reflectance_of(recipe, colors, scale))
+        }
+      }
+    }
+  }
+}
+
+test "any palette's recipes match the plain version" (seed: u32) {
+  set_time_limit(120s)
+  var rng = random.new(seed)
+  pigments = List.filled_by(1 + rng.below(4), _ => match rng.below(5) {
+    0 => flat_pigment(0.0, 0.0)
+    1 => mild_pigment(edit rng)
+    else => any_pigment(edit rng)
+  })
+
+  expect_plain_colors(palette_of(any_ground(edit rng), pigments), Scale {
+    strongest: any_size(edit rng),
+    strength_count: 1 + rng.below(3),
+    ratio_count: 2 + rng.below(6),
+  })
+}
+
+test "so do those of the strongest pigments, in the largest amount" {
+  var rng = random.new(1)
+  colors = palette_of(any_ground(edit rng), List.filled(3, flat_pigment(1e6, 1e6)))
+  expect_plain_colors(colors, Scale { strongest: 1e6, strength_count: 2, ratio_count: 5 })
+}
+
+// The paper puts the wash on the edge between two colors.
+test "water over a wash, or under it, has exactly that wash's swatch" (seed: u32) {
+  var rng = random.new(seed)
+  (pigments, step) = ([mild_pigment(edit rng), flat_pigment(0.0, 0.0)], rng.below(3))
+  scale = Scale { strongest: 1.0, strength_count: 3, ratio_count: 2 }
+  papers = grounds_at_a_tie_of(edit rng, paper => {
+    Paintbox(palette_of(paper, pigments), scale).paint(:wash(0))[step].color
+  })
+
+  for paper in papers {
+    box = Paintbox(palette_of(paper, pigments), scale)
+    wash = box.paint(:wash(0))[step]
+    for other in 0..3 {
+      expect box.paint(:glaze([1, 0]))[3 * other + step] == wash
+      expect box.paint(:glaze([0, 1]))[3 * step + other] == wash
+    }
+  }
+}
