@@ -1,0 +1,128 @@
+import random
+import ./cookbook { every_recipe }
+import ./paint { Pigment, Reflectance }
+import ./plain
+import ./samples { any_ground, any_pigment, flat_ground, flat_pigment, mild_pigment, palette_of }
+import ./sheet { Scale }
+import ./spectrum { band_count }
+
+// Finds the recipe's swatch by looking through its family.
+fn swatch_of(recipe: Recipe, box: Paintbox) -> ScreenColor {
+  family: Family = match recipe {
+    :paper => return box.bare()
+    :wash(pigment, _) => :wash(pigment)
+    :pair(pigments, _, _) => :pair(pigments)
+    :triple(pigments, parts, _) => :triple(pigments, parts[0])
+    :glaze(pigments, _) => :glaze(pigments)
+  }
+
+  for index, swatch in box.paint(family) {
+    if family.recipe(index, box.scale) == recipe { return swatch }
+  }
+
+  panic("its family lacks it")
+}
+
+// The plain version, from the words of the rule. `kinds` has every recipe with its swatch.
+fn plain_answer(
+  wanted: Color,
+  kinds: [List<(Recipe, ScreenColor)>],
+) -> List<(Recipe, ScreenColor)> {
+  var shown = List<(Recipe, ScreenColor)>(), simpler = List<F64>()
+  for kind in kinds {
+    distances = kind.map(((_, swatch)) => plain.distance(swatch.color, wanted))
+    least = distances.min() else continue
+    tied = kind.filter(((_, swatch)) => plain.distance(swatch.color, wanted) == least)
+    if simpler.all(distance => least < distance) {
+      shown.push(tied.first_where(((_, swatch)) => not swatch.is_beyond_screen) else tied[0])
+    }
+
+    simpler.extend(distances)
+  }
+
+  shown
+}
+
+test "the answers match the plain version, with twins and water among the pigments" (seed: u32) {
+  set_time_limit(120s)
+  var rng = random.new(seed), pigments: List<Pigment> = [mild_pigment(edit rng)]
+  for _ in 0..rng.below(5) {
+    pigments.push(match rng.below(8) {
+      0 => flat_pigment(0.0, 0.0)
+      1 | 2 => pigments[rng.below(pigments.size)]
+      3 => any_pigment(edit rng)
+      else => mild_pigment(edit rng)
+    })
+  }
+
+  // The faintest and the strongest washes have few colors between them, so many recipes tie.
+  box = Paintbox(palette_of(any_ground(edit rng), pigments), Scale {
+    strongest: [F32(0), 0.02, 1.0, 1.0, 3.0, 1e6][rng.below(6)],
+    strength_count: 1 + rng.below(3),
+    ratio_count: 2 + rng.below(6),
+  })
+
+  kinds = every_recipe(pigments.size, box.scale)
+    .map(kind => kind.map(recipe => (recipe, swatch_of(recipe, box))))
+
+  // One color is drawn, and each kind that has recipes gives one that it can paint exactly.
+  drawn = Color { red: u8(rng.below(256)), green: u8(rng.below(256)), blue: u8(rng.below(256)) }
+  colors = [drawn] + kinds.filter_map(kind => rng.choice(kind).map(chosen => chosen.1.color))
+  found = answers(colors, box)
+  expect found.map(answer => answer.wanted) == colors
+  for answer in found {
+    expect answer.matches.map(shown => (shown.recipe, shown.swatch))
+      == plain_answer(answer.wanted, kinds)
+    for shown in answer.matches {
+      distance = plain.distance(shown.swatch.color, answer.wanted)
+      expect shown.distance_squared.sqrt().is_near(distance, 1e-9)
+    }
+  }
+}
+
+// Returns a stain that only passes cyan. The more that it absorbs, the purer that is.
+fn cyan_stain(depth: F32) -> Pigment {
+  var absorption = [depth; band_count]
+  for band in 8..16 { absorption[band] = 0.0 }
+  Pigment.of(absorption, [0.0; band_count]) else panic("it's in range")
+}
+
+test "a recipe with no dot wins a tie, even from a later pigment" {
+  (paper, scale) = (flat_ground(0.9), Scale { strongest: 1.0, strength_count: 1, ratio_count: 2 })
+
+  // These two depths are neighbors, and only the deeper one has a dot.
+  var plain_depth = F32(0), dotted_depth = F32(8)
+  for _ in 0..20 {
+    middle = (plain_depth + dotted_depth) / 2.0
+    if Paintbox(palette_of(paper, [cyan_stain(middle)]), scale)
+        .paint(:wash(0))[0].is_beyond_screen {
+      dotted_depth = middle
+    } else {
+      plain_depth = middle
+    }
+  }
+
+  (dotted, undotted) = (cyan_stain(dotted_depth), cyan_stain(plain_depth))
+  box = Paintbox(palette_of(paper, [dotted, undotted, dotted, undotted]), scale)
+  wanted = box.paint(:wash(0))[0]
+  expect wanted.is_beyond_screen and box.paint(:wash(1))[0].color == wanted.color
+  expect answers([wanted.color], box)[0].matches.map(shown => shown.recipe) == [:paper, :wash(1, 0)]
+
+  // Losing a dot isn't getting closer, so a harder recipe isn't shown for that alone.
+  halved = Paintbox(palette_of(paper, [dotted, cyan_stain(plain_depth / 2.0 - 1e-5)]), scale)
+  expect halved.paint(:glaze([1, 1]))[0] == ScreenColor { ..wanted, is_beyond_screen: false }
+  expect answers([wanted.color], halved)[0].matches.map(shown => shown.recipe)
+    == [:paper, :wash(0, 0)]
+}
+
+test "bare paper has no dot, even if a screen can't show it" {
+  var bands = [F32(0); band_count]
+  for band in 12..16 { bands[band] = 1.0 }
+  paper = Reflectance.of(bands) else panic("it's in range")
+  scale = Scale { strongest: 1.0, strength_count: 2, ratio_count: 4 }
+  box = Paintbox(palette_of(paper, List.filled(3, flat_pigment(0.0, 0.0))), scale)
+  water = box.paint(:wash(0))[0]
+  expect water.is_beyond_screen
+  expect answers([water.color], box)[0].matches.map(shown => (shown.recipe, shown.swatch))
+    == [(:paper, ScreenColor { ..water, is_beyond_screen: false })]
+}
