@@ -135,3 +135,35 @@ pub fn of_mixes(palette: Palette, base: Tube, scale: Scale) -> Layout {
 
   layout
 }
+
+// `rows` has each color's label, and the lines above each of its swatches. A frame comes just
+// before its swatch.
+pub fn of_matches(rows: [(Text, List<List<Text>>)], scale: Scale) -> Layout {
+  explanation = "Each recipe's swatch is framed by the wanted color. The simplest is on the left."
+  var layout = Layout(scale, "Matches", explanation), top = body_top - 24
+  for (wanted, recipes) in rows {
+    top += 28 + 22 * (recipes.map(lines => lines.size).max() else 0)
+    layout.label_row(margin, top, 104, wanted, :normal)
+    var left = margin + 96
+    for column, lines in recipes {
+      for index, text in lines {
+        layout.labels.push(Label {
+          left,
+          top: top - 22 * (lines.size - index),
+          text,
+          style: :normal,
+        })
+      }
+
+      layout.paint(left, top, 160, 104)
+      layout.paint(left + 24, top + 24, 112, 56)
+      in_column =
+        rows.filter_map(row => row.1.get(column).map(found => copy found)).flat_map(found => found)
+      left += max(160, in_column.map(text => Style.normal.width(text)).max() else 0) + 36
+    }
+
+    top += 104
+  }
+
+  layout
+}

@@ -7,6 +7,8 @@ import ./recipes { Family, Kind, Recipe }
 
 pub data Match { recipe: Recipe, swatch: ScreenColor, distance_squared: F64 }
 
+pub fn Match.distance_text(self) -> Text { @distance_squared.sqrt().to_fixed(1) }
+
 // The recipes to show for a color, simplest first.
 pub data Answer { wanted: Color, matches: List<Match> }
 

@@ -155,7 +155,8 @@ pub fn close_dots(edit dots: [Mark]) {
   for edit dot in dots { dot.color = change(dot.color, no_change) }
 }
 
-// Columns and rows of cells that touch. Every label has to be above it or to its left.
+// Columns and rows of cells that touch. Every label has to be above it, to its left, or inside a
+// bare row and clear of that row's edges.
 pub data Grid { left: Int, top: Int, widths: List<Int>, heights: List<Int> }
 
 // Passes `add` the bytes of a PNG file. `paint_row` returns the cells in one row of the grid.
