@@ -1,6 +1,8 @@
 // Which files a palette's charts go in.
 import unicode
 import ./glazes
+import ./match_chart
+import ./matching { Answer }
 import ./mixes { Template }
 import ./overview
 import ./palette { Palette }
@@ -10,7 +12,7 @@ import ./sheet { Scale }
 pub type Kind = ramps | glazes | mixes
 
 // What one file shows. A mixing chart has the index of its pigment.
-pub type Chart = ramps | glazes | overview | mixes(Int)
+pub type Chart = ramps | glazes | overview | mixes(Int) | matches(List<Answer>)
 
 pub fn of_kind(kind: Kind, palette: Palette) -> List<Chart> {
   match kind {
@@ -30,6 +32,7 @@ pub fn Chart.file_name(self, palette: Palette) -> Text {
       tube = palette.tubes[base]
       "mixes-{tube.number.zero_pad(2)}{name_for_file(tube.name)}.png"
     }
+    :matches(_) => "matches.png"
   }
 }
 
@@ -66,5 +69,6 @@ pub fn Chart.write<E>(
     :glazes => glazes.write(palette, scale, add)
     :overview => overview.write(palette, scale, add)
     :mixes(base) => (template else panic("`template_for` made one")).write(palette, base, add)
+    :matches(answers) => match_chart.write(answers, palette, scale, add)
   }
 }

@@ -83,6 +83,7 @@ fn plain_chart(chart: Chart, colors: Palette, scale: Scale) -> (layouts.Layout, 
 
       layouts.of_mixes(colors, colors.tubes[base], scale)
     }
+    :matches(_) => panic("match_chart.tests reads that one")
   }
 
   (layout, paintings)

@@ -7,7 +7,10 @@ import cores
 import io
 import system
 import ./charts { Chart, Kind }
+import ./color { Color }
+import ./matching { Answer }
 import ./paint { Amount }
+import ./paintbox { Paintbox }
 import ./palette { Palette }
 import ./shelf { Panels, Shelf }
 import ./saving
@@ -19,13 +22,22 @@ data Options {
   folder: cli.File,               // where to write the charts
   charts: List<Kind>,             // paint only this kind of chart
   pigments: List<Text>,           // use only the pigment with this name or number
+  matches: List<cli.AnyText>,     // say how to mix this color, given as six hex digits
   strength: Amount = 1.0,         // how much pigment is in the strongest wash
   strengths: StrengthCount = 10,  // how many dilutions to paint
   ratios: RatioCount = 21,        // how many ratios to mix each pair at
 }
 
 Options is cli.Cli {
-  palette as "PALETTE", folder as "FOLDER", charts as "-c --chart", pigments as "-p --pigment NAME"
+  palette as "PALETTE",
+  folder as "FOLDER",
+  charts as "-c --chart",
+  pigments as "-p --pigment NAME",
+  matches as "-m --match COLOR"
+}
+
+fn Options.scale(self) -> Scale {
+  Scale { strongest: @strength, strength_count: @strengths, ratio_count: @ratios }
 }
 
 // Nothing is painted, and no folder is made, unless the whole palette was read without a mistake.
@@ -37,6 +49,14 @@ claim never uses files except [files.read, io.make_folders, saving.save]
 claim never uses files except [files.read, save_charts]
 
 type Failure { exit_code: u8, message: Text }
+
+// std/cli could check these too, but its message wouldn't quote the one that's wrong.
+fn read_targets(options: Options) -> List<Color> {
+  options.matches.map(word => Color.from_hex(word.text()) else fail Failure {
+    exit_code: 2,
+    message: "--match takes six hex digits, such as 3b4939, but found \"{word.text()}\"",
+  })
+}
 
 fn read_palette(options: Options) -> Palette {
   file = io.read(options.palette.path()) catch e { fail Failure { exit_code: 2, message: "{e}" } }
@@ -61,13 +81,7 @@ fn save_charts(wanted: [Chart], colors: Palette, options: Options) -> List<Int> 
     }
   }
 
-  folder = options.folder.path()
-  scale = Scale {
-    strongest: options.strength,
-    strength_count: options.strengths,
-    ratio_count: options.ratios,
-  }
-
+  (folder, scale) = (options.folder.path(), options.scale())
   files: List<(Chart, Path)> = wanted.map(chart => (chart, "{folder}/{chart.file_name(colors)}"))
   for (chart, path) in files {
     if io.is_same_file(path, options.palette.path()) {
@@ -91,16 +105,27 @@ fn save_charts(wanted: [Chart], colors: Palette, options: Options) -> List<Int> 
 }
 
 fn run(options: Options) {
-  colors = read_palette(options)
-  kinds = Kind.all.filter(kind => options.charts.is_empty() or options.charts.has(kind))
-  wanted = kinds.flat_map(kind => charts.of_kind(kind, colors))
+  targets = read_targets(options)
+  (colors, scale) = (read_palette(options), options.scale())
+  paints_all = options.charts.is_empty() and targets.is_empty()
+  kinds = Kind.all.filter(kind => paints_all or options.charts.has(kind))
+  var wanted = kinds.flat_map(kind => charts.of_kind(kind, colors)), answers = List<Answer>()
+  if not targets.is_empty() {
+    answers = matching.answers(targets, Paintbox(colors, scale))
+    wanted.push(:matches(answers))
+  }
+
   counts = save_charts(wanted, colors, options) catch io.Error(e) {
     fail Failure { exit_code: 3, message: "{e}" }
   }
 
+  for answer in answers {
+    for line in answer.lines(colors, scale) { Console.print(line) }
+  }
+
   for chart in wanted { Console.print(chart.file_name(colors)) }
   Console.print(
-    "{counts.sum().with_commas()} swatches on {wanted.size.with_noun("chart", "charts")}"
+    "{counts.sum().with_noun("swatch", "swatches")} on {wanted.size.with_noun("chart", "charts")}"
   )
 }
 

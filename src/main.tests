@@ -128,3 +128,171 @@ test "options that are out of range are refused" with scenarios {
     expect read_file_bytes("out/ramps.png") is none
   })
 }
+
+const yellow = """
+  Yellow,absorption,3,2.9,0.7,0.02,0.01,0.01
+  Yellow,scattering,0.2,0.2,0.2,0.15,0.15,0.1
+  """
+
+const rose = """
+  Rose,absorption,0.5,0.7,1.9,2.6,0.3,0.02
+  Rose,scattering,0.04,0.04,0.04,0.04,0.04,0.04
+  """
+
+const teal = """
+  Teal,absorption,0.6,0.15,0.1,0.9,3.5,3.5
+  Teal,scattering,0.01,0.01,0.01,0.01,0.01,0.01
+  """
+
+fn blue(name: Str = "Blue") -> Text {
+  "{name},absorption,0.3,0.2,0.6,1.7,2.1,0.9\n{name},scattering,0.05,0.05,0.05,0.05,0.05,0.05"
+}
+
+fn on_cream(pigments: [Text]) -> Text {
+  paper = "Cream paper,reflectance,0.7,0.785,0.85,0.88,0.895,0.895"
+  "name,curve,400,450,500,550,600,700\n{pigments.join("\n")}\n{paper}\n"
+}
+
+fn expect_answer(pigments: [Text], options: Str, printed: Str) {
+  with_tool(() => {
+    write_file("p.csv", on_cream(pigments))
+    expect run_command("p.csv out {options}") == CommandResult { stdout: "{printed}\n" }
+    expect read_file_bytes("out/matches.png") is some(file)
+      and file.starts_with([0x89, 'P', 'N', 'G'])
+    expect read_file_bytes("out/glazes.png") is none
+  })
+}
+
+test "--match finds a brown that takes three pigments" with scenarios {
+  expect_answer(
+    [yellow, rose, blue()],
+    "--match #bf9284",
+    """
+      #bf9284
+        #f4f1e4 35.4 bare paper
+        #f4bfd2 25.2 Rose at 12%
+        #f4b6ab 16.2 Yellow + Rose, 7:13 at 21%
+        #b88c78 4.2 Yellow + Rose + Blue, 4:3:3 at 54%
+      matches.png
+      4 swatches on 1 chart
+      """,
+  )
+}
+
+test "each color is answered in the order given, even twice" with scenarios {
+  expect_answer(
+    [yellow, rose, blue()],
+    "-m 3B4939 -m #ddd3c5 -m 3b4939 --strength 1.5 --strengths 5 --ratios 7",
+    """
+      #3b4939
+        #f4f1e4 66.2 bare paper
+        #a7bede 54.4 Blue at 13%
+        #28514f 12.6 Yellow + Blue, 1:2 at 100%
+        #454b41 5.6 Blue at 50% over Yellow at 100%
+      #ddd3c5
+        #f4f1e4 10.4 bare paper
+        #d8ded2 6.6 Yellow + Blue, 1:2 at 6.3%
+        #e7d9ce 3.3 Yellow + Rose + Blue, 1:1:1 at 6.3%
+      #3b4939
+        #f4f1e4 66.2 bare paper
+        #a7bede 54.4 Blue at 13%
+        #28514f 12.6 Yellow + Blue, 1:2 at 100%
+        #454b41 5.6 Blue at 50% over Yellow at 100%
+      matches.png
+      11 swatches on 1 chart
+      """,
+  )
+}
+
+test "the lower number wins a tie, and an exact match is the last" with scenarios {
+  expect_answer(
+    [yellow, rose, blue(), blue("Azure")],
+    "-p azure -p 3 -p Yellow --strengths 3 --ratios 5 -m e6e7d3",
+    """
+      #e6e7d3
+        #f4f1e4 5.6 bare paper
+        #e6e7d3 0.0 Yellow + Blue, 1:1 at 6.3%
+      matches.png
+      2 swatches on 1 chart
+      """,
+  )
+}
+
+test "with no paint, there's only bare paper" with scenarios {
+  expect_answer(
+    [yellow, rose, blue()],
+    "--strength 0 -m 637b9e",
+    """
+      #637b9e
+        #f4f1e4 52.3 bare paper
+      matches.png
+      1 swatch on 1 chart
+      """,
+  )
+}
+
+test "--chart adds charts before the matches, and a dot is printed" with scenarios {
+  expect_answer(
+    [yellow, teal],
+    "-m 0089ac -c ramps --strengths 3 --ratios 2",
+    """
+      #0089ac
+        #f4f1e4 56.7 bare paper
+        #007fa7 5.5 Teal at 100% (dot)
+      ramps.png
+      matches.png
+      14 swatches on 2 charts
+      """,
+  )
+}
+
+test "a pigment can be glazed over itself" with scenarios {
+  expect_answer(
+    [rose],
+    "--strengths 3 -m 9f1858",
+    """
+      #9f1858
+        #f4f1e4 83.4 bare paper
+        #ca0071 17.8 Rose at 100%
+        #9e0042 11.6 Rose at 100% over Rose at 100% (dot)
+      matches.png
+      3 swatches on 1 chart
+      """,
+  )
+}
+
+test "a name is printed uncut, and on one line" with scenarios {
+  name = "Bleu de Céruléum, the Very Deep One"
+  expect_answer(
+    [blue("\"{name}\nof 1860\"")],
+    "-m a7bede --strength 1.5 --strengths 5",
+    """
+      #a7bede
+        #f4f1e4 31.4 bare paper
+        #a7bede 0.0 {name}\u{fffd}of 1860 at 13%
+      matches.png
+      2 swatches on 1 chart
+      """,
+  )
+}
+
+test "a wrong color is quoted, and nothing is painted" with scenarios {
+  with_tool(() => {
+    wrong = each("#c96", "-c2968", "orange")
+    expect run_command("two.csv out -m c29682 -m {wrong}")
+      == refusal(2, "--match takes six hex digits, such as 3b4939, but found \"{wrong}\"")
+    expect read_file_bytes("out/matches.png") is none
+  })
+}
+
+test "no recipe is printed unless every chart was saved" with scenarios {
+  with_tool(() => {
+    write_file("matches.png", two_colors)
+    expect run_command("matches.png . -m c29682")
+      == refusal(2, "matches.png would overwrite the palette")
+    expect read_file("matches.png") == two_colors
+
+    set_disk_fault(:full)
+    expect run_command("two.csv . -m c29682") == refusal(3, `"./matches.png": the disk is full`)
+  })
+}

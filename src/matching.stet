@@ -1,9 +1,12 @@
 // Finds the recipes that come closest to a color, by painting every one.
 import parallel
+import printf
 import ./color { Color, ScreenColor }
 import ./lab { Lab }
 import ./paintbox { Paintbox }
+import ./palette { Palette }
 import ./recipes { Family, Kind, Recipe }
+import ./sheet { Scale }
 
 pub data Match { recipe: Recipe, swatch: ScreenColor, distance_squared: F64 }
 
@@ -11,6 +14,16 @@ pub fn Match.distance_text(self) -> Text { @distance_squared.sqrt().to_fixed(1) 
 
 // The recipes to show for a color, simplest first.
 pub data Answer { wanted: Color, matches: List<Match> }
+
+// Returns the lines to print. A name can't add a line, or send a terminal commands.
+pub fn Answer.lines(self, palette: Palette, scale: Scale) -> List<Text> {
+  names = palette.tubes.map(tube => printf.replace_control_chars(tube.name))
+  [@wanted.hex()] + @matches.map(shown => {
+    how = shown.recipe.phrases(names, scale.strengths()).join(" ")
+    dot = if shown.swatch.is_beyond_screen { " (dot)" } else { "" }
+    "  {shown.swatch.color.hex()} {shown.distance_text()} {how}{dot}"
+  })
+}
 
 pub fn answers(colors: [Color], box: Paintbox) -> List<Answer> {
   var found = colors.map(wanted => Answer { wanted, matches: [bare_paper(wanted, box)] })
