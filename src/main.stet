@@ -13,6 +13,7 @@ import ./paint { Amount }
 import ./paintbox { Paintbox }
 import ./palette { Palette }
 import ./shelf { Panels, Shelf }
+import ./recipes
 import ./saving
 import ./sheet { RatioCount, Scale, StrengthCount }
 
@@ -72,6 +73,19 @@ fn read_palette(options: Options) -> Palette {
   colors
 }
 
+const max_recipes = 1_000_000_000
+
+fn find_answers(targets: [Color], colors: Palette, scale: Scale) -> List<Answer> {
+  if recipes.count(colors.tubes.size, scale) > max_recipes {
+    fail Failure {
+      exit_code: 2,
+      message: "there are too many recipes to try (over {max_recipes.with_commas()}): choose fewer pigments with --pigment, or lower --ratios or --strengths",
+    }
+  }
+
+  matching.answers(targets, Paintbox(colors, scale))
+}
+
 // Returns the number of swatches on each chart.
 fn save_charts(wanted: [Chart], colors: Palette, options: Options) -> List<Int> {
   // A chart is only saved under a name that was found not to lead to the palette.
@@ -111,7 +125,7 @@ fn run(options: Options) {
   kinds = Kind.all.filter(kind => paints_all or options.charts.has(kind))
   var wanted = kinds.flat_map(kind => charts.of_kind(kind, colors)), answers = List<Answer>()
   if not targets.is_empty() {
-    answers = matching.answers(targets, Paintbox(colors, scale))
+    answers = find_answers(targets, colors, scale)
     wanted.push(:matches(answers))
   }
 

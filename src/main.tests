@@ -296,3 +296,18 @@ test "no recipe is printed unless every chart was saved" with scenarios {
     expect run_command("two.csv . -m c29682") == refusal(3, `"./matches.png": the disk is full`)
   })
 }
+
+test "too many recipes are refused, and no folder is made" with scenarios {
+  with_tool(() => {
+    write_file("p.csv", on_cream("ABCDEFGHIJK".chars.map(letter => blue("Blue {letter}"))))
+    expect run_command("p.csv out -m c29682 -c ramps --ratios 256 --strengths 256") == refusal(
+      2,
+      "there are too many recipes to try (over 1,000,000,000): choose fewer pigments with --pigment, or lower --ratios or --strengths",
+    )
+    expect run_command("out elsewhere") == refusal(2, `"out": no such file or folder`)
+
+    // Only the pigments that are left count, and only with --match.
+    expect run_command("p.csv out -m c29682 -p 1 --ratios 256 --strengths 256").exit_code == 0
+    expect run_command("p.csv out -c ramps --ratios 256 --strengths 256").exit_code == 0
+  })
+}
