@@ -119,3 +119,18 @@ def on_screen(reflectance):
         rgb = [gray + (value - gray) * gray / (gray - min(rgb)) for value in rgb]
     rgb = [value / max(1, *rgb) for value in rgb]
     return [255 * (12.92 * v if v <= 0.0031308 else 1.055 * v ** (1 / 2.4) - 0.055) for v in rgb], excess
+
+
+XYZ_FROM_SRGB = [(0.4124, 0.3576, 0.1805), LUMINANCES, (0.0193, 0.1192, 0.9505)]
+
+
+def cielab(levels):
+    rgb = [v / 12.92 if v <= 0.04045 else ((v + 0.055) / 1.055) ** 2.4 for v in (n / 255 for n in levels)]
+    xyz = [sum(factor * value for factor, value in zip(row, rgb)) / sum(row) for row in XYZ_FROM_SRGB]
+    x, y, z = (t ** (1 / 3) if t > (6 / 29) ** 3 else t * 841 / 108 + 4 / 29 for t in xyz)
+    return 116 * y - 16, 500 * (x - y), 200 * (y - z)
+
+
+def distance(first, second):
+    """Returns ΔE 1976 between two colors, which are each three levels."""
+    return math.dist(cielab(first), cielab(second))

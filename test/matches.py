@@ -1,0 +1,153 @@
+#!/usr/bin/env python3
+"""Asks the built program for recipes, mixes each one as it's written, and looks for it on the chart."""
+import itertools
+import math
+import os
+import random
+import re
+import subprocess
+import time
+from pathlib import Path
+
+import maker
+import reference
+from painting import output_of, read_png
+from swatches import check_color
+
+FORTY = Path(__file__).resolve().parent.parent / "palettes" / "forty.csv"
+LINE = re.compile(r"  #([0-9a-f]{6}) (\d+\.\d) (.*?)( \(dot\))?")
+
+
+def any_colors(count, seed):
+    rng = random.Random(seed)
+    return [rng.randbytes(3) for _ in range(count)]
+
+
+def ask(palette, colors, *options, **variables):
+    """Returns each color's recipes, as their color, their distance, their words and their dot."""
+    words = [word for color in colors for word in ("-m", color.hex())]
+    *lines, name, summary = output_of(palette, "out", *words, *options, **variables)
+    assert [line for line in lines if line[0] == "#"] == [f"#{color.hex()}" for color in colors]
+    answers = []
+    for line in lines:
+        if line[0] == "#":
+            answers.append([])
+            continue
+        color, distance, how, dot = LINE.fullmatch(line).groups()
+        answers[-1].append((bytes.fromhex(color), distance, how, bool(dot)))
+    assert (name, summary) == ("matches.png", f"{sum(map(len, answers)):,} swatches on 1 chart")
+    return answers
+
+
+def dilutions(strength, count):
+    """Returns each dilution's label and amount."""
+    shares = [16 ** -(step / max(count - 1, 1)) for step in range(count)]
+    digits = [math.floor(share * 1000 + 0.5) / 10 if share < 0.0995 else math.floor(share * 100 + 0.5) for share in shares]
+    return [(f"{number:g}%", strength * share) for number, share in zip(digits, shares)]
+
+
+def readings(how, pigments, labeled):
+    """Returns the washes that the words mean, in each way that a rounded label can be read."""
+    named, layers = {pigment.name: pigment for pigment in pigments}, []
+    for layer in [] if how == "bare paper" else reversed(how.split(" over ")):
+        names, parts, label = re.fullmatch(r"(.*?)(?:, ([\d:]+))? at (\S+)", layer).groups()
+        parts = [int(part) for part in (parts or "1").split(":")]
+        shares = [(named[name], part / sum(parts)) for name, part in zip(names.split(" + "), parts, strict=True)]
+        amounts = [amount for text, amount in labeled if text == label]
+        layers.append([[(pigment, share * amount) for pigment, share in shares] for amount in amounts])
+    return itertools.product(*layers)
+
+
+def is_swatch_of(color, has_dot, reflectance):
+    levels, excess = reference.on_screen(reflectance)
+    is_near = all(abs(a - b) <= 0.51 for a, b in zip(color, levels))
+    return is_near and (has_dot == (excess > 0.002) or abs(excess - 0.002) <= 2e-6)
+
+
+def check_answers(text, colors, answers, labeled):
+    paper, pigments = reference.read_palette(text)
+    rows, top = read_png(Path("out/matches.png")), 132
+    for wanted, recipes in zip(colors, answers):
+        distances = [reference.distance(color, wanted) for color, *_ in recipes]
+        assert [distance for _, distance, *_ in recipes] == [f"{distance:.1f}" for distance in distances]
+        assert all(simpler > harder for simpler, harder in zip(distances, distances[1:]))
+        assert recipes[0][2:] == ("bare paper", False)
+        check_color(recipes[0][0], paper, "bare paper")
+        for color, _, how, has_dot in recipes[1:]:
+            mixed = [reference.painted(paper, washes) for washes in readings(how, pigments, labeled)]
+            assert any(is_swatch_of(color, has_dot, reflectance) for reflectance in mixed), how
+
+        # The first row of pixels with a frame's color is its top, and the dots are 27 below that.
+        top = next(y for y in range(top, len(rows)) if wanted * 160 in rows[y])
+        row, at = rows[top + 27], 0
+        for color, _, how, has_dot in recipes:
+            dot = (b"\x28" if 3 * color[0] + 6 * color[1] + color[2] > 1200 else b"\xeb") * 3
+            framed = wanted * 24 + color * 2 + (dot if has_dot else color) * 3 + color * 107 + wanted * 24
+            at = row.index(framed, at) + len(framed)
+        top += 104
+
+
+def test_24_colors_against_forty_pigments_take_seconds():
+    colors, start = any_colors(24, 1), time.monotonic()
+    answers = ask(FORTY, colors)
+    assert time.monotonic() - start < 10
+    check_answers(FORTY.read_text(), colors, answers, dilutions(1, 10))
+    chart = Path("out/matches.png").read_bytes()
+    assert ask(FORTY, colors, STET_CORES="1") == answers
+    assert Path("out/matches.png").read_bytes() == chart
+
+
+def every_recipe(pigments, amounts, whole):
+    """Returns the washes of each kind's recipes."""
+
+    def mixes(size):
+        return [
+            [[(pigment, amount * part / whole) for pigment, part in zip(chosen, parts)]]
+            for chosen in itertools.combinations(pigments, size)
+            for parts in itertools.product(range(1, whole + 1), repeat=size)
+            if sum(parts) == whole
+            for amount in amounts
+        ]
+
+    glazes = [under + top for under in mixes(1) for top in mixes(1)]
+    return [[[]], mixes(1), mixes(2), mixes(3), glazes]
+
+
+def test_the_colors_are_those_of_a_search_in_python():
+    text, labeled, colors = maker.palette(6), dilutions(2, 4), any_colors(60, 2)
+    Path("six.csv").write_text(text)
+    answers = ask("six.csv", colors, "--strength", 2, "--strengths", 4, "--ratios", 7)
+    check_answers(text, colors, answers, labeled)
+
+    paper, pigments = reference.read_palette(text)
+    kinds = [
+        [bytes(map(round, reference.on_screen(reference.painted(paper, washes))[0])) for washes in kind]
+        for kind in every_recipe(pigments, [amount for _, amount in labeled], 6)
+    ]
+    for wanted, recipes in zip(colors, answers):
+        expected, least = [], math.inf
+        for kind in kinds:
+            distance, color = min((reference.distance(color, wanted), color) for color in kind)
+            if distance < least:
+                expected, least = [*expected, color], distance
+        assert [color for color, *_ in recipes] == expected, wanted.hex()
+
+
+def test_each_side_of_the_limit():
+    # These hold 996,546,561 recipes.
+    colors = any_colors(1, 3)
+    Path("ten.csv").write_text(maker.palette(10))
+    answers = ask("ten.csv", colors, "--ratios", 256, "--strengths", 256)
+    check_answers(maker.palette(10), colors, answers, dilutions(1, 256))
+
+    # At 1,000,045,753, these are just over.
+    Path("over.csv").write_text(maker.palette(31_623))
+    command = [os.environ["PROGRAM"], *"over.csv unmade -m 3b4939 --ratios 2 --strengths 1".split()]
+    result = subprocess.run(command, capture_output=True, text=True, timeout=20)
+    assert (result.returncode, result.stdout) == (2, "") and "too many recipes" in result.stderr
+    assert not Path("unmade").exists()
+
+
+test_24_colors_against_forty_pigments_take_seconds()
+test_the_colors_are_those_of_a_search_in_python()
+test_each_side_of_the_limit()
