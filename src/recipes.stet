@@ -1,4 +1,6 @@
 // The ways to paint a color: which there are, and how each is written.
+part proofs/recipes
+
 import ./sheet { Scale, percent }
 
 // A pigment is an index among the palette's tubes, and a step is one among the scale's strengths.
@@ -33,6 +35,14 @@ pub type Family =
 // Returns the families of a kind that start with this pigment. They and their recipes are in the
 // order that settles ties: lower pigments, then more parts, then stronger dilutions.
 pub fn families(kind: Kind, first: Size, pigment_count: Size, scale: Scale) -> List<Family> {
+  require first < pigment_count
+  claim every family: Family {
+    result.has(family)
+      == (family.is_possible(pigment_count, scale)
+        and family.kind() == kind
+        and family.first() == first)
+  }
+
   var found = List<Family>()
   match kind {
     :wash => found.push(:wash(first))
@@ -43,14 +53,26 @@ pub fn families(kind: Kind, first: Size, pigment_count: Size, scale: Scale) -> L
     :triple => {
       if scale.whole() < 3 { return [] }
       for second in first + 1..pigment_count {
+        invariant has_triples_to(found, first, second, 0, 0, pigment_count, scale)
+
         for third in second + 1..pigment_count {
+          invariant has_triples_to(found, first, second, third, scale.whole(), pigment_count, scale)
+
           for parts in reverse 1..scale.whole() - 1 {
+            invariant has_triples_to(found, first, second, third, parts, pigment_count, scale)
+
             found.push(:triple([first, second, third], parts))
           }
         }
       }
     }
-    :glaze => for under in 0..pigment_count { found.push(:glaze([first, under])) }
+    :glaze => for under in 0..pigment_count {
+      invariant every family: Family {
+        found.has(family) == (family is :glaze([a, b]) and a == first and 0 <= b < under)
+      }
+
+      found.push(:glaze([first, under]))
+    }
   }
 
   found
