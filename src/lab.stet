@@ -29,8 +29,10 @@ fn response(row: [F64; 3], rgb: [F64; 3]) -> F64 {
   if share > 216.0 / 24389.0 { share.cbrt() } else { share * (841.0 / 108.0) + 4.0 / 29.0 }
 }
 
-// Returns the square of ΔE 1976, which puts colors in the same order without a square root.
-pub fn Lab.distance_squared(self, other: Lab) -> F64 {
+// The square of ΔE 1976, which puts colors in the same order without a square root.
+pub type DistanceSquared = F64 where it >= 0.0
+
+pub fn Lab.distance_squared(self, other: Lab) -> DistanceSquared {
   (lightness, a, b) = (@lightness - other.lightness, @a - other.a, @b - other.b)
   lightness * lightness + a * a + b * b
 }

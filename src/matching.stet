@@ -1,14 +1,16 @@
 // Finds the recipes that come closest to a color, by painting every one.
+part proofs/matching
+
 import parallel
 import printf
 import ./color { Color, ScreenColor }
-import ./lab { Lab }
+import ./lab { DistanceSquared, Lab }
 import ./paintbox { Paintbox }
 import ./palette { Palette }
 import ./recipes { Family, Kind, Recipe }
 import ./sheet { Scale }
 
-pub data Match { recipe: Recipe, swatch: ScreenColor, distance_squared: F64 }
+pub data Match { recipe: Recipe, swatch: ScreenColor, distance_squared: DistanceSquared }
 
 pub fn Match.distance_text(self) -> Text { @distance_squared.sqrt().to_fixed(1) }
 
@@ -26,31 +28,53 @@ pub fn Answer.lines(self, palette: Palette, scale: Scale) -> List<Text> {
 }
 
 pub fn answers(colors: [Color], box: Paintbox) -> List<Answer> {
-  var found = colors.map(wanted => Answer { wanted, matches: [bare_paper(wanted, box)] })
-  for kind in Kind.all {
-    closest = closest_of(kind, colors, box)
-    for index, edit answer in found { answer.offer(closest[index]) }
+  claim result.size == colors.size
+  claim every index, answer in result {
+    answer.wanted == colors[index] and answer.is_right(Lab.of(colors[index]), box)
   }
 
-  found
+  targets = colors.map(Lab.of)
+  washes = closest_of(:wash, targets, box)
+  pairs = closest_of(:pair, targets, box)
+  triples = closest_of(:triple, targets, box)
+  glazes = closest_of(:glaze, targets, box)
+  List.filled_by(colors.size, i => {
+    Answer.of(colors[i], targets[i], [washes[i], pairs[i], triples[i], glazes[i]], box)
+  })
 }
 
-// Extra trouble has to buy something, so a recipe is only shown if it's closer than the last.
-fn Answer.offer(edit self, harder: Match) {
-  if harder.distance_squared < @matches[@matches.size - 1].distance_squared {
-    @matches.push(harder)
+// `closest` has the closest of each kind that takes paint, simplest first.
+fn Answer.of(wanted: Color, target: Lab, closest: [Match; 4], box: Paintbox) -> Answer {
+  proved require every number in 0..4 {
+    closest[number].is_closest_of(Kind.all[number], target, box)
   }
+
+  claim result.wanted == wanted and result.is_right(target, box)
+
+  // Extra trouble has to buy something, so a recipe is only shown if it's closer than the last.
+  var matches: List<Match> = [bare_paper(target, box)]
+  for number, harder in closest {
+    invariant are_sound(matches, target, box)
+    invariant every done in 0..number {
+      matches[matches.size - 1].distance_squared <= closest[done].distance_squared
+    }
+
+    if harder.distance_squared < matches[matches.size - 1].distance_squared { matches.push(harder) }
+  }
+
+  Answer { wanted, matches }
 }
 
-fn bare_paper(wanted: Color, box: Paintbox) -> Match {
+fn bare_paper(target: Lab, box: Paintbox) -> Match {
+  claim result.recipe == :paper and result.is_true(target, box)
+
   swatch = box.bare()
-  distance_squared = Lab.of(swatch.color).distance_squared(Lab.of(wanted))
-  Match { recipe: :paper, swatch, distance_squared }
+  Match { recipe: :paper, swatch, distance_squared: Lab.of(swatch.color).distance_squared(target) }
 }
 
 // Recipes are tried in the order that settles ties, so a later one only wins a tie by having no
 // dot.
-fn Match.loses_to(self, later: ScreenColor, distance_squared: F64) -> Bool {
+fn Match.loses_to(self, later: ScreenColor, distance_squared: DistanceSquared) -> Bool {
   if distance_squared == @distance_squared {
     @swatch.is_beyond_screen and not later.is_beyond_screen
   } else {
@@ -58,38 +82,112 @@ fn Match.loses_to(self, later: ScreenColor, distance_squared: F64) -> Bool {
   }
 }
 
-// Returns the closest recipe of this kind to each color, or bare paper if none is closer than that.
-fn closest_of(kind: Kind, colors: [Color], box: Paintbox) -> List<Match> {
-  (targets, bare) = (colors.map(Lab.of), colors.map(wanted => bare_paper(wanted, box)))
-  by_pigment = parallel.filled_by(box.pigments.size, first => {
-    var closest = bare
-    for family in recipes.families(kind, first, box.pigments.size, box.scale) {
-      try_family(edit closest, targets, family, box)
-    }
+// Returns the closest recipe of this kind to each target, or bare paper if none is closer than
+// that.
+fn closest_of(kind: Kind, targets: [Lab], box: Paintbox) -> List<Match> {
+  claim result.size == targets.size
+  claim every index, best in result { best.is_closest_of(kind, targets[index], box) }
 
-    closest
+  by_pigment =
+    parallel.filled_by(box.pigments.size, first => closest_from(first, kind, targets, box))
+  List.filled_by(targets.size, index => {
+    best_of(by_pigment.map(closest => closest[index]), kind, targets[index], box)
   })
+}
 
-  var closest = bare
-  for rivals in by_pigment {
-    for index, rival in rivals {
-      if closest[index].loses_to(rival.swatch, rival.distance_squared) { closest[index] = rival }
+// `rivals` has the closest recipe that starts with each pigment.
+fn best_of(rivals: [Match], kind: Kind, target: Lab, box: Paintbox) -> Match {
+  proved require rivals.size == box.pigments.size
+  proved require every first, rival in rivals { rival.is_closest_from(first, kind, target, box) }
+  claim result.is_closest_of(kind, target, box)
+
+  var best = bare_paper(target, box)
+  for first, rival in rivals {
+    invariant best.is_candidate(kind, target, box)
+    invariant every done in 0..first { best.distance_squared <= rivals[done].distance_squared }
+
+    if best.loses_to(rival.swatch, rival.distance_squared) { best = rival }
+  }
+
+  prove every recipe: Recipe {
+    if recipe.kind() == kind { best.is_as_close_as(recipe, target, box) }
+  } by {
+    some_rival_is_as_close(recipe, rivals, kind, target, box)
+  }
+
+  best
+}
+
+// The same, among the recipes that start with this pigment.
+fn closest_from(first: Size, kind: Kind, targets: [Lab], box: Paintbox) -> List<Match> {
+  require first < box.pigments.size
+  claim result.size == targets.size
+  claim every index, best in result { best.is_closest_from(first, kind, targets[index], box) }
+
+  families = recipes.families(kind, first, box.pigments.size, box.scale)
+  var closest = targets.map(target => bare_paper(target, box))
+  for number, family in families {
+    invariant closest.size == targets.size
+    invariant every index, best in closest { best.is_candidate(kind, targets[index], box) }
+    invariant every index, best in closest {
+      every done in 0..number {
+        is_floor(best.distance_squared, families[done], targets[index], box)
+      }
     }
+
+    prove families.has(family)
+    try_family(edit closest, targets, family, box)
   }
 
   closest
 }
 
 fn try_family(edit closest: [Match], targets: [Lab], family: Family, box: Paintbox) {
+  proved require closest.size == targets.size and family.is_possible(box.pigments.size, box.scale)
+  claim every index, best in closest {
+    best.has_tried(family, (old closest)[index], targets[index], box)
+  }
+
   swatches = box.paint(family)
   places = swatches.map(swatch => Lab.of(swatch.color))
-  for number, edit best in closest {
-    for index, place in places {
-      distance_squared = place.distance_squared(targets[number])
-      if best.loses_to(swatches[index], distance_squared) {
-        recipe = family.recipe(index, box.scale)
-        best = Match { recipe, swatch: swatches[index], distance_squared }
-      }
+  for index in 0..targets.size {
+    invariant every done in 0..index {
+      closest[done].has_tried(family, (old closest)[done], targets[done], box)
+    }
+
+    invariant every later in index..targets.size { identical(closest[later], (old closest)[later]) }
+
+    closest[index].improve(targets[index], family, swatches, places, box)
+  }
+}
+
+// `places` has each of the family's swatches in CIELAB.
+fn Match.improve(
+  edit self,
+  target: Lab,
+  family: Family,
+  swatches: [ScreenColor],
+  places: [Lab],
+  box: Paintbox,
+) {
+  proved require family.is_possible(box.pigments.size, box.scale)
+    and is_painting(swatches, family, box)
+  proved require places.size == swatches.size
+    and every index, place in places { identical(place, Lab.of(swatches[index].color)) }
+  claim @has_tried(family, old self, target, box)
+
+  for index, place in places {
+    invariant @distance_squared <= old @distance_squared
+    invariant every done in 0..index { @distance_squared <= gap(swatches[done].color, target) }
+    invariant identical(self, old self)
+      or (@is_true(target, box) and @recipe.kind() == family.kind())
+
+    distance_squared = place.distance_squared(target)
+    prove distance_squared == gap(swatches[index].color, target)
+    if @loses_to(swatches[index], distance_squared) {
+      proof each_swatch_is_its_recipes(swatches, index, family, box)
+      recipe = family.recipe(index, box.scale)
+      self = Match { recipe, swatch: swatches[index], distance_squared }
     }
   }
 }

@@ -4,7 +4,7 @@ import ./color { ScreenColor, all_on_screen, on_screen }
 import ./dilutions { Series }
 import ./paint { Glaze, Pigment, Reflectance, Wash }
 import ./palette { Palette }
-import ./recipes { Family }
+import ./recipes { Family, Recipe }
 import ./sheet { Scale }
 
 pub type Paintbox {
@@ -14,6 +14,7 @@ pub type Paintbox {
   strengths: List<F64>,
   series: Series,
 }
+  claim @strengths.size == @scale.strength_count and @series.size == @scale.strength_count
 
 pub fn Paintbox.new(palette: Palette, scale: Scale) -> Paintbox {
   (pigments, strengths) = (palette.tubes.map(tube => tube.pigment), scale.strengths())
@@ -27,6 +28,8 @@ pub fn Paintbox.bare(self) -> ScreenColor {
 
 // Returns a swatch for each of the family's recipes, in their order.
 pub fn Paintbox.paint(self, family: Family) -> List<ScreenColor> {
+  claim result.size == family.size(@scale)
+
   match family {
     :wash(pigment) => @alone(pigment)
     :pair([first, second]) => @diluted(@mixes_of_two(first, second))
@@ -35,8 +38,19 @@ pub fn Paintbox.paint(self, family: Family) -> List<ScreenColor> {
   }
 }
 
+// It's a recipe, and that's its swatch.
+pub spec fn Paintbox.gives(self, recipe: Recipe, swatch: ScreenColor) -> Bool {
+  opaque
+
+  if not recipe.is_possible(@pigments.size, @scale) { return false }
+  family = recipe.family() else return @bare() returns _ and swatch == @bare()
+  @paint(family) returns _ and @paint(family).get(recipe.index(@scale)) == swatch
+}
+
 // Returns a run of swatches for each wash, from its strongest dilution to its weakest.
 fn Paintbox.diluted(self, washes: [Wash]) -> List<ScreenColor> {
+  claim result.size == washes.size * @scale.strength_count
+
   rows = dilutions.paint(washes, @series, @paper)
   var runs = List<ScreenColor>()
   runs.reserve(rows.count)
@@ -74,13 +88,20 @@ fn Paintbox.mixes_of_three(self, pigments: [Int; 3], first_parts: Int) -> List<W
 }
 
 fn Paintbox.glazed(self, top: Int, under: Int) -> List<ScreenColor> {
+  claim result.size == @scale.strength_count * @scale.strength_count
+
   steps = @strengths.size
 
   // A glaze's formula isn't a wash's. So where one layer is only water, this takes the other's
   // wash, or else rounding could make it seem that water changes a color.
-  if @is_water(top) { return @alone(under).repeat(steps) }
+  if @is_water(top) {
+    washes = @alone(under)
+    return List.filled_by(steps * steps, index => washes[index % steps])
+  }
+
   if @is_water(under) {
-    return @alone(top).flat_map(wash => List.filled(steps, wash))
+    washes = @alone(top)
+    return List.filled_by(steps * steps, index => washes[index / steps])
   }
 
   (glazes, grounds) = (@layers(top), @layers(under).map(layer => layer.over(@paper)))

@@ -1,0 +1,126 @@
+// What it means for an answer to be right, and for each stage of the search to have done its part.
+part of matching
+
+// No recipe at all is closer than the last that's shown.
+spec fn Answer.is_right(self, target: Lab, box: Paintbox) -> Bool {
+  are_sound(@matches, target, box) and every recipe: Recipe {
+    @matches[@matches.size - 1].is_as_close_as(recipe, target, box)
+  }
+}
+
+// Bare paper comes first. Each match is true, is the closest of its kind, and is closer than those
+// before it.
+spec fn are_sound(matches: [Match], target: Lab, box: Paintbox) -> Bool {
+  matches.size > 0
+    and matches[0].recipe == :paper
+    and every shown in matches {
+      shown.is_true(target, box) and shown.is_unbeaten(target, box)
+    }
+    and every later in 0..matches.size {
+      every earlier in 0..later {
+        matches[later].distance_squared < matches[earlier].distance_squared
+      }
+    }
+}
+
+// It's a recipe, with its own swatch, and that swatch's distance from the target.
+spec fn Match.is_true(self, target: Lab, box: Paintbox) -> Bool {
+  box.gives(@recipe, @swatch) and @distance_squared == gap(@swatch.color, target)
+}
+
+spec fn Match.is_unbeaten(self, target: Lab, box: Paintbox) -> Bool {
+  every recipe: Recipe {
+    if recipe.kind() == @recipe.kind() { @is_as_close_as(recipe, target, box) }
+  }
+}
+
+spec fn Match.is_as_close_as(self, recipe: Recipe, target: Lab, box: Paintbox) -> Bool {
+  every swatch: ScreenColor {
+    if box.gives(recipe, swatch) { @distance_squared <= gap(swatch.color, target) }
+  }
+}
+
+spec fn gap(color: Color, target: Lab) -> F64 {
+  opaque
+
+  Lab.of(color).distance_squared(target)
+}
+
+spec fn Match.is_candidate(self, kind: Kind, target: Lab, box: Paintbox) -> Bool {
+  @is_true(target, box) and (@recipe == :paper or @recipe.kind() == kind)
+}
+
+spec fn Match.is_closest_of(self, kind: Kind, target: Lab, box: Paintbox) -> Bool {
+  @is_candidate(kind, target, box) and every recipe: Recipe {
+    if recipe.kind() == kind { @is_as_close_as(recipe, target, box) }
+  }
+}
+
+spec fn Match.is_closest_from(self, first: Int, kind: Kind, target: Lab, box: Paintbox) -> Bool {
+  @is_candidate(kind, target, box) and every family: Family {
+    if family.is_possible(box.pigments.size, box.scale)
+        and family.kind() == kind
+        and family.first() == first {
+      is_floor(@distance_squared, family, target, box)
+    }
+  }
+}
+
+// It's the closer of `before` and the best of the family.
+spec fn Match.has_tried(self, family: Family, before: Match, target: Lab, box: Paintbox) -> Bool {
+  @distance_squared <= before.distance_squared
+    and is_floor(@distance_squared, family, target, box)
+    and (identical(self, before) or (@is_true(target, box) and @recipe.kind() == family.kind()))
+}
+
+// None of the family's recipes is closer than this.
+spec fn is_floor(least: F64, family: Family, target: Lab, box: Paintbox) -> Bool {
+  every recipe: Recipe {
+    every swatch: ScreenColor {
+      if recipe.family() == family and box.gives(recipe, swatch) {
+        least <= gap(swatch.color, target)
+      }
+    }
+  }
+}
+
+spec fn is_painting(swatches: [ScreenColor], family: Family, box: Paintbox) -> Bool {
+  opaque
+
+  box.paint(family) returns _ and swatches == box.paint(family)
+}
+
+proof fn each_swatch_is_its_recipes(
+  swatches: [ScreenColor],
+  index: Size,
+  family: Family,
+  box: Paintbox,
+) {
+  require family.is_possible(box.pigments.size, box.scale) and is_painting(swatches, family, box)
+  require index < swatches.size
+  claim box.gives(family.recipe(index, box.scale), swatches[index])
+  claim family.recipe(index, box.scale).family() == family
+
+  recipes.families_hold_only_recipes(family, index, box.pigments.size, box.scale)
+}
+
+proof fn some_rival_is_as_close(
+  recipe: Recipe,
+  rivals: [Match],
+  kind: Kind,
+  target: Lab,
+  box: Paintbox,
+) {
+  require recipe.kind() == kind and rivals.size == box.pigments.size
+  require every first, rival in rivals { rival.is_closest_from(first, kind, target, box) }
+  claim every swatch: ScreenColor {
+    if box.gives(recipe, swatch) {
+      any rival in rivals { rival.distance_squared <= gap(swatch.color, target) }
+    }
+  }
+
+  if recipe.is_possible(box.pigments.size, box.scale) and recipe.family() is some(family) {
+    recipes.no_recipe_is_left_out(recipe, box.pigments.size, box.scale)
+    prove is_floor(rivals[family.first()].distance_squared, family, target, box)
+  }
+}
