@@ -119,6 +119,9 @@ fn save_charts(wanted: [Chart], colors: Palette, options: Options) -> List<Int> 
 }
 
 fn run(options: Options) {
+  // Nothing is printed until the charts have been saved.
+  claim before Console.print(_) { save_charts returned _ }
+
   targets = read_targets(options)
   (colors, scale) = (read_palette(options), options.scale())
   paints_all = options.charts.is_empty() and targets.is_empty()

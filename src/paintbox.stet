@@ -90,6 +90,11 @@ fn Paintbox.mixes_of_three(self, pigments: [Int; 3], first_parts: Int) -> List<W
 fn Paintbox.glazed(self, top: Int, under: Int) -> List<ScreenColor> {
   claim result.size == @scale.strength_count * @scale.strength_count
 
+  // A glaze with no pigment has exactly the swatch of the wash beneath it.
+  claim if @pigments[top].is_absent(@scale.strongest) {
+    every index, swatch in result { swatch == @alone(under)[index % @scale.strength_count] }
+  }
+
   steps = @strengths.size
 
   // A glaze's formula isn't a wash's. So where one layer is only water, this takes the other's
