@@ -118,7 +118,7 @@ fn best_of(rivals: [Match], kind: Kind, target: Lab, box: Paintbox) -> Match {
   best
 }
 
-// The same, among the recipes that start with this pigment.
+// Like `closest_of`, among just the recipes that start with this pigment.
 fn closest_from(first: Size, kind: Kind, targets: [Lab], box: Paintbox) -> List<Match> {
   require first < box.pigments.size
   claim result.size == targets.size
@@ -127,7 +127,6 @@ fn closest_from(first: Size, kind: Kind, targets: [Lab], box: Paintbox) -> List<
   families = recipes.families(kind, first, box.pigments.size, box.scale)
   var closest = targets.map(target => bare_paper(target, box))
   for number, family in families {
-    invariant closest.size == targets.size
     invariant every index, best in closest { best.is_candidate(kind, targets[index], box) }
     invariant every index, best in closest {
       every done in 0..number {
@@ -135,7 +134,6 @@ fn closest_from(first: Size, kind: Kind, targets: [Lab], box: Paintbox) -> List<
       }
     }
 
-    prove families.has(family)
     try_family(edit closest, targets, family, box)
   }
 
@@ -151,12 +149,6 @@ fn try_family(edit closest: [Match], targets: [Lab], family: Family, box: Paintb
   swatches = box.paint(family)
   places = swatches.map(swatch => Lab.of(swatch.color))
   for index in 0..targets.size {
-    invariant every done in 0..index {
-      closest[done].has_tried(family, (old closest)[done], targets[done], box)
-    }
-
-    invariant every later in index..targets.size { identical(closest[later], (old closest)[later]) }
-
     closest[index].improve(targets[index], family, swatches, places, box)
   }
 }
@@ -183,7 +175,6 @@ fn Match.improve(
       or (@is_true(target, box) and @recipe.kind() == family.kind())
 
     distance_squared = place.distance_squared(target)
-    prove distance_squared == gap(swatches[index].color, target)
     if @loses_to(swatches[index], distance_squared) {
       proof each_swatch_is_its_recipes(swatches, index, family, box)
       recipe = family.recipe(index, box.scale)

@@ -53,11 +53,7 @@ pub fn families(kind: Kind, first: Size, pigment_count: Size, scale: Scale) -> L
     :triple => {
       if scale.whole() < 3 { return [] }
       for second in first + 1..pigment_count {
-        invariant has_triples_to(found, first, second, 0, 0, pigment_count, scale)
-
         for third in second + 1..pigment_count {
-          invariant has_triples_to(found, first, second, third, scale.whole(), pigment_count, scale)
-
           for parts in reverse 1..scale.whole() - 1 {
             invariant has_triples_to(found, first, second, third, parts, pigment_count, scale)
 

@@ -101,6 +101,7 @@ proof fn each_swatch_is_its_recipes(
   claim box.gives(family.recipe(index, box.scale), swatches[index])
   claim family.recipe(index, box.scale).family() == family
 
+  // The recipe at this index is a real one, and leads back to the same place in the same family.
   recipes.families_hold_only_recipes(family, index, box.pigments.size, box.scale)
 }
 
@@ -120,6 +121,7 @@ proof fn some_rival_is_as_close(
   }
 
   if recipe.is_possible(box.pigments.size, box.scale) and recipe.family() is some(family) {
+    // The recipe has a place in a family, which its first pigment's rival has tried.
     recipes.no_recipe_is_left_out(recipe, box.pigments.size, box.scale)
     prove is_floor(rivals[family.first()].distance_squared, family, target, box)
   }
