@@ -6,7 +6,9 @@ import csv
 import io
 import random
 import sys
+from pathlib import Path
 
+from painting import output_of, read_png
 from swatches import check_palette
 
 ODD_NAMES = [
@@ -69,6 +71,16 @@ def test_every_odd_name_at_once():
     check_palette(any_palette(random.Random(1), ODD_NAMES), strengths=1, ratios=2)
 
 
+def test_odd_names_in_recipes():
+    for seed in range(20):
+        rng = random.Random(seed)
+        Path("odd.csv").write_bytes(any_palette(rng, rng.sample(ODD_NAMES, 4)).encode())
+        colors = [f"--match={rng.randbytes(3).hex()}" for _ in range(10)]
+        lines = output_of("odd.csv", "matches", *colors, "--strength", rng.choice([1, any_size(rng)]))
+        assert lines[-1] == f"{len(lines) - 12} swatches on 1 chart", "each recipe takes one line"
+        read_png(Path("matches/matches.png"))
+
+
 def test_the_smallest_and_largest_counts():
     for names in [["A"], ["A", "B"], ["A", "B", "C"]]:
         for strengths in [1, 256]:
@@ -81,4 +93,5 @@ if len(sys.argv) == 3:
 else:
     test_drawn_palettes(range(30))
     test_every_odd_name_at_once()
+    test_odd_names_in_recipes()
     test_the_smallest_and_largest_counts()
