@@ -1,8 +1,9 @@
 # Watercolor swatch charts
 
 Paints PNG charts that predict how watercolors will look when they're thinned, mixed or glazed over
-one another. Each swatch is a thin Kubelka-Munk layer over paper, worked out in 40 bands from 380 nm
-to 770 nm with vector instructions, and shown in sRGB as it would look in daylight (D65).
+one another, and says how to mix a color. Each swatch is a thin Kubelka-Munk layer over paper,
+worked out in 40 bands from 380 nm to 770 nm with vector instructions, and shown in sRGB as it would
+look in daylight (D65).
 
     stet build -o tmp/swatches
     tmp/swatches palettes/forty.csv tmp/charts
@@ -19,6 +20,7 @@ memory. `python3 test/maker.py 120` makes one up.
 | glazes.png | Each pigment glazed over each, at three strengths of both |
 | mixes.png | Every pair at a glance, mixed two parts to one |
 | mixes-19-ultramarine.png | One pigment with each of the others, at every ratio and strength |
+| matches.png | With `--match`, each recipe's swatch, framed by the wanted color |
 
 A dot marks a color that a screen can't show. It's grayed if it's too pure, and dimmed if it's too
 bright, just until it fits.
@@ -27,12 +29,43 @@ bright, just until it fits.
 |-|-|
 | `-c`, `--chart KIND` | Paint only `ramps`, `glazes` or `mixes`. It can be repeated. |
 | `-p`, `--pigment NAME` | Use only the pigment with this name or number. It can be repeated. |
+| `-m`, `--match COLOR` | Say how to mix this color: six hex digits, with or without `#`. It can be repeated. |
 | `--strength N` | The amount of pigment in the strongest wash, from 0 to 1,000,000 (default 1) |
 | `--strengths N` | How many dilutions, from the strongest down to a 16th of it: 1 to 256 (default 10) |
 | `--ratios N` | How many ratios for each pair: 2 to 256 (default 21) |
 
 The exit code is 1 for a mistake in the palette, and 3 if a chart can't be written. It's 2 for a
-wrong option, a palette that can't be read, or a chart that would overwrite the palette.
+wrong option, a palette that can't be read, a chart that would overwrite the palette, or too many
+recipes.
+
+## Matching a color
+    $ tmp/swatches palettes/forty.csv tmp/brown --match 8a6f5c
+    #8a6f5c
+      #f7f5f0 49.7 bare paper
+      #8a7661 3.9 Sepia at 54%
+      #886c58 1.4 Prussian Blue + Burnt Sienna, 1:3 at 73%
+      #8b705d 0.4 Hansa Yellow + Cadmium Red + Indanthrone Blue, 6:3:11 at 54%
+    matches.png
+    4 swatches on 1 chart
+
+Each line has a recipe's color, its distance from the wanted one (ΔE 1976 in CIELAB), and how to
+paint it. It ends with `(dot)` if its swatch has one. In a shell, put quotes around a color that
+starts with `#`.
+
+There are five kinds of recipe, simplest first: bare paper, a wash of one pigment, a mix of two, a
+mix of three, and a glaze over a wash, as in `Blue at 50% over Yellow at 100%`. The closest of each
+kind is shown if it's closer than every simpler recipe. A tie goes to no dot, and then to lower
+pigment numbers, more parts and stronger dilutions.
+
+Recipes use the pigments that `--pigment` leaves, at every dilution. A mix has whole parts that add
+up to one less than `--ratios`, and are printed in lowest terms. No wash is stronger than 100%, so
+**darks may need a higher `--strength`.** Only matches.png is painted, and any kinds that `--chart`
+names.
+
+Every recipe is tried. The forty pigments have 17 million, and 24 colors take about half a second on
+four cores. Over 1,000,000,000 recipes are refused, and `--pigment`, `--ratios` and `--strengths`
+lower the number. Just under that limit, one color takes about ten seconds, or up to two minutes if
+the palette has thousands of pigments.
 
 ## Palettes
 A palette is a CSV file. Its header lists rising wavelengths in nanometers, as many as you have.
@@ -63,6 +96,14 @@ Each pigment has an `absorption` row (K) and a `scattering` row (S), with values
   mixes.png (src/dilutions.stet), and a mixing panel with no pigment in it (src/mixes.stet). These
   proofs stop at the levels. Choosing each swatch's pigments, its dot, keeping a panel for its
   second chart and turning levels into pixels are only tested.
+- With `--match`, no recipe of the same kind is closer than one that's found, and no recipe at all
+  is closer than the last. Each that's found is a recipe that the options allow, has the swatch that
+  the program paints for that recipe, and is closer than those before it (src/matching.stet). That
+  takes the program's colors and distances as given. That those are right, who wins a tie, that no
+  simpler recipe is passed over, and the printing and drawing of what's found are only tested.
+- A recipe's glaze with no pigment has exactly the swatch of the wash beneath it
+  (src/paintbox.stet).
+- No recipe or file name is printed until saving the charts has succeeded.
 - No chart is saved, and no folder is made, until the palette has been read without a mistake being
   found. Finding the mistakes is only tested.
 - A file is only saved under a name that was checked, and didn't lead to the palette (src/main.stet,
@@ -74,7 +115,8 @@ No proof says that a color is right, or that a file is a valid PNG.
 - Reflectances and colors match a plain version that takes one wavelength at a time
   (src/plain.tests), on random and extreme pigments and on every pair of the forty.
 - The built program's pixels match a second plain version, in Python, which reads the palette itself
-  and has its own copy of the tables (test/reference.py). On a large chart, 400 swatches are sampled.
+  and has its own copy of the tables (test/reference.py). On a large chart, 400 swatches are
+  sampled.
 - Each band of the CIE table agrees with the CIE's chromaticity diagram and its recipe for daylight
   (src/cie.tests). Four stains show the published colors of glowing bodies (test/colors.py).
 - A wash with no pigment has exactly the pixels of what's beneath it, on every kind of chart, even
@@ -82,13 +124,21 @@ No proof says that a color is right, or that a file is a valid PNG.
 - Every pixel of a chart is where a plain version draws it (src/layouts.tests, src/canvas.tests).
 - The files are the same on one core as on several.
 - Each swatch shows what its labels say.
+- Each recipe has the plain version's color (src/paintbox.tests). A wash has exactly its pixels on
+  ramps.png, a mix of two those on its pigment's chart, and a glaze those on glazes.png, if it's
+  there and neither layer is water (src/charts.tests).
+- Printed recipes are mixed again in Python, from their words, and found on matches.png
+  (test/matches.py). Percentages are rounded, so each is read as a dilution that has that label.
+- The recipes that are shown are those of a plain search, ties included (src/matching.tests).
+  Distances match a plain version and published values (src/lab.tests).
+- Too many recipes are refused before a folder is made.
 - Mistakes in a palette are reported by line. Quotes, spaces and blank rows don't change a palette.
 - After a kill, a full disk or a failed write, each chart is the old one or the new one, and the
   exit code is 0 only if all are new. Two runs can share a folder (src/main.tests).
 - The files are valid PNGs, as read by a decoder in the tests and by Python's zlib. zlib reads every
   chart of the forty, of 30 drawn palettes, of odd names, and of the smallest and largest counts
   (test/odd_palettes.py).
-- The forty pigments take less than ten seconds.
+- The forty pigments take less than ten seconds, and so does matching 24 colors against them.
 
 **Checked as it runs:** the range of each number that comes in, that dilutions go from strong to
 weak, whether a chart's name leads to the palette, and that only the palette and the output folder
