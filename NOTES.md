@@ -1,8 +1,8 @@
 # Notes
 
 ## Open questions about the spec
-- When two mixes tie, which has "more parts"? Here they're compared as they add up to one less than
-  `--ratios`, before they're put in lowest terms. So 1:1, which is 10:10, comes before 9:11.
+- May `--save` replace the palette that's being read, to cut it down in place? Here it may not,
+  since the other pigments would be lost (rule 6). The exit code is 2, and nothing is written.
 
 ## Rules that must always hold
 1. Every swatch has the color that the plain, one-wavelength-at-a-time version gives, within
@@ -18,6 +18,8 @@
    the last.
 9. Each recipe, mixed as written, has the color that's printed and painted for it.
 10. Matching 24 colors against forty pigments, at the default counts, takes seconds.
+11. A saved palette can always be read back, and gives exactly the colors and recipes that those
+    pigments gave in the original.
 
 ## Other rules
 - "Within rounding" is 0.000001 of the light in each band, and 0.51 of a level, out of 255, in each
@@ -47,8 +49,8 @@
   other files stay, even the old chart of a pigment that was renamed. If one chart can't be written,
   others may have been. A run that's killed may leave a hidden, unfinished file for each chart that
   it was painting, until that chart is saved again.
-- The program doesn't wait for the disk, so a power cut soon after a run can leave charts missing or
-  empty.
+- The program doesn't wait for charts to reach the disk, so a power cut soon after a run can leave
+  them missing or empty.
 - A palette isn't read through a link that's in the output folder and leads out of it. That's
   refused with exit code 2.
 - A chart is never saved through a link. If its name is a link to somewhere outside the folder, even
@@ -66,3 +68,15 @@
   number and name, as on the other charts.
 - A wrong color is reported before the palette is read. The limit on recipes only applies with
   `--match`, and doesn't depend on how many colors there are.
+- When two mixes tie, their parts are compared before they're put in lowest terms. So 1:1, which is
+  10:10, comes before 9:11.
+- A wrong name for `--save` is reported before the palette is read. A name may start with a dash, or
+  have a backslash. The control characters are U+0000 to U+001F and U+007F to U+009F.
+- `--save` can't have the name of a chart that the same run paints. The exit code is 2, and nothing
+  is written. If another name leads to that chart, as RAMPS.PNG does on a disk that ignores case,
+  the chart is kept and the exit code is 3.
+- The palette is saved after the charts, and only if they all were. Links are treated as they are
+  for a chart. The program does wait for the disk here, so a power cut leaves the old palette or the
+  new one.
+- A saved palette is UTF-8 with no byte-order mark, and its rows end in LF. A name that starts with
+  `=` is kept as it is, though a spreadsheet may take it for a formula.
