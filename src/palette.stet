@@ -1,4 +1,4 @@
-// Reads a palette from CSV. README.md describes the format.
+// Reads a palette from CSV, and writes a part of one. README.md describes the format.
 import csv
 import unicode
 import ./paint { Pigment, Reflectance, max_coefficient }
@@ -53,8 +53,8 @@ pub fn parse(file: [u8]) -> Palette {
 
     name = row.cells[0]
     if name.is_empty() { fail row.mistake("the name is missing") }
-    curve = Curve.from_name(row.cells[1].lower_ascii())
-      else fail row.mistake("the curve has to be absorption, scattering or reflectance")
+    curve =
+      row.curve() else fail row.mistake("the curve has to be absorption, scattering or reflectance")
     bands = resample(wavelengths, row.values(curve))
 
     if curve is :reflectance {
@@ -77,6 +77,21 @@ pub fn parse(file: [u8]) -> Palette {
 
   paper_bands = paper else warm_white()
   Palette { paper: Reflectance.of(paper_bands) else panic("its values were checked"), tubes }
+}
+
+// Returns the file that `chosen` was read from, without the rows of pigments that it no longer has.
+// Cells are copied as text, since a Palette's curves have been resampled and rounded.
+pub fn excerpt(file: [u8], chosen: Palette) -> Text {
+  rows = read_rows(file) catch _ { panic("`chosen` was read from it") }
+  keys = Set.of(chosen.tubes.map(tube => unicode.name_key(tube.name)))
+  var text = ""
+  for index, row in rows {
+    if index == 0 or row.curve() == :reflectance or keys.has(unicode.name_key(row.cells[0])) {
+      csv.add_exact_row(edit text, row.cells, ',', line_ending: :lf)
+    }
+  }
+
+  text
 }
 
 // A made-up cotton paper, for a palette that has none of its own.
@@ -111,6 +126,8 @@ fn read_rows(file: [u8]) -> List<Row> {
 }
 
 fn Row.mistake(self, problem: Str) -> Mistake { Mistake { line: @line, problem } }
+
+fn Row.curve(self) -> Curve? { Curve.from_name(@cells[1].lower_ascii()) }
 
 fn Row.numbers(self) -> List<F64> {
   @cells[2..].map(

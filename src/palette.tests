@@ -102,7 +102,7 @@ fn any_spelling(edit rng: random.Rng, cells: [Text]) -> Text {
   spaces: List<Text> = ["", "", " ", "\t", "  \t "]
   var row = ""
   for index, cell in cells {
-    is_quoted = cell.has(',') or cell.has('"') or rng.below(2) == 0
+    is_quoted = cell.bytes.any(byte => byte is ',' | '"' | '\r' | '\n') or rng.below(2) == 0
     row.add(if index == 0 { "" } else { "," })
     row.add(any_of(edit rng, spaces))
     row.add(if is_quoted { "\"{cell.replace("\"", "\"\"")}\"" } else { "{cell}" })
@@ -138,4 +138,87 @@ test "a damaged palette is read or refused, and never panics" (position: u8, new
 test "any numbers are read or refused, and never panic" (a: F64, b: F64, low: F64, high: F64) {
   rows = ["absorption", "scattering", "reflectance"].map(curve => "A,{curve},{a},{b}\n")
   _ = mistake_in("name,curve,{low},{high}\n{rows.join("")}")
+}
+
+fn excerpt_of(file: Str, names: [Text]) -> Text {
+  var chosen = parse(file)
+  chosen.keep_only(names)
+  excerpt(file, chosen)
+}
+
+test "an excerpt keeps the order of its rows, and the text of its cells" {
+  expect excerpt_of(sample, ["1"]) == """
+    name,curve,400,500,700
+    "Rose, Deep",absorption,1,3,0
+    Cream,reflectance,0.5,0.75,1
+    "rose, deep",Scattering,0,0,2e-1
+
+    """
+}
+
+test "an excerpt has no needless quotes, and no paper unless the palette had one" {
+  file = "\u{feff}Name,\"Curve\",5.5e2\r\n\" Ink \",absorption,+2.50\r\n\r\nInk,scattering,\"0\""
+  expect excerpt_of(file, ["ink"]) == "Name,Curve,5.5e2\nInk,absorption,+2.50\nInk,scattering,0\n"
+}
+
+test "a pigment can share its name with the paper or the header" {
+  (header, paper) = ("name,curve,550\n", "Ivory,Reflectance,0.8\n")
+  pigments = ["Ivory", "name"].map(name => "{name},absorption,1\n{name},scattering,2\n")
+  file = "{header}{paper}{pigments.join("")}"
+  expect excerpt_of(file, ["Ivory"]) == "{header}{paper}{pigments[0]}"
+  expect excerpt_of(file, ["name"]) == "{header}{paper}{pigments[1]}"
+}
+
+// Returns a name that's hard to write in CSV. The number keeps it apart from the others.
+fn any_name(edit rng: random.Rng, number: Int) -> Text {
+  pieces: List<Text> = [
+    "",
+    "a",
+    "É",
+    "藍",
+    ",",
+    "\"",
+    " ",
+    "\t",
+    "\n",
+    "\r",
+    "\r\n",
+    "\\",
+    "=",
+    "'",
+    "#",
+    "\u{0}",
+    "\u{a0}",
+    "\u{feff}",
+  ]
+  var name = ""
+  for place in 0..7 {
+    name.add(if place == 3 { "n{number}" } else { any_of(edit rng, pieces) })
+  }
+
+  unicode.trim(name)
+}
+
+test "an excerpt reads back as the chosen pigments, numbered from 1" (seed: u32) {
+  var rng = random.new(seed), rows = List<(Text, Text)>()
+  names = List.filled_by(1 + rng.below(5), number => any_name(edit rng, number))
+  for name in names {
+    rows.extend([(name, "absorption"), (name.upper_ascii(), "Scattering")])
+  }
+
+  if rng.below(2) == 0 { rows.push((any_of(edit rng, names), "REFLECTANCE")) }
+  rng.shuffle(edit rows)
+
+  var file = any_spelling(edit rng, ["name", "curve", "401.5", "6.93e2"])
+  for (name, curve) in rows {
+    cells: List<Text> = [name, curve, "{rng.float()}", "{rng.float()}e-2"]
+    file.add(any_spelling(edit rng, cells))
+  }
+
+  var chosen = parse(file)
+  chosen.keep_only(List.filled_by(names.size, _ => any_of(edit rng, names)))
+  text = excerpt(file, chosen)
+  for index, edit tube in chosen.tubes { tube.number = index + 1 }
+  expect parse(text) == chosen
+  expect excerpt(text, chosen) == text
 }
