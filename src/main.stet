@@ -1,7 +1,7 @@
 // swatches PALETTE FOLDER [OPTIONS]
 //
 // Exits with 1 for a mistake in the palette, 2 for a wrong option or a palette that can't be read,
-// and 3 if a chart can't be written.
+// and 3 if a file can't be written.
 import cli
 import cores
 import io
@@ -24,6 +24,7 @@ data Options {
   charts: List<Kind>,             // paint only this kind of chart
   pigments: List<Text>,           // use only the pigment with this name or number
   matches: List<cli.AnyText>,     // say how to mix this color, given as six hex digits
+  save: cli.AnyText?,             // also save the pigments as a palette of this name in the folder
   strength: Amount = 1.0,         // how much pigment is in the strongest wash
   strengths: StrengthCount = 10,  // how many dilutions to paint
   ratios: RatioCount = 21,        // how many ratios to mix each pair at
@@ -34,7 +35,8 @@ Options is cli.Cli {
   folder as "FOLDER",
   charts as "-c --chart",
   pigments as "-p --pigment NAME",
-  matches as "-m --match COLOR"
+  matches as "-m --match COLOR",
+  save as "--save NAME"
 }
 
 fn Options.scale(self) -> Scale {
@@ -42,12 +44,12 @@ fn Options.scale(self) -> Scale {
 }
 
 // Nothing is painted, and no folder is made, unless the whole palette was read without a mistake.
-claim before saving.save(_, _) { palette.parse returned _ }
+claim before saving.save(_, _, _) { palette.parse returned _ }
 claim before io.make_folders(_, _) { palette.parse returned _ }
 claim never uses files except [files.read, io.make_folders, saving.save]
 
-// Only `save_charts` writes, so nothing gets around its check for the palette.
-claim never uses files except [files.read, save_charts]
+// Only `save_files` writes, so nothing gets around its check for the palette.
+claim never uses files except [files.read, save_files]
 
 type Failure { exit_code: u8, message: Text }
 
@@ -59,18 +61,35 @@ fn read_targets(options: Options) -> List<Color> {
   })
 }
 
-fn read_palette(options: Options) -> Palette {
+fn read_save_name(options: Options) -> Text? {
+  name = (try options.save).text()
+  if name.is_empty() or name.starts_with(".") or name.has('/') or name.has_controls() {
+    fail Failure {
+      exit_code: 2,
+      message: "--save takes a file name with no slash, control character or leading dot, but found \"{name}\"",
+    }
+  }
+
+  name
+}
+
+// The palette file that --save asks for.
+data Excerpt { name: Text, text: Text }
+
+fn read_palette(options: Options, save_name: Text?) -> (Palette, Excerpt?) {
   file = io.read(options.palette.path()) catch e { fail Failure { exit_code: 2, message: "{e}" } }
   var colors = palette.parse(file) catch e {
     fail Failure { exit_code: 1, message: "{options.palette.text()}:{e.line}: {e.problem}" }
   }
 
-  if options.pigments.is_empty() { return colors }
-  colors.keep_only(options.pigments) catch e {
-    fail Failure { exit_code: 2, message: "the palette has no pigment called \"{e.name}\"" }
+  if not options.pigments.is_empty() {
+    colors.keep_only(options.pigments) catch e {
+      fail Failure { exit_code: 2, message: "the palette has no pigment called \"{e.name}\"" }
+    }
   }
 
-  colors
+  excerpt = save_name.map(name => Excerpt { name, text: palette.excerpt(file, colors) })
+  (colors, excerpt)
 }
 
 const max_recipes = 1_000_000_000
@@ -86,10 +105,16 @@ fn find_answers(targets: [Color], colors: Palette, scale: Scale) -> List<Answer>
   matching.answers(targets, Paintbox(colors, scale))
 }
 
+fn check_spares_palette(name: Str, path: Path, options: Options) {
+  if io.is_same_file(path, options.palette.path()) {
+    fail Failure { exit_code: 2, message: "{name} would overwrite the palette" }
+  }
+}
+
 // Returns the number of swatches on each chart.
-fn save_charts(wanted: [Chart], colors: Palette, options: Options) -> List<Int> {
-  // A chart is only saved under a name that was found not to lead to the palette.
-  claim before saving.save(path, _) {
+fn save_files(wanted: [Chart], colors: Palette, excerpt: Excerpt?, options: Options) -> List<Int> {
+  // A file is only saved under a name that was found not to lead to the palette.
+  claim before saving.save(path, _, _) {
     any io.is_same_file(checked, other) returned same {
       checked == path and other == options.palette.path() and not same
     }
@@ -97,18 +122,17 @@ fn save_charts(wanted: [Chart], colors: Palette, options: Options) -> List<Int> 
 
   (folder, scale) = (options.folder.path(), options.scale())
   files: List<(Chart, Path)> = wanted.map(chart => (chart, "{folder}/{chart.file_name(colors)}"))
-  for (chart, path) in files {
-    if io.is_same_file(path, options.palette.path()) {
-      fail Failure {
-        exit_code: 2,
-        message: "{chart.file_name(colors)} would overwrite the palette",
-      }
+  for (chart, path) in files { check_spares_palette(chart.file_name(colors), path, options) }
+  if excerpt is some(Excerpt { name, .. }) {
+    check_spares_palette(name, "{folder}/{name}", options)
+    if wanted.any(chart => chart.file_name(colors) == name) {
+      fail Failure { exit_code: 2, message: "--save \"{name}\" would overwrite a chart" }
     }
   }
 
-  io.make_folders(folder, durable: false)
+  io.make_folders(folder, durable: excerpt is not none)
   template = charts.template_for(wanted, colors, scale)
-  with Shelf = Panels() {
+  counts = with Shelf = Panels() {
     cores.map(files, ((chart, path)) => {
       var count = 0
       saving.save(path, add => { count = chart.write(colors, scale, template, add) })
@@ -116,14 +140,26 @@ fn save_charts(wanted: [Chart], colors: Palette, options: Options) -> List<Int> 
       count
     })
   }
+
+  if excerpt is some(Excerpt { name, text }) {
+    // On a disk that ignores case, another name can lead to a chart. That only shows once it's
+    // there.
+    if files.any(((_, path)) => io.is_same_file("{folder}/{name}", path)) {
+      fail Failure { exit_code: 3, message: "--save \"{name}\" would overwrite a chart" }
+    }
+
+    saving.save("{folder}/{name}", durable: true, add => add(text))
+  }
+
+  counts
 }
 
 fn run(options: Options) {
-  // Nothing is printed until the charts have been saved.
-  claim before Console.print(_) { save_charts returned _ }
+  // Nothing is printed until the charts, and any palette, have been saved.
+  claim before Console.print(_) { save_files returned _ }
 
-  targets = read_targets(options)
-  (colors, scale) = (read_palette(options), options.scale())
+  (targets, scale) = (read_targets(options), options.scale())
+  (colors, excerpt) = read_palette(options, read_save_name(options))
   paints_all = options.charts.is_empty() and targets.is_empty()
   kinds = Kind.all.filter(kind => paints_all or options.charts.has(kind))
   var wanted = kinds.flat_map(kind => charts.of_kind(kind, colors)), answers = List<Answer>()
@@ -132,7 +168,7 @@ fn run(options: Options) {
     wanted.push(:matches(answers))
   }
 
-  counts = save_charts(wanted, colors, options) catch io.Error(e) {
+  counts = save_files(wanted, colors, excerpt, options) catch io.Error(e) {
     fail Failure { exit_code: 3, message: "{e}" }
   }
 
@@ -141,6 +177,7 @@ fn run(options: Options) {
   }
 
   for chart in wanted { Console.print(chart.file_name(colors)) }
+  if excerpt is some(Excerpt { name, .. }) { Console.print(name) }
   Console.print(
     "{counts.sum().with_noun("swatch", "swatches")} on {wanted.size.with_noun("chart", "charts")}"
   )

@@ -6,8 +6,8 @@ import io
 const write_size = 1 << 17
 
 // Replaces the file as a whole, with the bytes that `fill` passes to the function that it's given.
-// Charts can be painted again, so this doesn't wait for the disk.
-pub fn save(path: Path, fill: fn(fn([u8]) fails io.Error) fails io.Error) {
+// It only waits for the disk if `durable` is set, since charts can be painted again.
+pub fn save(path: Path, durable: Bool = false, fill: fn(fn([u8]) fails io.Error) fails io.Error) {
   // It touches no file but the one that it's given, which is the one that was checked.
   claim before file_changes.save_by_writer(saved, _, _) { saved == path }
   claim never uses files except [
@@ -16,7 +16,7 @@ pub fn save(path: Path, fill: fn(fn([u8]) fails io.Error) fails io.Error) {
     file_changes.Writer.flush,
   ]
 
-  file_changes.save_by_writer(path, durable: false, (edit file) => fill(bytes => {
+  file_changes.save_by_writer(path, durable, (edit file) => fill(bytes => {
     var rest = bytes
     while not rest.is_empty() {
       piece = rest.first_items(write_size - file.position() % write_size)
