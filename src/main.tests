@@ -453,3 +453,29 @@ test "nothing is printed if the palette can't be saved" with scenarios {
     expect run_command("two.csv out -m c29682 --save duo") == refusal(3, `"out/duo": it's a folder`)
   })
 }
+
+test "a kill, a power cut or a bad disk leaves the saved palette old or new" with scenarios {
+  with_tool(() => {
+    if each(false, true) {
+      expect run_command("two.csv out -p 1 -c ramps --save mine").exit_code == 0
+    }
+
+    before = read_file("out/mine")
+    result = simulate(() => run_command("two.csv out -c ramps --strengths 1 --save mine"))
+    scenarios.power_loss()
+    saved = read_file("out/mine")
+    expect saved == "{two_colors}\n" or (result.exit_code != 0 and saved == before)
+    expect result.stdout == "" or saved == "{two_colors}\n"
+    expect read_file("two.csv") == two_colors
+  })
+}
+
+test "a palette can be saved while another run saves or reads it" with scenarios {
+  with_tool(() => {
+    expect run_command("two.csv out -c ramps --save mine").exit_code == 0
+    check_concurrent(
+      "two.csv out -p 1 -c ramps --save mine",
+      each("two.csv out -p 2 -c glazes --save mine", "out/mine again -c ramps"),
+    )
+  })
+}

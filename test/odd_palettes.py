@@ -81,6 +81,34 @@ def test_odd_names_in_recipes():
         read_png(Path("matches/matches.png"))
 
 
+def rows_of(text):
+    return list(csv.reader(io.StringIO(text, newline="")))
+
+
+def test_saved_palettes():
+    for seed in range(30):
+        rng = random.Random(seed)
+        text = any_palette(rng, rng.sample(ODD_NAMES, 6))
+        Path("odd.csv").write_bytes(text.encode())
+        header, *rows = rows_of(text)
+        names = list(dict.fromkeys(row[0] for row in rows if row[1] != "reflectance"))
+
+        # The first pigments keep their numbers, so even their labels have to be the same.
+        keeps_numbers = seed % 3 == 0
+        chosen = names[:4] if keeps_numbers else rng.sample(names, rng.randint(1, 5))
+        options = ["-c", "ramps", "-c", "glazes", "-c", "mixes"] if keeps_numbers else []
+        options += [f"--match={rng.randbytes(3).hex()}" for _ in range(10)]
+        first, again = Path(f"first-{seed}"), Path(f"again-{seed}")
+        lines = output_of("odd.csv", first, *options, *(f"--pigment={name}" for name in chosen), "--save", "mine")
+        assert lines.pop(-2) == "mine"
+
+        kept = [row for row in rows if row[0] in chosen or row[1] == "reflectance"]
+        assert rows_of((first / "mine").read_bytes().decode()) == [header, *kept]
+        assert output_of(first / "mine", again, *options) == lines
+        for path in again.iterdir() if keeps_numbers else []:
+            assert path.read_bytes() == (first / path.name).read_bytes()
+
+
 def test_the_smallest_and_largest_counts():
     for names in [["A"], ["A", "B"], ["A", "B", "C"]]:
         for strengths in [1, 256]:
@@ -94,4 +122,5 @@ else:
     test_drawn_palettes(range(30))
     test_every_odd_name_at_once()
     test_odd_names_in_recipes()
+    test_saved_palettes()
     test_the_smallest_and_largest_counts()

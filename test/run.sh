@@ -47,6 +47,21 @@ expect_text err 'access is denied'
 
 # This only leads to the palette once the missing folder is there.
 expect_exit 3 "$PROGRAM" inside/ramps.png inside/missing/..
+
+# The same goes for the name that --save gives.
+mkdir kept
+cp ink.csv kept/ink.csv
+ln -s ink.csv kept/soft.csv
+ln kept/ink.csv kept/hard.csv
+ln -s ../ink.csv kept/outward.csv
+for name in ink.csv soft.csv hard.csv; do
+  expect_exit 2 "$PROGRAM" kept/ink.csv kept --save $name
+  expect_text err "$name would overwrite the palette"
+done
+expect_exit 3 "$PROGRAM" ink.csv kept --save outward.csv
+expect_exit 3 "$PROGRAM" kept/ink.csv kept/missing/.. --save ink.csv
+test ! -e kept/ramps.png
+
 for palette in ink.csv soft/ink.csv inside/ramps.png; do cmp $palette original.csv; done
 
 printf 'name,curve,550\nInk,absorption,2\nInk,scattering,-1\n' > bad.csv
