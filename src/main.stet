@@ -120,6 +120,9 @@ fn save_files(wanted: [Chart], colors: Palette, excerpt: Excerpt?, options: Opti
     }
   }
 
+  // It doesn't succeed until a palette that was asked for is on the disk.
+  claim if succeeds and excerpt is not none { saving.save(durable: true) returned _ }
+
   (folder, scale) = (options.folder.path(), options.scale())
   files: List<(Chart, Path)> = wanted.map(chart => (chart, "{folder}/{chart.file_name(colors)}"))
   for (chart, path) in files { check_spares_palette(chart.file_name(colors), path, options) }

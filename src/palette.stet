@@ -82,6 +82,14 @@ pub fn parse(file: [u8]) -> Palette {
 // Returns the file that `chosen` was read from, without the rows of pigments that it no longer has.
 // Cells are copied as text, since a Palette's curves have been resampled and rounded.
 pub fn excerpt(file: [u8], chosen: Palette) -> Text {
+  // It reads back as the same paper and pigments. That's checked on every call.
+  claim parse(result) returns saved
+    and saved.paper == chosen.paper
+    and saved.tubes.size == chosen.tubes.size
+    and every index, tube in chosen.tubes {
+      saved.tubes[index] == Tube { ..tube, number: index + 1 }
+    }
+
   rows = read_rows(file) catch _ { panic("`chosen` was read from it") }
   keys = Set.of(chosen.tubes.map(tube => unicode.name_key(tube.name)))
   var text = ""
@@ -91,7 +99,15 @@ pub fn excerpt(file: [u8], chosen: Palette) -> Text {
     }
   }
 
+  if not reads_back_as(text, chosen) { panic("the excerpt doesn't have the chosen pigments") }
   text
+}
+
+fn reads_back_as(file: [u8], chosen: Palette) -> Bool {
+  saved = parse(file) catch _ { return false }
+  renumbered =
+    List.filled_by(chosen.tubes.size, index => Tube { ..chosen.tubes[index], number: index + 1 })
+  saved == Palette { paper: chosen.paper, tubes: renumbered }
 }
 
 // A made-up cotton paper, for a palette that has none of its own.
