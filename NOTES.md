@@ -71,7 +71,8 @@
 - When two mixes tie, their parts are compared before they're put in lowest terms. So 1:1, which is
   10:10, comes before 9:11.
 - A wrong name for `--save` is reported before the palette is read. A name may start with a dash, or
-  have a backslash. The control characters are U+0000 to U+001F and U+007F to U+009F.
+  have a backslash. The control characters are U+0000 to U+001F and U+007F to U+009F. A byte that
+  isn't UTF-8 is kept in the file's name, and printed as a private-use character.
 - `--save` can't have the name of a chart that the same run paints. The exit code is 2, and nothing
   is written. If another name leads to that chart, as RAMPS.PNG does on a disk that ignores case,
   the chart is kept and the exit code is 3.

@@ -30,12 +30,13 @@ bright, just until it fits.
 | `-c`, `--chart KIND` | Paint only `ramps`, `glazes` or `mixes`. It can be repeated. |
 | `-p`, `--pigment NAME` | Use only the pigment with this name or number. It can be repeated. |
 | `-m`, `--match COLOR` | Say how to mix this color: six hex digits, with or without `#`. It can be repeated. |
+| `--save NAME` | Also save the pigments that are used as a palette of this name, in the folder |
 | `--strength N` | The amount of pigment in the strongest wash, from 0 to 1,000,000 (default 1) |
 | `--strengths N` | How many dilutions, from the strongest down to a 16th of it: 1 to 256 (default 10) |
 | `--ratios N` | How many ratios for each pair: 2 to 256 (default 21) |
 
-The exit code is 1 for a mistake in the palette, and 3 if a chart can't be written. It's 2 for a
-wrong option, a palette that can't be read, a chart that would overwrite the palette, or too many
+The exit code is 1 for a mistake in the palette, and 3 if a file can't be written. It's 2 for a
+wrong option, a palette that can't be read, a file that would overwrite the palette, or too many
 recipes.
 
 ## Matching a color
@@ -66,6 +67,21 @@ Every recipe is tried. The forty pigments have 17 million, and 24 colors take ab
 four cores. Over 1,000,000,000 recipes are refused, and `--pigment`, `--ratios` and `--strengths`
 lower the number. Just under that limit, one color takes about ten seconds, or up to two minutes if
 the palette has thousands of pigments.
+
+## Saving your choice of pigments
+    $ tmp/swatches palettes/forty.csv tmp/duo -p ultramarine -p "burnt sienna" -c ramps --save duo.csv
+    ramps.png
+    duo.csv
+    40 swatches on 1 chart
+    $ tmp/swatches tmp/duo/duo.csv tmp/duo --match 8a6f5c
+
+The new file has the palette's header, the rows of the pigments that `--pigment` leaves, and any row
+for the paper, in their original order. Each cell keeps its text, so the colors and recipes are the
+same. Pigments are numbered by their place in the new file.
+
+An earlier file of that name is replaced. The name can't be empty, start with a dot, or have a slash
+or a control character. Nor can it be that of the palette that's being read, if that's in the
+folder, or of a chart that the same run paints.
 
 ## Palettes
 A palette is a CSV file. Its header lists rising wavelengths in nanometers, as many as you have.
@@ -103,8 +119,8 @@ Each pigment has an `absorption` row (K) and a `scattering` row (S), with values
   simpler recipe is passed over, and the printing and drawing of what's found are only tested.
 - A recipe's glaze with no pigment has exactly the swatch of the wash beneath it
   (src/paintbox.stet).
-- No recipe or file name is printed until saving the charts has succeeded.
-- No chart is saved, and no folder is made, until the palette has been read without a mistake being
+- No recipe or file name is printed until saving the charts, and any palette, has succeeded.
+- No file is saved, and no folder is made, until the palette has been read without a mistake being
   found. Finding the mistakes is only tested.
 - A file is only saved under a name that was checked, and didn't lead to the palette (src/main.stet,
   src/saving.stet). That doesn't cover another program moving files during the run.
@@ -135,6 +151,11 @@ No proof says that a color is right, or that a file is a valid PNG.
 - Mistakes in a palette are reported by line. Quotes, spaces and blank rows don't change a palette.
 - After a kill, a full disk or a failed write, each chart is the old one or the new one, and the
   exit code is 0 only if all are new. Two runs can share a folder (src/main.tests).
+- A saved palette has the chosen rows, cell for cell, as Python reads them. It gives the same
+  recipes, and the same charts byte for byte if its pigments keep their numbers
+  (test/odd_palettes.py).
+- After a kill, a power cut or a failed write, a saved palette is the old one or the new one. Wrong
+  names are refused, and it never replaces a chart of the same run (src/main.tests).
 - The files are valid PNGs, as read by a decoder in the tests and by Python's zlib. zlib reads every
   chart of the forty, of 30 drawn palettes, of odd names, and of the smallest and largest counts
   (test/odd_palettes.py).
@@ -142,4 +163,5 @@ No proof says that a color is right, or that a file is a valid PNG.
 
 **Checked as it runs:** the range of each number that comes in, that dilutions go from strong to
 weak, whether a chart's name leads to the palette, and that only the palette and the output folder
-are touched.
+are touched. Before a palette is saved, its text is read back, and has to give exactly the chosen
+pigments and paper.
