@@ -100,32 +100,29 @@ Each pigment has an `absorption` row (K) and a `scattering` row (S), with values
 `reflectance` row, with values from 0 to 1, may describe the paper. Otherwise it's a warm white.
 
 ## How sure it is
-**Proved,** with rounding and without clamping:
-- Every swatch on every chart reflects between none of the light and all of it. That's in every
-  band, for any pigments, amounts, paper and number of layers (src/paint.stet, src/pairs.stet).
-- Most washes take one of two shorter formulas (src/thin.stet). Each is only ever given a wash
-  that's within its limit in every band. That it's accurate up to that limit is only tested.
-- A glaze with no pigment leaves the reflectance beneath it exactly as it was, by any of the
-  formulas. That's for an amount of 0, and for a pigment that neither absorbs nor scatters.
-- It also gets exactly the same levels of red, green and blue as what's beneath it. That's proved
-  for a lane or a crossing of the glazing grid (src/glazes.stet), a wash in a row of ramps.png or
-  mixes.png (src/dilutions.stet), and a mixing panel with no pigment in it (src/mixes.stet). These
-  proofs stop at the levels. Choosing each swatch's pigments, its dot, keeping a panel for its
-  second chart and turning levels into pixels are only tested.
-- With `--match`, no recipe of the same kind is closer than one that's found, and no recipe at all
-  is closer than the last. Each that's found is a recipe that the options allow, has the swatch that
-  the program paints for that recipe, and is closer than those before it (src/matching.stet). That
-  takes the program's colors and distances as given. That those are right, who wins a tie, that no
-  simpler recipe is passed over, and the printing and drawing of what's found are only tested.
-- A recipe's glaze with no pigment has exactly the swatch of the wash beneath it
-  (src/paintbox.stet).
-- No recipe or file name is printed until saving the charts, and any palette, has succeeded.
+**Proved,** for the arithmetic as the computer rounds it:
+- Every swatch reflects between none of the light and all of it, in every band. That's for any
+  pigments, amounts, paper and number of layers (src/paint.stet, src/pairs.stet).
+- The faster formulas for thin washes are only used on washes within their limits (src/thin.stet).
+  That they're accurate up to those limits is only tested.
+- A glaze or wash with no pigment leaves what's beneath it exactly as it was, both its reflectance
+  and its screen color. "No pigment" is an amount of 0, or a pigment that neither absorbs nor
+  scatters (src/paint.stet, src/glazes.stet, src/dilutions.stet, src/mixes.stet, src/paintbox.stet).
+- With `--match`, each recipe that's found is the closest of its kind, and is closer than those
+  before it. No recipe that the options allow is closer than the last (src/matching.stet). Who wins a
+  tie, and that no simpler recipe is passed over, are only tested.
 - No file is saved, and no folder is made, until the palette has been read without a mistake being
   found. Finding the mistakes is only tested.
-- A file is only saved under a name that was checked, and didn't lead to the palette (src/main.stet,
-  src/saving.stet). That doesn't cover another program moving files during the run.
+- No recipe or file name is printed until the charts, and any palette, are saved. What's proved is
+  that the saving step comes first, reports no failure, and saves a file for any palette that it's
+  handed (src/main.stet). That it saves every chart, or else reports a failure, is only tested.
+- A file is only saved under a name that was checked, and didn't lead to the palette that's being
+  read (src/main.stet, src/saving.stet). That doesn't protect a palette that's piped in, or one that
+  another program moves during the run.
 
-No proof says that a color is right, or that a file is a valid PNG.
+No proof says that a color or a distance is right, or that a swatch is made from the pigments and
+amounts that its label or recipe names. Nor does any cover dots, pixels, printed words, or whether a
+file is a valid PNG.
 
 **Only tested:**
 - Reflectances and colors match a plain version that takes one wavelength at a time
@@ -136,7 +133,8 @@ No proof says that a color is right, or that a file is a valid PNG.
 - Each band of the CIE table agrees with the CIE's chromaticity diagram and its recipe for daylight
   (src/cie.tests). Four stains show the published colors of glowing bodies (test/colors.py).
 - A wash with no pigment has exactly the pixels of what's beneath it, on every kind of chart, even
-  on a paper that's on the edge between two levels (src/charts.tests).
+  on a paper that's on the edge between two levels (src/charts.tests). But if a screen can't show
+  the paper, that wash has a dot, which bare paper never has.
 - Every pixel of a chart is where a plain version draws it (src/layouts.tests, src/canvas.tests).
 - The files are the same on one core as on several.
 - Each swatch shows what its labels say.
@@ -153,7 +151,8 @@ No proof says that a color is right, or that a file is a valid PNG.
   exit code is 0 only if all are new. Two runs can share a folder (src/main.tests).
 - A saved palette has the chosen rows, cell for cell, as Python reads them. It gives the same
   recipes, and the same charts byte for byte if its pigments keep their numbers
-  (test/odd_palettes.py).
+  (test/odd_palettes.py). Rarely, though, leaving out pigments changes a color on mixes.png by one
+  level in 255 (REVIEWS.md).
 - After a kill, a power cut or a failed write, a saved palette is the old one or the new one. Wrong
   names are refused, and it never replaces a chart of the same run (src/main.tests).
 - The files are valid PNGs, as read by a decoder in the tests and by Python's zlib. zlib reads every
