@@ -52,3 +52,84 @@ Each of these was seen. They look deliberate or hard to avoid, but could hurt a 
   left cut short. Power cuts and disks that ignore case weren't tried.
 - Large inputs: the forty at 256 ratios and strengths (0.5 s), a glazing grid of 2,000 pigments (3 s),
   saving 20,000 (0.7 s), 2,000 colors (21 s), and 24 colors just under the limit on recipes (22 s).
+
+## 2027-01-06, a second look, of commit 789dd3f
+Three small bugs, of which the last is the first review's on another chart. No panic, invalid PNG or
+color beyond rule 1's rounding turned up.
+
+### Bug: a missing quote is blamed on a line that's correct
+
+    name,curve,550
+    "Blue, deep,absorption,2
+    Ink,absorption,1
+    Ink,scattering,0
+    "Blue, deep",scattering,0
+
+- **Right:** the message names line 2, whose quote isn't closed. By rule 5, a mistake "is reported
+  with its line". It does name that line if the file has no later quote.
+- **Seen:** `q.csv:5: there's text after a cell's closing quote`, with no word of line 2. In a copy of
+  the forty, a stray quote on line 2 was reported on line 80.
+
+The palette is still refused, with exit code 1. A quoted cell may span lines, so line 5 is where the
+mistake first shows, but the painter finds nothing to mend there.
+
+### Bug: unfinished files stay after their charts are saved again
+
+    for run in 1 2; do
+      timeout -s KILL 0.2 tmp/main palettes/forty.csv tmp/k --ratios 256 --strengths 256 &
+    done; wait
+    tmp/main palettes/forty.csv tmp/k
+    ls -A tmp/k | grep saving
+
+- **Right:** none is listed. README.md lets two runs share a folder, and by NOTES.md a killed run's
+  hidden file only stays "until that chart is saved again".
+- **Seen:** in each of five tries, three or four stayed, taking 35 to 56 MB. One was
+  `.mixes-04-new-gamboge.png.216de95c35477c63-2.saving~`. Further runs didn't remove them, even once
+  they were dated 30 days back.
+
+SIGINT and SIGTERM leave them too. The files of a run that was killed alone were always removed.
+
+### Bug: a saved palette can give another color on a pigment's own chart
+
+    tmp/main palettes/forty.csv tmp/full --strength 4.5
+    tmp/main palettes/forty.csv tmp/two --strength 4.5 -p "Lemon Yellow" -p "Burnt Umber" --save two.csv
+    tmp/main tmp/two/two.csv tmp/again --strength 4.5
+
+Look at pixel (73, 335) of Burnt Umber's chart, which is that pigment unmixed, at 21%.
+
+- **Right:** the same color on each, by rule 11. README.md only makes an exception for mixes.png.
+- **Seen:** #7c5136 on tmp/full/mixes-36-burnt-umber.png, and #7c5137 on
+  tmp/again/mixes-02-burnt-umber.png. The same wash is #7c5137 on tmp/full/ramps.png.
+
+As in the first review, tmp/two agrees with tmp/again, and both colors are within rounding. Among
+the forty at 200 values of `--strength`, no other unmixed swatch differed from its ramp.
+
+### For the owner to decide
+Each of these was seen. They look deliberate or hard to avoid, but could hurt a user.
+- **A pigment's reflectance becomes the paper.** With no row for the paper, a third row for a pigment,
+  `Blue,reflectance,0.6,0.05,0.03`, is accepted, and bare paper is then #0b54b2.
+- **Readings between the 10 nm bands count for nothing.** A pigment that's measured every 5 nm, and
+  absorbs 3 at 575 nm and 585 nm but nothing elsewhere, is taken for water without a warning.
+- **A palette needn't cover the visible range.** One measured at 770, 1000 and 2500 nm is accepted, and
+  its pigment is gray.
+- **A name can hide a number.** If the first pigment is called `2`, then `-p 2 --save s.csv` saves that
+  one, and not the second, without a word.
+- **`--save` without its name takes the next option for it.** `-p 1 --save -p2` exits with 0, and saves
+  one pigment in a file called `-p2`.
+- **A folder that's replaced during a run gets only some of the charts.** When it was renamed, and a
+  new one made in its place, 13 of the 44 files went to the old one. All were listed, with exit code 0.
+- **Ordinary names get boxes.** The ’ in `Payne’s Gray` and the ß in `Weiß` are each drawn as one. A
+  Cyrillic name is all boxes, and its chart is just mixes-02.png.
+- **Output to a full disk exits with 101,** which README.md doesn't list. There's a message.
+
+### What was tried
+- Every value of `--ratios` and of `--strengths`, in 511 runs, against test/reference.py and zlib.
+- 4,000 palettes with one of 15 kinds of mistake planted on a known line, among blank rows, CR LF and
+  names of several lines. All were refused, and only the missing quote got another line.
+- Up to 317 million swatches, which were the same on one core as on four. zlib read five of the
+  largest charts to the end, up to 120,472 by 120,596 pixels.
+- Values so small that they slow a processor (24 colors in 3 s), 60,000 wavelengths (1.5 s), and 2,000
+  `--pigment` options among 20,000 pigments (3 s).
+- Repeated and malformed options, odd paths, dangling links, a closed output, limits on open files
+  and on a file's size, and a run that's paused while another finishes.
+- Not tried: a processor without AVX-512, a release build, and power cuts.
