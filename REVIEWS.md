@@ -133,3 +133,55 @@ Each of these was seen. They look deliberate or hard to avoid, but could hurt a 
 - Repeated and malformed options, odd paths, dangling links, a closed output, limits on open files
   and on a file's size, and a run that's paused while another finishes.
 - Not tried: a processor without AVX-512, a release build, and power cuts.
+
+## 2027-01-07, a third look, of commit 4f26ca2
+One small bug, which loses nothing. No panic, invalid PNG, wrong label or color beyond rule 1's
+rounding turned up. The code hasn't changed since the bugs above were reported.
+
+### Bug: a folder is refused if it's named by a link that's inside it
+
+    mkdir -p tmp/art/sets && ln -s .. tmp/art/sets/up
+    tmp/main palettes/forty.csv tmp/art/sets/up -c ramps
+
+- **Right:** ramps.png is painted in tmp/art, as it is when that folder is named directly or by a
+  link from outside it. NOTES.md only refuses a link that has a chart's name, and a link to the
+  palette that leads out of the folder. This is neither.
+- **Seen:** exit code 3, no chart, and `"tmp/art/sets/up/ramps.png": access is denied`, after a line
+  that tells the painter to add the place to `may read` in package.stet.
+
+A shortcut on the desktop to the home folder has this shape. If the palette is a link too, it's
+refused with exit code 2, though it stays within the folder. A release build also refuses the folder.
+
+### For the owner to decide
+Each of these was seen. They look deliberate or hard to avoid, but could hurt a user. "In paint" is
+the distance from the model's color before it's fitted to a screen, worked out in Python.
+- **A recipe with a dot can be "off by 0.0" and yet be far off in paint.** Its distance is that of
+  the grayed color that stands in for it. With the forty, `-m 00529d` ends with `0.0 Ultramarine +
+  Indanthrone Blue + Phthalo Blue, 7:4:9 at 100% (dot)`, which is 15.1 away in paint. The simpler
+  recipe above it is 1.1 away. This mostly affects colors with a channel of 00. For 33 of 301 such
+  colors, the last recipe was worse in paint than an earlier one, and for 7 by more than 5.
+- **A recipe and its square on glazes.png can have the same labels and different colors.**
+  `-p "Hansa Yellow" -p ultramarine --strengths 8 -c glazes -m 8d972c` prints #8d972c for
+  `Ultramarine at 30% over Hansa Yellow at 100%`. That square, at pixel (324, 372), is #8f982b, which
+  is 1.0 away. The recipe's 30% is a rounded 30.5%, so NOTES.md's "a glaze that's there" can't be
+  told by its labels. It happens at 15 strengths too, but wasn't seen at 10 or 20.
+- **A swatch with no dot can be visibly grayed,** since up to 0.2% of white is let go. Indian Yellow
+  over Burnt Umber, both at 100%, is shown as #834100, which is 2.6 away in paint.
+- **A pigment that's commented out is still used.** Rows that start with `#Red` make a pigment of
+  that name, which turns up in recipes.
+
+### What was tried
+- Every pixel of the ramps, glazes and mixes of 225 drawn palettes, labels and dots included, against
+  a new painter in Python. They had odd names, dark papers and pigment numbers up to four digits.
+  The labels on matches.png were only read by eye.
+- A `--no-avx512` build on all of those, and a release build on 200. Their files and recipes were the
+  same byte for byte, as were those of the forty with `STET_CORES` at 1, 3 and 64.
+- The forty's 800 ramp swatches against Kubelka and Munk's equation, integrated step by step. Also 12
+  million bands, many near where the formulas change, of which the worst was off by 0.00000032.
+- Every Unicode character but NUL in a pigment's name, in `--pigment` and in `--save`. Only the 128
+  private-use ones from U+10FE80 misbehave: `--pigment` can't find such a name, and `--save` writes
+  the right file but prints another name. No painter is likely to meet that.
+- 3,000 drawn trees of folders and links, with `--save`. The palette was never changed.
+- A palette piped in after 130 s, output that's left unread as long, and a run that's paused as long.
+- Every chart of 500 pigments (0.6 s), and one color against 1,810, just under the limit (94 s).
+- Not tried: ARM, Windows or a Mac, a user other than root, and power cuts.
