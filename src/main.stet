@@ -43,6 +43,8 @@ fn Options.scale(self) -> Scale {
   Scale { strongest: @strength, strength_count: @strengths, ratio_count: @ratios }
 }
 
+fn Options.path_to(self, name: Str) -> Path { "{@folder.path()}/{name}" }
+
 // Nothing is painted, and no folder is made, unless the whole palette was read without a mistake.
 claim before saving.save(_, _, _) { palette.parse returned _ }
 claim before io.make_folders(_, _) { palette.parse returned _ }
@@ -120,20 +122,30 @@ fn save_files(wanted: [Chart], colors: Palette, excerpt: Excerpt?, options: Opti
     }
   }
 
+  // Nobody can tell where piped text came from. So unless the palette is an ordinary file, only a
+  // chart may replace anything.
+  claim before saving.save(path, _, _) {
+    wanted.any(chart => path == options.path_to(chart.file_name(colors)))
+      or any io.stat(source) returned some(found) {
+        source == options.palette.path() and found.kind is :file
+      }
+  }
+
   // It doesn't succeed until a palette that was asked for is on the disk.
   claim if succeeds and excerpt is not none { saving.save(durable: true) returned _ }
 
-  (folder, scale) = (options.folder.path(), options.scale())
-  files: List<(Chart, Path)> = wanted.map(chart => (chart, "{folder}/{chart.file_name(colors)}"))
+  scale = options.scale()
+  files: List<(Chart, Path)> =
+    wanted.map(chart => (chart, options.path_to(chart.file_name(colors))))
   for (chart, path) in files { check_spares_palette(chart.file_name(colors), path, options) }
   if excerpt is some(Excerpt { name, .. }) {
-    check_spares_palette(name, "{folder}/{name}", options)
+    check_spares_palette(name, options.path_to(name), options)
     if wanted.any(chart => chart.file_name(colors) == name) {
       fail Failure { exit_code: 2, message: "--save \"{name}\" would overwrite a chart" }
     }
   }
 
-  io.make_folders(folder, durable: excerpt is not none)
+  io.make_folders(options.folder.path(), durable: excerpt is not none)
   template = charts.template_for(wanted, colors, scale)
   counts = with Shelf = Panels() {
     cores.map(files, ((chart, path)) => {
@@ -147,11 +159,11 @@ fn save_files(wanted: [Chart], colors: Palette, excerpt: Excerpt?, options: Opti
   if excerpt is some(Excerpt { name, text }) {
     // On a disk that ignores case, another name can lead to a chart. That only shows once it's
     // there.
-    if files.any(((_, path)) => io.is_same_file("{folder}/{name}", path)) {
+    if files.any(((_, path)) => io.is_same_file(options.path_to(name), path)) {
       fail Failure { exit_code: 3, message: "--save \"{name}\" would overwrite a chart" }
     }
 
-    saving.save("{folder}/{name}", durable: true, add => add(text))
+    saving.save(options.path_to(name), durable: true, add => add(text))
   }
 
   counts

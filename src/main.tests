@@ -1,4 +1,5 @@
 // These tests run the real main on a simulated machine.
+import tasks
 import server/scenarios {
   CommandResult, check_concurrent, read_file, read_file_bytes, run_command, set_disk_fault,
   write_file,
@@ -477,5 +478,31 @@ test "a palette can be saved while another run saves or reads it" with scenarios
       "two.csv out -p 1 -c ramps --save mine",
       each("two.csv out -p 2 -c glazes --save mine", "out/mine again -c ramps"),
     )
+  })
+}
+
+// On the simulated disk, a file in /dev is a device, which is no more ordinary than a pipe is.
+const device = "/dev/palette"
+
+test "a palette from a device replaces nothing, even what another run saves meanwhile"
+    with scenarios {
+  with_tool(() => {
+    write_file(device, two_colors)
+    simulate(only: [], () => {
+      results = tasks.map([1, 2], n => run_command("{device} out -p {n} -c ramps --save mine"))
+      winner = results.find_where(result => result.exit_code == 0) else panic("neither saved it")
+      expect results[1 - winner].exit_code is 2 | 3 and results[1 - winner].stdout == ""
+      expect read_file("out/mine") is some(saved) and saved.contains(["Yellow", "Blue"][winner])
+    })
+  })
+}
+
+test "a kill, a power cut or a bad disk leaves it whole or missing" with scenarios {
+  with_tool(() => {
+    write_file(device, two_colors)
+    result = simulate(() => run_command("{device} out -c ramps --strengths 1 --save mine"))
+    scenarios.power_loss()
+    saved = read_file("out/mine")
+    expect saved == "{two_colors}\n" or (result.exit_code != 0 and saved is none)
   })
 }
