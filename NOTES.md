@@ -1,8 +1,7 @@
 # Notes
 
 ## Open questions about the spec
-- May `--save` replace the palette that's being read, to cut it down in place? Here it may not,
-  since the other pigments would be lost (rule 6). The exit code is 2, and nothing is written.
+None.
 
 ## Rules that must always hold
 1. Every swatch has the color that the plain, one-wavelength-at-a-time version gives, within
@@ -12,7 +11,8 @@
    chart.
 4. Each swatch shows the pigments, ratio and strength that its labels say.
 5. A mistake in my palette is reported with its line, and nothing is painted from it.
-6. Every chart is a valid PNG, and painting never overwrites my palette.
+6. Every chart is a valid PNG, and painting never overwrites my palette, unless it's piped in from a
+   file that has a chart's name.
 7. Forty pigments, in a few hundred thousand swatches, take seconds at most.
 8. No recipe of the same kind is closer than one that I'm shown, and no recipe at all is closer than
    the last.
@@ -20,6 +20,7 @@
 10. Matching 24 colors against forty pigments, at the default counts, takes seconds.
 11. A saved palette can always be read back, and gives exactly the colors and recipes that those
     pigments gave in the original.
+12. Saving never replaces the palette that I gave it, however I gave it.
 
 ## Other rules
 - "Within rounding" is 0.000001 of the light in each band, and 0.51 of a level, out of 255, in each
@@ -76,6 +77,9 @@
 - `--save` can't have the name of a chart that the same run paints. The exit code is 2, and nothing
   is written. If another name leads to that chart, as RAMPS.PNG does on a disk that ignores case,
   the chart is kept and the exit code is 3.
+- If the palette isn't an ordinary file, any entry in the folder takes its name from `--save`, even a
+  folder or a broken link. If the name is only taken while the charts are painted, that file is kept
+  too, and the exit code is 3.
 - The palette is saved after the charts, and only if they all were. Links are treated as they are
   for a chart. The program does wait for the disk here, so a power cut leaves the old palette or the
   new one.

@@ -36,8 +36,8 @@ bright, just until it fits.
 | `--ratios N` | How many ratios for each pair: 2 to 256 (default 21) |
 
 The exit code is 1 for a mistake in the palette, and 3 if a file can't be written. It's 2 for a
-wrong option, a palette that can't be read, a file that would overwrite the palette, or too many
-recipes.
+wrong option, a palette that can't be read, a file that would or might overwrite the palette, or too
+many recipes.
 
 ## Matching a color
     $ tmp/swatches palettes/forty.csv tmp/brown --match 8a6f5c
@@ -83,6 +83,14 @@ An earlier file of that name is replaced. The name can't be empty, start with a 
 or a control character. Nor can it be that of the palette that's being read, if that's in the
 folder, or of a chart that the same run paints.
 
+**If the palette isn't an ordinary file, `--save` replaces nothing,** since nobody can tell where
+piped text came from. A name that's already in the folder is refused with exit code 2, and nothing
+is written. That can't protect:
+- A palette that's piped in from a file with a chart's name, such as ramps.png. Charts are still
+  replaced.
+- The original, if you give a copy. That includes the temporary file that a shell may make for `<<`,
+  `<<<` or `=(…)`.
+
 ## Palettes
 A palette is a CSV file. Its header lists rising wavelengths in nanometers, as many as you have.
 Curves are joined by straight lines between them, and are level beyond the first and the last.
@@ -116,9 +124,10 @@ Each pigment has an `absorption` row (K) and a `scattering` row (S), with values
 - No recipe or file name is printed until the charts, and any palette, are saved. What's proved is
   that the saving step comes first, reports no failure, and saves a file for any palette that it's
   handed (src/main.stet). That it saves every chart, or else reports a failure, is only tested.
-- A file is only saved under a name that was checked, and didn't lead to the palette that's being
-  read (src/main.stet, src/saving.stet). That doesn't protect a palette that's piped in, or one that
-  another program moves during the run.
+- A file is only replaced under a name that was checked, and didn't lead to the palette that's being
+  read. Unless that palette was found to be an ordinary file, the name is also that of one of the
+  run's charts (src/main.stet, src/saving.stet). That doesn't protect a palette that another program
+  moves during the run.
 
 No proof says that a color or a distance is right, or that a swatch is made from the pigments and
 amounts that its label or recipe names. Nor does any cover dots, pixels, printed words, or whether a
@@ -155,6 +164,8 @@ file is a valid PNG.
   level in 255 (REVIEWS.md).
 - After a kill, a power cut or a failed write, a saved palette is the old one or the new one. Wrong
   names are refused, and it never replaces a chart of the same run (src/main.tests).
+- If the palette comes from a pipe or a terminal, a name that's taken is refused before anything is
+  written (test/sources.py).
 - The files are valid PNGs, as read by a decoder in the tests and by Python's zlib. zlib reads every
   chart of the forty, of 30 drawn palettes, of odd names, and of the smallest and largest counts
   (test/odd_palettes.py).

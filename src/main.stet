@@ -47,8 +47,9 @@ fn Options.path_to(self, name: Str) -> Path { "{@folder.path()}/{name}" }
 
 // Nothing is painted, and no folder is made, unless the whole palette was read without a mistake.
 claim before saving.save(_, _, _) { palette.parse returned _ }
+claim before io.save_new(_, _, _) { palette.parse returned _ }
 claim before io.make_folders(_, _) { palette.parse returned _ }
-claim never uses files except [files.read, io.make_folders, saving.save]
+claim never uses files except [files.read, io.make_folders, io.save_new, saving.save]
 
 // Only `save_files` writes, so nothing gets around its check for the palette.
 claim never uses files except [files.read, save_files]
@@ -115,7 +116,7 @@ fn check_spares_palette(name: Str, path: Path, options: Options) {
 
 // Returns the number of swatches on each chart.
 fn save_files(wanted: [Chart], colors: Palette, excerpt: Excerpt?, options: Options) -> List<Int> {
-  // A file is only saved under a name that was found not to lead to the palette.
+  // A file is only replaced under a name that was found not to lead to the palette.
   claim before saving.save(path, _, _) {
     any io.is_same_file(checked, other) returned same {
       checked == path and other == options.palette.path() and not same
@@ -132,13 +133,23 @@ fn save_files(wanted: [Chart], colors: Palette, excerpt: Excerpt?, options: Opti
   }
 
   // It doesn't succeed until a palette that was asked for is on the disk.
-  claim if succeeds and excerpt is not none { saving.save(durable: true) returned _ }
+  claim if succeeds and excerpt is not none {
+    saving.save(durable: true) returned _ or io.save_new returned _
+  }
 
   scale = options.scale()
   files: List<(Chart, Path)> =
     wanted.map(chart => (chart, options.path_to(chart.file_name(colors))))
   for (chart, path) in files { check_spares_palette(chart.file_name(colors), path, options) }
+  is_ordinary = io.stat(options.palette.path())?.kind == :file
   if excerpt is some(Excerpt { name, .. }) {
+    if not is_ordinary and io.exists(options.path_to(name)) {
+      fail Failure {
+        exit_code: 2,
+        message: "\"{name}\" is already in the folder, and --save replaces nothing unless the palette is an ordinary file",
+      }
+    }
+
     check_spares_palette(name, options.path_to(name), options)
     if wanted.any(chart => chart.file_name(colors) == name) {
       fail Failure { exit_code: 2, message: "--save \"{name}\" would overwrite a chart" }
@@ -163,7 +174,12 @@ fn save_files(wanted: [Chart], colors: Palette, excerpt: Excerpt?, options: Opti
       fail Failure { exit_code: 3, message: "--save \"{name}\" would overwrite a chart" }
     }
 
-    saving.save(options.path_to(name), durable: true, add => add(text))
+    if is_ordinary {
+      saving.save(options.path_to(name), durable: true, add => add(text))
+    } else {
+      // The name may have been taken since it was checked.
+      io.save_new(options.path_to(name), text)
+    }
   }
 
   counts
