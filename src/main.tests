@@ -61,6 +61,27 @@ test "a mistake in the palette is reported, and nothing is painted" with scenari
   })
 }
 
+const only_for_paper = "reflectance is only for the paper, which needs its own name"
+
+test "a pigment's reflectance isn't taken for the paper" with scenarios {
+  with_tool(() => {
+    write_file(
+      "r.csv",
+      """
+        name,curve,450,550,650
+        Ink,absorption,1,1,1
+        Ink,scattering,0,0,0
+        BLUE,reflectance,0.6,0.05,0.03
+        Blue,absorption,0.2,2,2
+        Blue,scattering,0.05,0.05,0.05
+        """,
+    )
+    expect run_command("r.csv out")
+      == refusal(1, "r.csv:4: BLUE is a pigment, but {only_for_paper}")
+    expect_no_folder()
+  })
+}
+
 test "the palette is never overwritten" with scenarios {
   with_tool(() => {
     write_file("mixes.png", two_colors)
