@@ -199,6 +199,41 @@ fn any_name(edit rng: random.Rng, number: Int) -> Text {
   unicode.trim(name)
 }
 
+test "the paper only comes from a row that names no pigment, wherever the rows are" (seed: u32) {
+  var rng = random.new(seed), rows = List<List<Text>>()
+  names = List.filled_by(1 + rng.below(3), number => any_name(edit rng, number))
+  for name in names {
+    rows.extend([[name, "absorption", "1"], [name, "Scattering", "1"]])
+  }
+
+  (has_paper, has_stray) = (rng.below(2) == 0, rng.below(4) > 0)
+  name = any_of(edit rng, names)
+  stray: List<Text> = [
+    any_of(edit rng, [name, name.upper_ascii(), unicode.lower(name)]),
+    "Reflectance",
+    "0.25",
+  ]
+  if has_paper {
+    rows.push([any_name(edit rng, names.size), "reflectance", "0.5"])
+  }
+
+  if has_stray { rows.push(stray) }
+  rng.shuffle(edit rows)
+
+  var file = any_spelling(edit rng, ["name", "curve", "550"]), line = 0
+  for row in rows {
+    if row == stray { line = file.count("\n") + 1 }
+    file.add(any_spelling(edit rng, row))
+  }
+
+  if has_stray {
+    expect mistake_in(file)
+      == "{line}: {stray[0]} is a pigment, but reflectance is only for the paper, which needs its own name"
+  } else {
+    expect at(parse(file).paper.bands, 550) == if has_paper { 0.5 } else { 0.92 }
+  }
+}
+
 test "an excerpt reads back as the chosen pigments, numbered from 1" (seed: u32) {
   var rng = random.new(seed), rows = List<(Text, Text)>()
   names = List.filled_by(1 + rng.below(5), number => any_name(edit rng, number))
