@@ -106,6 +106,7 @@ They're then read at every 10 nm, so any detail between those points is left out
 Each pigment has an `absorption` row (K) and a `scattering` row (S), with values from 0 to
 1,000,000. They describe a wash of strength 1, so they're already multiplied by its thickness. One
 `reflectance` row, with values from 0 to 1, may describe the paper. Otherwise it's a warm white.
+Reflectance is only for the paper, so that row can't have a pigment's name, in any case.
 
 ## How sure it is
 **Proved,** for the arithmetic as the computer rounds it:

@@ -43,6 +43,7 @@ pub fn parse(file: [u8]) -> Palette {
   header = rows.first() else fail Mistake { line: 1, problem: "the palette is empty" }
   wavelengths = header.wavelengths()
 
+  pigment_keys = Set.of(rows[1..].filter_map(row => row.pigment_key()))
   var drafts = Map<Text, Draft>(), paper: Spectrum? = none
   for row in rows[1..] {
     if row.cells.size != header.cells.size {
@@ -55,8 +56,13 @@ pub fn parse(file: [u8]) -> Palette {
     if name.is_empty() { fail row.mistake("the name is missing") }
     curve =
       row.curve() else fail row.mistake("the curve has to be absorption, scattering or reflectance")
-    bands = resample(wavelengths, row.values(curve))
+    if curve is :reflectance and pigment_keys.has(unicode.name_key(name)) {
+      fail row.mistake(
+        "{name} is a pigment, but reflectance is only for the paper, which needs its own name"
+      )
+    }
 
+    bands = resample(wavelengths, row.values(curve))
     if curve is :reflectance {
       if paper is not none { fail row.mistake("the paper already has a reflectance row") }
       paper = bands
@@ -143,7 +149,12 @@ fn read_rows(file: [u8]) -> List<Row> {
 
 fn Row.mistake(self, problem: Str) -> Mistake { Mistake { line: @line, problem } }
 
-fn Row.curve(self) -> Curve? { Curve.from_name(@cells[1].lower_ascii()) }
+fn Row.curve(self) -> Curve? { Curve.from_name((try @cells.get(1)).lower_ascii()) }
+
+// If the row is a pigment's, returns the form of its name that's compared.
+fn Row.pigment_key(self) -> Text? {
+  if (try @curve()) is :reflectance { none } else { unicode.name_key(@cells[0]) }
+}
 
 fn Row.numbers(self) -> List<F64> {
   @cells[2..].map(

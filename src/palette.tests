@@ -83,6 +83,10 @@ test "mistakes in a row" {
   expect mistake_after_ink("A,scattering,1") == "4: A has no absorption row"
   expect mistake_after_ink("A,reflectance,1\nB,reflectance,1")
     == "5: the paper already has a reflectance row"
+  expect mistake_after_ink(
+    each("A,reflectance,90\nA,absorption,1", "A,reflectance,1\na,scattering")
+  ) == "4: A is a pigment, but reflectance is only for the paper, which needs its own name"
+  expect mistake_after_ink("A") == "4: expected 3 cells, as in the header, but found 1"
   expect mistake_after_ink([0xe9, '\n']) == "4: this isn't UTF-8 text"
   expect mistake_after_ink(`"A,absorption,1`).starts_with("4: ")
 }
@@ -136,7 +140,7 @@ test "a damaged palette is read or refused, and never panics" (position: u8, new
 }
 
 test "any numbers are read or refused, and never panic" (a: F64, b: F64, low: F64, high: F64) {
-  rows = ["absorption", "scattering", "reflectance"].map(curve => "A,{curve},{a},{b}\n")
+  rows = ["A,absorption", "A,scattering", "B,reflectance"].map(start => "{start},{a},{b}\n")
   _ = mistake_in("name,curve,{low},{high}\n{rows.join("")}")
 }
 
@@ -161,12 +165,13 @@ test "an excerpt has no needless quotes, and no paper unless the palette had one
   expect excerpt_of(file, ["ink"]) == "Name,Curve,5.5e2\nInk,absorption,+2.50\nInk,scattering,0\n"
 }
 
-test "a pigment can share its name with the paper or the header" {
-  (header, paper) = ("name,curve,550\n", "Ivory,Reflectance,0.8\n")
+test "a pigment or the paper can share its name with the header" {
+  (header, paper) = ("name,curve,550\n", "Cream,Reflectance,0.8\n")
   pigments = ["Ivory", "name"].map(name => "{name},absorption,1\n{name},scattering,2\n")
   file = "{header}{paper}{pigments.join("")}"
   expect excerpt_of(file, ["Ivory"]) == "{header}{paper}{pigments[0]}"
   expect excerpt_of(file, ["name"]) == "{header}{paper}{pigments[1]}"
+  expect mistake_after_ink("name,reflectance,1") == "none"
 }
 
 // Returns a name that's hard to write in CSV. The number keeps it apart from the others.
@@ -241,7 +246,7 @@ test "an excerpt reads back as the chosen pigments, numbered from 1" (seed: u32)
     rows.extend([(name, "absorption"), (name.upper_ascii(), "Scattering")])
   }
 
-  if rng.below(2) == 0 { rows.push((any_of(edit rng, names), "REFLECTANCE")) }
+  if rng.below(2) == 0 { rows.push((any_name(edit rng, names.size), "REFLECTANCE")) }
   rng.shuffle(edit rows)
 
   var file = any_spelling(edit rng, ["name", "curve", "401.5", "6.93e2"])
