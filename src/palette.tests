@@ -98,6 +98,17 @@ test "a quote that's out of place is still a mistake" {
   expect mistake_after_ink(" \"Rose,absorption,1\n\n").starts_with("4: ")
 }
 
+test "a missing quote isn't blamed on the next line that has one" {
+  expect mistake_in("""
+    name,curve,550
+    "Blue, deep,absorption,2
+    Ink,absorption,1
+    Ink,scattering,0
+    "Blue, deep",scattering,0
+    """)
+    .starts_with("2: ")
+}
+
 fn any_of(edit rng: random.Rng, choices: [Text]) -> Text { choices[rng.below(choices.size)] }
 
 // Writes a row as a person or a spreadsheet might: quoted or not, padded, and with blank rows after
