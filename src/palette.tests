@@ -215,6 +215,30 @@ fn any_name(edit rng: random.Rng, number: Int) -> Text {
   unicode.trim(name)
 }
 
+test "any quote that's lost or added is reported on the line where its row begins" (seed: u32) {
+  var rng = random.new(seed), rows: List<List<Text>> = [["name", "curve", "550"]]
+  for number in 0..1 + rng.below(3) {
+    name = any_of(edit rng, ["Rose", "Rose, Deep", "Rose\nDeep", "Rose,\r\n\nDeep"]) + " {number}"
+    rows.extend([[name, "absorption", "1"], [name, "scattering", "1"]])
+  }
+
+  var spelled = rows.map(cells => any_spelling(edit rng, cells))
+  index = rng.below(rows.size)
+  row = copy spelled[index]
+
+  // The damage is on the row's last line. Any earlier, it could make two rows of it.
+  last_digit = row.bytes.find_last_where(byte => byte.is_digit()) else panic("it has a number")
+  start = (row[..last_digit].find_last('\n') else -1) + 1
+  at = start + rng.below(last_digit + 1 - start)
+  spelled[index] = if rng.below(2) == 0 and row[at..last_digit + 2].find('"') is some(offset) {
+    "{row[..at + offset]}{row[at + offset + 1..]}"
+  } else {
+    "{row[..at]}\"{row[at..]}"
+  }
+
+  expect mistake_in(spelled.join("")).starts_with("{spelled[..index].join("").count("\n") + 1}: ")
+}
+
 test "the paper only comes from a row that names no pigment, wherever the rows are" (seed: u32) {
   var rng = random.new(seed), rows = List<List<Text>>()
   names = List.filled_by(1 + rng.below(3), number => any_name(edit rng, number))
