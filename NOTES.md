@@ -43,6 +43,8 @@ None.
 - Names are compared without regard to case. Blank rows, and spaces around cells, are ignored,
   whether or not a cell is in quotes. An empty column is a mistake, and so is a line that ends in a
   CR alone.
+- If a name that spans lines lacks its opening quote, each of its lines is a row, and the one with
+  the closing quote is reported.
 - A palette whose wavelengths are all below the visible range, or all above it, is refused, as being
   in the wrong unit.
 - Labels cut names to 32 characters, drop accents, and show other non-ASCII characters as boxes.

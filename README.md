@@ -108,6 +108,9 @@ Each pigment has an `absorption` row (K) and a `scattering` row (S), with values
 `reflectance` row, with values from 0 to 1, may describe the paper. Otherwise it's a warm white.
 Reflectance is only for the paper, so that row can't have a pigment's name, in any case.
 
+A name in quotes may have commas, and may span lines. A mistake in quoting is reported on the line
+where its row begins.
+
 ## How sure it is
 **Proved,** for the arithmetic as the computer rounds it:
 - Every swatch reflects between none of the light and all of it, in every band. That's for any

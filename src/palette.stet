@@ -140,7 +140,12 @@ fn read_rows(file: [u8]) -> List<Row> {
   strict = csv.repair(text, ',', csv.Leniency { trim_around_quotes: true })
   var reader = csv.reader(strict, ','), rows = List<Row>()
   loop {
-    has_row = reader.next() catch e { fail Mistake { line: e.line, problem: "{e.kind.message()}" } }
+    has_row = reader.next() catch e {
+      // A wrong quote may only show many lines later, so it's reported where its row begins.
+      line = if e.kind is :bare_cr { e.line } else { reader.line }
+      fail Mistake { line, problem: "{e.kind.message()}" }
+    }
+
     if not has_row { return rows }
     cells: List<Text> = reader.row.map(cell => copy unicode.trim(cell))
     if cells.any(cell => not cell.is_empty()) { rows.push(Row { line: reader.line, cells }) }

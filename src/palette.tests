@@ -109,6 +109,10 @@ test "a missing quote isn't blamed on the next line that has one" {
     .starts_with("2: ")
 }
 
+test "a CR alone is reported on its own line, even in a row that began earlier" {
+  expect mistake_after_ink("\"Rose\nDeep\",absorption,1\rA").starts_with("5: ")
+}
+
 fn any_of(edit rng: random.Rng, choices: [Text]) -> Text { choices[rng.below(choices.size)] }
 
 // Writes a row as a person or a spreadsheet might: quoted or not, padded, and with blank rows after
