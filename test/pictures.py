@@ -53,6 +53,24 @@ def test_a_makers_range_is_the_same_on_one_core_as_on_all():
         read_png(Path("all", f"{name}.png"))
 
 
+def pixel(path, x, y):
+    return read_png(Path(path))[y][3 * x : 3 * x + 3].hex()
+
+
+def paint_with_a_saved_pair(strength, first, second):
+    paint(FORTY, "full", "--strength", strength)
+    paint(FORTY, "two", "-c", "ramps", "-p", first, "-p", second, "--save", "two.csv")
+    paint("two/two.csv", "again", "--strength", strength)
+
+
+def test_a_saved_pair_has_the_colors_that_it_has_among_the_forty():
+    paint_with_a_saved_pair(1.5, "Cadmium Orange", "Quinacridone Rose")
+    mixed = {pixel("full/mixes.png", 1012, 798), pixel("again/mixes.png", 370, 426)}
+    paint_with_a_saved_pair(4.5, "Lemon Yellow", "Burnt Umber")
+    unmixed = {pixel(f"{chart}-burnt-umber.png", 73, 335) for chart in ["full/mixes-36", "again/mixes-02"]}
+    assert mixed in [{"ff882b"}, {"ff892b"}] and unmixed in [{"7c5136"}, {"7c5137"}], (mixed, unmixed)
+
+
 def test_a_stain_follows_beers_law():
     Path("stain.csv").write_text(
         "name,curve,550\nStain,absorption,0.4\nStain,scattering,0\nPaper,reflectance,0.8\n"
@@ -66,4 +84,5 @@ def test_a_stain_follows_beers_law():
 test_forty_pigments_take_seconds()
 test_the_most_ratios_and_strengths()
 test_a_makers_range_is_the_same_on_one_core_as_on_all()
+test_a_saved_pair_has_the_colors_that_it_has_among_the_forty()
 test_a_stain_follows_beers_law()
