@@ -3,7 +3,7 @@ import random
 import ./canvas
 import ./color { Color, ScreenColor, on_screen }
 import ./layouts
-import ./paint { Amount, Pigment, Reflectance }
+import ./paint { Amount, Pigment, Reflectance, Wash }
 import ./paintbox { Paintbox }
 import ./palette { Tube }
 import ./plain { Recipe }
@@ -213,5 +213,38 @@ test "a recipe has exactly the pixels of its swatch on a chart" (seed: u32) {
     colors = palette_of(paper, pigments)
     expect Paintbox(colors, scale).paint(family)[index]
       == painted_sheet(chart, colors, scale).swatches[place].shown
+  }
+}
+
+// Returns each of the chart's swatches, after what's painted there.
+fn swatches_of(chart: Chart, colors: Palette, scale: Scale) -> List<(Painting, ScreenColor)> {
+  (paintings, sheet) = (plain_chart(chart, colors, scale).1, painted_sheet(chart, colors, scale))
+  List.filled_by(paintings.size, index => (paintings[index], sheet.swatches[index].shown))
+}
+
+// The paper puts one of the swatches on the edge between two colors.
+test "leaving out pigments changes no swatch of those that remain" (seed: u32) {
+  set_time_limit(120s)
+  var rng = random.new(seed)
+  kept = List.filled_by(1 + rng.below(2), _ => mild_pigment(edit rng))
+  var all = copy kept
+  for _ in 0..1 + rng.below(2) {
+    other = if rng.below(2) == 0 { any_pigment(edit rng) } else { mild_pigment(edit rng) }
+    all.insert(rng.below(all.size + 1), other)
+  }
+
+  scale = Scale { strongest: F32(0.5 + rng.float()), strength_count: 2, ratio_count: 3 }
+  (first, second) = (kept[0], kept[kept.size - 1])
+  (most, least) = scale.amounts([0.0, 1.0 / 3.0, 0.5][rng.below(3)])
+  wash = Wash.mixed(first, most, second, least)
+  paper = grounds_at_a_tie_of(edit rng, ground => on_screen(wash.over(ground)).color)[rng.below(2)]
+
+  (few, many) = (palette_of(paper, kept), palette_of(paper, all))
+  base = all.find(first) else panic("it's kept")
+  var charts: List<(Chart, Chart)> = [(:ramps, :ramps), (:glazes, :glazes), (:overview, :overview)]
+  if kept.size > 1 { charts.push((:mixes(0), :mixes(base))) }
+  for (cut, whole) in charts {
+    among_all = swatches_of(whole, many, scale)
+    for swatch in swatches_of(cut, few, scale) { expect among_all.has(swatch) }
   }
 }
