@@ -21,6 +21,7 @@ None.
 11. A saved palette can always be read back, and gives exactly the colors and recipes that those
     pigments gave in the original.
 12. Saving never replaces the palette that I gave it, however I gave it.
+13. Leaving out pigments never changes the colors of those that remain.
 
 ## Other rules
 - "Within rounding" is 0.000001 of the light in each band, and 0.51 of a level, out of 255, in each

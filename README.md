@@ -120,6 +120,8 @@ where its row begins.
 - A glaze or wash with no pigment leaves what's beneath it exactly as it was, both its reflectance
   and its screen color. "No pigment" is an amount of 0, or a pigment that neither absorbs nor
   scatters (src/paint.stet, src/glazes.stet, src/dilutions.stet, src/mixes.stet, src/paintbox.stet).
+- When the washes of a row of mixes.png, or the unmixed ends of the panels, are worked out together,
+  each gets exactly the light that it would alone (src/dilutions.stet).
 - With `--match`, each recipe that's found is the closest of its kind, and is closer than those
   before it. No recipe that the options allow is closer than the last (src/matching.stet). Who wins a
   tie, and that no simpler recipe is passed over, are only tested.
@@ -164,8 +166,9 @@ file is a valid PNG.
   exit code is 0 only if all are new. Two runs can share a folder (src/main.tests).
 - A saved palette has the chosen rows, cell for cell, as Python reads them. It gives the same
   recipes, and the same charts byte for byte if its pigments keep their numbers
-  (test/odd_palettes.py). Rarely, though, leaving out pigments changes a color on mixes.png by one
-  level in 255 (REVIEWS.md).
+  (test/odd_palettes.py).
+- Leaving out pigments changes no swatch of those that remain, on any kind of chart, even on a paper
+  that puts it on the edge between two levels (src/charts.tests).
 - After a kill, a power cut or a failed write, a saved palette is the old one or the new one. Wrong
   names are refused, and it never replaces a chart of the same run (src/main.tests).
 - If the palette comes from a pipe or a terminal, a name that's taken is refused before anything is

@@ -1,5 +1,8 @@
 // Paints washes at a series of strengths, which is nearly all of a palette's arithmetic. Every
-// swatch gets its own reflectance in every band, and the washes are taken two at a time.
+// swatch gets its own reflectance in every band.
+//
+// Washes can be taken two at a time, by a formula that suits both. But then each one's rounding
+// depends on the other, so that's only for mixtures of the same pigments.
 import ./color { Light, Swatches, color_of, light_of, room_for }
 import ./paint { Reflectance, Wash }
 import ./pairs { Formula, Job, Reflectances, Row }
@@ -31,6 +34,33 @@ pub fn paint(washes: [Wash], dilutions: Series, ground: Reflectance) -> Swatches
 
 // Returns the same, before it's fitted to a screen.
 pub fn lights_of(washes: [Wash], dilutions: Series, ground: Reflectance) -> List<Light> {
+  // Each wash has exactly the lights that it would have with no others.
+  claim every step in 0..dilutions.size {
+    every index in 0..washes.size {
+      identical(
+        result[step * washes.size + index],
+        lights_in_pairs([washes[index]], dilutions, ground)[step],
+      )
+    }
+  }
+
+  claim every step in 0..dilutions.size {
+    every index in 0..washes.size {
+      if washes[index].is_clear() { is_bare(result, step * washes.size + index, ground) }
+    }
+  }
+
+  var lights = room_for(washes.size * dilutions.size)
+  for index, wash in washes {
+    alone = lights_in_pairs([wash], dilutions, ground)
+    for step in 0..dilutions.size { lights[step * washes.size + index] = alone[step] }
+  }
+
+  lights
+}
+
+// Like `lights_of`, but twice as fast, for mixtures of the same pigments.
+pub fn lights_in_pairs(washes: [Wash], dilutions: Series, ground: Reflectance) -> List<Light> {
   claim every step in 0..dilutions.size {
     every index in 0..washes.size {
       if washes[index].is_clear() { is_bare(result, step * washes.size + index, ground) }

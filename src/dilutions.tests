@@ -17,6 +17,12 @@ fn ordinary_pigment(edit rng: random.Rng) -> Pigment {
   Pigment.of(absorption, scattering) else panic("it's in range")
 }
 
+// Paints the washes each by itself, or two at a time.
+fn paint_either_way(washes: [Wash], dilutions: Series, ground: Reflectance) -> Swatches {
+  if each(false, true) { return paint(washes, dilutions, ground) }
+  Swatches.of(lights_in_pairs(washes, dilutions, ground), washes.size * dilutions.size)
+}
+
 test "any number of washes match the plain version at each strength" (
   seed: u32,
   count: Count,
@@ -32,8 +38,8 @@ test "any number of washes match the plain version at each strength" (
   })
 
   (shares, ground) = (List.filled_by(steps, step => 0.63.powi(step)), any_ground(edit rng))
-  swatches =
-    paint(recipes.map(((pigment, amount)) => Wash.of(pigment, amount)), series(shares), ground)
+  washes = recipes.map(((pigment, amount)) => Wash.of(pigment, amount))
+  swatches = paint_either_way(washes, series(shares), ground)
   expect swatches.count == count * steps
   for index, shown in swatches.list() {
     (pigment, amount) = recipes[index % count]
@@ -50,7 +56,7 @@ test "one dark band is enough to make a wash thick, wherever it is" {
   pigments[each(0, 1)] = dark
 
   paper = flat_ground(0.9)
-  swatches = paint(pigments.map(pigment => Wash.of(pigment, 1.0)), series([1.0]), paper)
+  swatches = paint_either_way(pigments.map(pigment => Wash.of(pigment, 1.0)), series([1.0]), paper)
   for index, pigment in pigments {
     expect plain.is_swatch_of(swatches.at(index), plain.painted(paper.bands, [[(pigment, 1.0)]]))
   }
@@ -73,7 +79,7 @@ test "it's that color even at a tie, and by whichever formula the wash beside it
   clear = rng.below(count)
   washes[clear] = Wash.of(any_pigment(edit rng), 0.0)
   for ground in grounds_at_a_tie(edit rng) {
-    swatches = paint(washes, series([1.0, 0.3, 0.0625]), ground)
+    swatches = paint_either_way(washes, series([1.0, 0.3, 0.0625]), ground)
     for step in 0..3 {
       expect swatches.at(step * count + clear) == color.on_screen(ground)
     }

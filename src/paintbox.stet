@@ -1,6 +1,6 @@
 // Works out the swatches of recipes. Each kind is painted just as its chart paints it, since
 // another formula, or another wash beside it in a vector, can round to another level.
-import ./color { ScreenColor, all_on_screen, on_screen }
+import ./color { ScreenColor, Swatches, all_on_screen, on_screen }
 import ./dilutions { Series }
 import ./paint { Glaze, Pigment, Reflectance, Wash }
 import ./palette { Palette }
@@ -51,7 +51,7 @@ pub spec fn Paintbox.gives(self, recipe: Recipe, swatch: ScreenColor) -> Bool {
 fn Paintbox.diluted(self, washes: [Wash]) -> List<ScreenColor> {
   claim result.size == washes.size * @scale.strength_count
 
-  rows = dilutions.paint(washes, @series, @paper)
+  rows = Swatches.of(dilutions.lights_in_pairs(washes, @series, @paper), washes.size * @series.size)
   var runs = List<ScreenColor>()
   runs.reserve(rows.count)
   for column in 0..washes.size {
