@@ -283,6 +283,52 @@ test "a pigment can be glazed over itself" with scenarios {
   )
 }
 
+test "a recipe isn't shown just because its color is grayed to the wanted one" with scenarios {
+  expect_answer(
+    [yellow, teal, blue()],
+    "-m 00518c --strengths 5 --ratios 5",
+    """
+      #00518c
+        #f4f1e4 76.4 bare paper
+        #4e81d1 22.5 Blue at 50%
+        #1e548e 2.5 Yellow at 13% over Blue at 100%
+      matches.png
+      3 swatches on 1 chart
+      """,
+  )
+}
+
+test "the same paint ties with itself, however it's described" with scenarios {
+  expect_answer(
+    [teal, "Water,absorption,0,0,0,0,0,0\nWater,scattering,0,0,0,0,0,0"],
+    "-m 00a8cc --strengths 5 --ratios 3",
+    """
+      #00a8cc
+        #f4f1e4 52.1 bare paper
+        #00c7de 16.0 Teal at 25% (dot)
+      matches.png
+      2 swatches on 1 chart
+      """,
+  )
+}
+
+test "paper that a screen can't show is measured from its own color, and has no dot"
+    with scenarios {
+  with_tool(() => {
+    write_file(
+      "p.csv",
+      """
+        name,curve,450,550,650
+        Ink,absorption,1,1,1
+        Ink,scattering,0,0,0
+        Blue paper,reflectance,0.6,0.05,0.03
+        """,
+    )
+    expect run_command("p.csv out -m 005ebe --strength 0")
+      == success("#005ebe\n  #005ebe 8.0 bare paper\nmatches.png\n1 swatch on 1 chart")
+  })
+}
+
 test "a name is printed uncut, and on one line" with scenarios {
   name = "Bleu de Céruléum, the Very Deep One"
   expect_answer(

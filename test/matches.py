@@ -97,6 +97,12 @@ def test_24_colors_against_forty_pigments_take_seconds():
     assert Path("out/matches.png").read_bytes() == chart
 
 
+def test_a_blue_on_the_edge_of_the_screen_gets_no_worse_a_recipe():
+    (recipes,) = ask(FORTY, [bytes.fromhex("00529d")])
+    assert "1.1" in [distance for _, distance, *_ in recipes]
+    assert not any("7:4:9" in how for _, _, how, _ in recipes), recipes
+
+
 def every_recipe(pigments, amounts, whole):
     """Returns the washes of each kind's recipes."""
 
@@ -149,5 +155,6 @@ def test_each_side_of_the_limit():
 
 
 test_24_colors_against_forty_pigments_take_seconds()
+test_a_blue_on_the_edge_of_the_screen_gets_no_worse_a_recipe()
 test_the_colors_are_those_of_a_search_in_python()
 test_each_side_of_the_limit()
