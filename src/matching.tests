@@ -1,10 +1,10 @@
 import random
-import ./cookbook { every_recipe }
+import ./cookbook { every_recipe, reflectance_of }
 import ./paint { Pigment, Reflectance }
 import ./plain
 import ./samples { any_ground, any_pigment, flat_ground, flat_pigment, mild_pigment, palette_of }
 import ./sheet { Scale }
-import ./spectrum { band_count }
+import ./spectrum { Spectrum, band_count }
 
 // Finds the recipe's swatch by looking through its family.
 fn swatch_of(recipe: Recipe, box: Paintbox) -> ScreenColor {
@@ -76,6 +76,43 @@ test "the answers match the plain version, with twins and water among the pigmen
     for shown in answer.matches {
       distance = plain.distance(shown.swatch.color, answer.wanted)
       expect shown.distance_squared.sqrt().is_near(distance, 1e-9)
+    }
+  }
+}
+
+// Returns a spectrum that has one value over a drawn stretch, and another elsewhere.
+fn any_window(edit rng: random.Rng, inside: F32, outside: F32) -> Spectrum {
+  var bands = [outside; band_count]
+  bands[rng.below(24)..][..4 + rng.below(12)].fill(inside)
+  bands
+}
+
+// The wanted colors are those that stand in for the paints, which would flatter them most.
+test "no recipe is called closer because a screen can't show its color" (seed: u32) {
+  set_time_limit(120s)
+  var rng = random.new(seed)
+  pigments = List.filled_by(1 + rng.below(3), _ => {
+    absorption = any_window(edit rng, 0.0, F32(6.0 * rng.float()))
+    Pigment.of(absorption, [F32(0.05 * rng.float()); band_count]) else panic("it's in range")
+  })
+
+  paper = Reflectance.of(any_window(edit rng, 0.95, [F32(0.02), 0.9, 0.9][rng.below(3)]))
+    else panic("it's in range")
+  colors = palette_of(paper, pigments)
+  box = Paintbox(colors, Scale { strongest: 1.0, strength_count: 2, ratio_count: 4 })
+  vivid = every_recipe(pigments.size, box.scale)
+    .flatten()
+    .map(recipe => (recipe, plain.linear_rgb(reflectance_of(recipe, colors, box.scale))))
+    .filter(((_, rgb)) => rgb.any(value => value < -0.00201 or value > 1.00201))
+
+  for answer in answers(vivid.map(((recipe, _)) => swatch_of(recipe, box).color), box) {
+    last = answer.matches[answer.matches.size - 1]
+    for (recipe, rgb) in vivid {
+      in_paint = plain.distance_from(rgb, answer.wanted)
+      expect last.distance_squared.sqrt() <= in_paint + 0.051
+      if answer.matches.first_where(shown => shown.recipe == recipe) is some(shown) {
+        expect shown.distance_squared.sqrt().is_near(in_paint, 0.051)
+      }
     }
   }
 }

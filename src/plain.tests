@@ -101,13 +101,15 @@ pub fn is_swatch_of(shown: ScreenColor, reflectance: [F64]) -> Bool {
     and (shown.is_beyond_screen == (excess > 0.002) or excess.is_near(0.002, 2e-6))
 }
 
-// Returns L*, a* and b*, by the sRGB standard and the CIE's formulas.
-fn cielab(color: Color) -> List<F64> {
-  rgb = [color.red, color.green, color.blue].map(whole => {
+fn linear_of(color: Color) -> List<F64> {
+  [color.red, color.green, color.blue].map(whole => {
     value = F64(whole) / 255.0
     if value <= 0.04045 { value / 12.92 } else { ((value + 0.055) / 1.055).pow(2.4) }
   })
+}
 
+// Returns L*, a* and b*, by the sRGB standard and the CIE's formulas.
+fn cielab(rgb: [F64]) -> List<F64> {
   f = [
     (0.4124 * rgb[0] + 0.3576 * rgb[1] + 0.1805 * rgb[2]) / 0.9505,
     0.2126 * rgb[0] + 0.7152 * rgb[1] + 0.0722 * rgb[2],
@@ -121,7 +123,10 @@ fn cielab(color: Color) -> List<F64> {
 }
 
 // Returns ΔE 1976.
-pub fn distance(first: Color, second: Color) -> F64 {
-  (a, b) = (cielab(first), cielab(second))
+pub fn distance(first: Color, second: Color) -> F64 { distance_from(linear_of(first), second) }
+
+// The same, from a linear red, green and blue that a screen may not have.
+pub fn distance_from(rgb: [F64], color: Color) -> F64 {
+  (a, b) = (cielab(rgb), cielab(linear_of(color)))
   List.filled_by(3, axis => (a[axis] - b[axis]).powi(2)).sum().sqrt()
 }
