@@ -22,6 +22,8 @@ None.
     pigments gave in the original.
 12. Saving never replaces the palette that I gave it, however I gave it.
 13. Leaving out pigments never changes the colors of those that remain.
+14. No recipe is called closer because a screen can't show its real color. That's to within the
+    tenth that its distance is rounded to, and leaves out colors that miss by too little for a dot.
 
 ## Other rules
 - "Within rounding" is 0.000001 of the light in each band, and 0.51 of a level, out of 255, in each
@@ -37,7 +39,10 @@ None.
 - Swatches have a fixed size, so large counts make large pictures. Forty pigments at 256 ratios and
   256 strengths take 0.7 GB of disk, in pictures over 40,000 pixels wide, which some viewers won't
   open.
-- A color that misses the screen's range by less than 0.2% of white gets no dot.
+- A color that misses the screen's range by less than 0.2% of white gets no dot. It's still grayed
+  a little, and is measured as it's shown, which for a dark color can be 2 or 3 away from its paint.
+- Only the distance of a color that a screen can't show is rounded before it's compared. So two
+  recipes in a row can print the same distance, as when 1.1 with a dot follows 1.14 without.
 - Bare paper never has a dot. If a screen can't show the paper, a wash with no pigment has one.
 - A pigment's number is its place in the palette file, even with `--pigment`. There a name is tried
   before a number.

@@ -53,6 +53,11 @@ Each line has a recipe's color, its distance from the wanted one (ΔE 1976 in CI
 paint it. It ends with `(dot)` if its swatch has one. In a shell, put quotes around a color that
 starts with `#`.
 
+A recipe with a dot is measured from the paint's own color, before it's grayed or dimmed, so it can
+be far off although its printed color is the wanted one. That distance is rounded to one decimal
+before it's compared with any other. The same goes for bare paper that a screen can't show, though
+it has no dot. Other recipes are measured from their printed colors.
+
 There are five kinds of recipe, simplest first: bare paper, a wash of one pigment, a mix of two, a
 mix of three, and a glaze over a wash, as in `Blue at 50% over Yellow at 100%`. The closest of each
 kind is shown if it's closer than every simpler recipe. A tie goes to no dot, and then to lower
@@ -123,8 +128,9 @@ where its row begins.
 - When the washes of a row of mixes.png, or the unmixed ends of the panels, are worked out together,
   each gets exactly the light that it would alone (src/dilutions.stet).
 - With `--match`, each recipe that's found is the closest of its kind, and is closer than those
-  before it. No recipe that the options allow is closer than the last (src/matching.stet). Who wins a
-  tie, and that no simpler recipe is passed over, are only tested.
+  before it. No recipe that the options allow is closer than the last (src/matching.stet). Where a
+  swatch is marked as standing in for its paint, its grayed color has no say in that. Which swatches
+  are so marked, who wins a tie, and that no simpler recipe is passed over, are only tested.
 - No file is saved, and no folder is made, until the palette has been read without a mistake being
   found. Finding the mistakes is only tested.
 - No recipe or file name is printed until the charts, and any palette, are saved. What's proved is
@@ -160,6 +166,8 @@ file is a valid PNG.
   (test/matches.py). Percentages are rounded, so each is read as a dilution that has that label.
 - The recipes that are shown are those of a plain search, ties included (src/matching.tests).
   Distances match a plain version and published values (src/lab.tests).
+- A recipe with a dot, or paper that a screen can't show, is as far away as the plain version's paint
+  is, to the nearest tenth (src/matching.tests, test/matches.py).
 - Too many recipes are refused before a folder is made.
 - Mistakes in a palette are reported by line. Quotes, spaces and blank rows don't change a palette.
 - After a kill, a full disk or a failed write, each chart is the old one or the new one, and the

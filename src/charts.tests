@@ -206,12 +206,12 @@ test "a recipe has exactly the pixels of its swatch on a chart" (seed: u32) {
   }
 
   papers = grounds_at_a_tie_of(edit rng, paper => {
-    Paintbox(palette_of(paper, pigments), scale).paint(family)[index].color
+    Paintbox(palette_of(paper, pigments), scale).paint(family)[index].swatch.color
   })
 
   for paper in papers {
     colors = palette_of(paper, pigments)
-    expect Paintbox(colors, scale).paint(family)[index]
+    expect Paintbox(colors, scale).paint(family)[index].swatch
       == painted_sheet(chart, colors, scale).swatches[place].shown
   }
 }

@@ -90,15 +90,25 @@ pub fn on_screen(reflectance: Reflectance) -> ScreenColor {
   all_on_screen(1, _ => reflectance).at(0)
 }
 
-pub simd fn all_on_screen(count: Size, reflectance_at: fn(Int) -> Reflectance) -> Swatches {
+pub fn all_on_screen(count: Size, reflectance_at: fn(Int) -> Reflectance) -> Swatches {
   claim result.count == count
   claim every index in 0..count {
     if reflectance_at(index) returns surface { result.shows(index, color_of(light_of(surface))) }
   }
 
+  Swatches.of(all_lights(count, reflectance_at), count)
+}
+
+// Returns the same, before it's fitted to a screen.
+pub simd fn all_lights(count: Size, reflectance_at: fn(Int) -> Reflectance) -> List<Light> {
+  claim result.size >= count
+  claim every index in 0..count {
+    if reflectance_at(index) returns surface { identical(result[index], light_of(surface)) }
+  }
+
   var lights = room_for(count)
   for index in 0..count { lights[index] = light_of(reflectance_at(index)) }
-  Swatches.of(lights, count)
+  lights
 }
 
 // A color that a screen misses by less than this much of white isn't reported as beyond it.

@@ -1,4 +1,4 @@
-// How far apart two of a screen's colors look, in CIELAB.
+// How far apart two colors look, in CIELAB.
 import colors
 import ./color { Color }
 
@@ -17,8 +17,14 @@ fn relative_to_white(row: [F64; 3]) -> [F64; 3] {
   [row[0] / white, row[1] / white, row[2] / white]
 }
 
-pub fn Lab.of(color: Color) -> Lab {
-  rgb = [linear_levels[color.red], linear_levels[color.green], linear_levels[color.blue]]
+pub fn Lab.of(color: Color) -> Lab { Lab.of_linear(linear(color)) }
+
+pub inline fn linear(color: Color) -> [F64; 3] {
+  [linear_levels[color.red], linear_levels[color.green], linear_levels[color.blue]]
+}
+
+// The red, green and blue may be outside 0 to 1.
+pub inline fn Lab.of_linear(rgb: [F64; 3]) -> Lab {
   (x, y, z) = (response(to_x, rgb), response(to_y, rgb), response(to_z, rgb))
   Lab { lightness: 116.0 * y - 16.0, a: 500.0 * (x - y), b: 200.0 * (y - z) }
 }
@@ -35,4 +41,10 @@ pub type DistanceSquared = F64 where it >= 0.0
 pub fn Lab.distance_squared(self, other: Lab) -> DistanceSquared {
   (lightness, a, b) = (@lightness - other.lightness, @a - other.a, @b - other.b)
   lightness * lightness + a * a + b * b
+}
+
+// Rounds the distance itself to one decimal.
+pub fn rounded(distance_squared: DistanceSquared) -> DistanceSquared {
+  distance = (10.0 * distance_squared.sqrt()).round() / 10.0
+  distance * distance
 }

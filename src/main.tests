@@ -260,10 +260,11 @@ test "--chart adds charts before the matches, and a dot is printed" with scenari
     """
       #0089ac
         #f4f1e4 56.7 bare paper
-        #007fa7 5.5 Teal at 100% (dot)
+        #007fa7 26.4 Teal at 100% (dot)
+        #007e98 25.5 Yellow at 6.3% over Teal at 100% (dot)
       ramps.png
       matches.png
-      14 swatches on 2 charts
+      15 swatches on 2 charts
       """,
   )
 }
@@ -276,7 +277,7 @@ test "a pigment can be glazed over itself" with scenarios {
       #9f1858
         #f4f1e4 83.4 bare paper
         #ca0071 17.8 Rose at 100%
-        #9e0042 11.6 Rose at 100% over Rose at 100% (dot)
+        #9e0042 13.8 Rose at 100% over Rose at 100% (dot)
       matches.png
       3 swatches on 1 chart
       """,
@@ -411,7 +412,7 @@ test "--save keeps the chosen pigments, and a later run replaces them" with scen
       #9f1858
         #f4f1e4 83.4 bare paper
         #ca0071 17.8 Rose at 100%
-        #9e0042 11.6 Rose at 100% over Rose at 100% (dot)
+        #9e0042 13.8 Rose at 100% over Rose at 100% (dot)
       matches.png
       duo.csv
       3 swatches on 1 chart

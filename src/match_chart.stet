@@ -48,7 +48,7 @@ pub fn write<E>(answers: [Answer], palette: Palette, scale: Scale, add: fn([u8])
     answer = answers[row / 4]
     for column, shown in answer.matches {
       cells[4 * column..][..3].fill(ScreenColor { color: answer.wanted, is_beyond_screen: false })
-      if row % 4 == 2 { cells[4 * column + 1] = shown.swatch }
+      if row % 4 == 2 { cells[4 * column + 1] = shown.sample.swatch }
     }
 
     cells
@@ -60,7 +60,7 @@ pub fn write<E>(answers: [Answer], palette: Palette, scale: Scale, add: fn([u8])
 // Returns the lines that go above a swatch.
 fn heading(shown: Match, captions: [Text], strengths: [F64]) -> List<Text> {
   shown.recipe.phrases(captions, strengths)
-    + ["{shown.swatch.color.hex()}, off by {shown.distance_text()}"]
+    + ["{shown.sample.swatch.color.hex()}, off by {shown.distance_text()}"]
 }
 
 // Each column is wide enough for a frame, and for every heading in it.

@@ -1,5 +1,6 @@
 import ./color { Color }
 import ./layouts
+import ./paintbox { Sample }
 import ./reading { file_of, is_legible, read_back, small_palette }
 import ./recipes { Recipe }
 
@@ -7,7 +8,11 @@ fn color_of(hex: Str) -> Color { Color.from_hex(hex) else panic("it's a color") 
 
 fn match_of(recipe: Recipe, hex: Str, distance: F64, is_beyond_screen: Bool = false) -> Match {
   swatch = ScreenColor { color: color_of(hex), is_beyond_screen }
-  Match { recipe, swatch, distance_squared: distance * distance }
+  Match {
+    recipe,
+    sample: Sample { swatch, light: [0.0; 4], is_stand_in: is_beyond_screen },
+    distance_squared: distance * distance,
+  }
 }
 
 test "each swatch is framed by the wanted color, under labels that say what it is" {
@@ -63,6 +68,6 @@ test "each swatch is framed by the wanted color, under labels that say what it i
   expect is_legible(sheet)
   expect sheet.swatches.map(swatch => swatch.shown) == rows.flat_map(row => {
     wanted = ScreenColor { color: row.wanted, is_beyond_screen: false }
-    row.matches.flat_map(shown => [wanted, shown.swatch])
+    row.matches.flat_map(shown => [wanted, shown.sample.swatch])
   })
 }

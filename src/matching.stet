@@ -3,14 +3,14 @@ part proofs/matching
 
 import parallel
 import printf
-import ./color { Color, ScreenColor }
+import ./color { Color }
 import ./lab { DistanceSquared, Lab }
-import ./paintbox { Paintbox }
+import ./paintbox { Paintbox, Sample }
 import ./palette { Palette }
 import ./recipes { Family, Kind, Recipe }
 import ./sheet { Scale }
 
-pub data Match { recipe: Recipe, swatch: ScreenColor, distance_squared: DistanceSquared }
+pub data Match { recipe: Recipe, sample: Sample, distance_squared: DistanceSquared }
 
 pub fn Match.distance_text(self) -> Text { @distance_squared.sqrt().to_fixed(1) }
 
@@ -22,8 +22,9 @@ pub fn Answer.lines(self, palette: Palette, scale: Scale) -> List<Text> {
   names = palette.tubes.map(tube => printf.replace_control_chars(tube.name))
   [@wanted.hex()] + @matches.map(shown => {
     how = shown.recipe.phrases(names, scale.strengths()).join(" ")
-    dot = if shown.swatch.is_beyond_screen { " (dot)" } else { "" }
-    "  {shown.swatch.color.hex()} {shown.distance_text()} {how}{dot}"
+    swatch = shown.sample.swatch
+    dot = if swatch.is_beyond_screen { " (dot)" } else { "" }
+    "  {swatch.color.hex()} {shown.distance_text()} {how}{dot}"
   })
 }
 
@@ -68,15 +69,30 @@ fn Answer.of(wanted: Color, target: Lab, closest: [Match; 4], box: Paintbox) -> 
 fn bare_paper(target: Lab, box: Paintbox) -> Match {
   claim result.recipe == :paper and result.is_true(target, box)
 
-  swatch = box.bare()
-  Match { recipe: :paper, swatch, distance_squared: Lab.of(swatch.color).distance_squared(target) }
+  sample = box.bare()
+  Match { recipe: :paper, sample, distance_squared: measure(sample, place_of(sample), target) }
+}
+
+// A color that a screen can't show is measured from the paint, and not from what stands in for it.
+inline fn measured_color(sample: Sample) -> [F64; 3] {
+  if not sample.is_stand_in { return lab.linear(sample.swatch.color) }
+  [F64(sample.light[0]), F64(sample.light[1]), F64(sample.light[2])]
+}
+
+fn place_of(sample: Sample) -> Lab { Lab.of_linear(measured_color(sample)) }
+
+// `place` is the sample's. A paint's own light isn't cut to a screen's levels, so its distance is
+// rounded, or else the same paint under two descriptions wouldn't tie.
+inline fn measure(sample: Sample, place: Lab, target: Lab) -> DistanceSquared {
+  exact = place.distance_squared(target)
+  if sample.is_stand_in { lab.rounded(exact) } else { exact }
 }
 
 // Recipes are tried in the order that settles ties, so a later one only wins a tie by having no
 // dot.
-fn Match.loses_to(self, later: ScreenColor, distance_squared: DistanceSquared) -> Bool {
+fn Match.loses_to(self, later: Sample, distance_squared: DistanceSquared) -> Bool {
   if distance_squared == @distance_squared {
-    @swatch.is_beyond_screen and not later.is_beyond_screen
+    @sample.swatch.is_beyond_screen and not later.swatch.is_beyond_screen
   } else {
     distance_squared < @distance_squared
   }
@@ -106,7 +122,7 @@ fn best_of(rivals: [Match], kind: Kind, target: Lab, box: Paintbox) -> Match {
     invariant best.is_candidate(kind, target, box)
     invariant every done in 0..first { best.distance_squared <= rivals[done].distance_squared }
 
-    if best.loses_to(rival.swatch, rival.distance_squared) { best = rival }
+    if best.loses_to(rival.sample, rival.distance_squared) { best = rival }
   }
 
   prove every recipe: Recipe {
@@ -146,39 +162,41 @@ fn try_family(edit closest: [Match], targets: [Lab], family: Family, box: Paintb
     best.has_tried(family, (old closest)[index], targets[index], box)
   }
 
-  swatches = box.paint(family)
-  places = swatches.map(swatch => Lab.of(swatch.color))
+  samples = box.paint(family)
+
+  // This is `place_of`, in two passes so that the second runs as vector instructions.
+  places = samples.map(measured_color).map(Lab.of_linear)
   for index in 0..targets.size {
-    closest[index].improve(targets[index], family, swatches, places, box)
+    closest[index].improve(targets[index], family, samples, places, box)
   }
 }
 
-// `places` has each of the family's swatches in CIELAB.
+// `places` has each of the family's samples in CIELAB.
 fn Match.improve(
   edit self,
   target: Lab,
   family: Family,
-  swatches: [ScreenColor],
+  samples: [Sample],
   places: [Lab],
   box: Paintbox,
 ) {
   proved require family.is_possible(box.pigments.size, box.scale)
-    and is_painting(swatches, family, box)
-  proved require places.size == swatches.size
-    and every index, place in places { identical(place, Lab.of(swatches[index].color)) }
+    and is_painting(samples, family, box)
+  proved require places.size == samples.size
+    and every index, place in places { identical(place, place_of(samples[index])) }
   claim @has_tried(family, old self, target, box)
 
   for index, place in places {
     invariant @distance_squared <= old @distance_squared
-    invariant every done in 0..index { @distance_squared <= gap(swatches[done].color, target) }
+    invariant every done in 0..index { @distance_squared <= gap(samples[done], target) }
     invariant identical(self, old self)
       or (@is_true(target, box) and @recipe.kind() == family.kind())
 
-    distance_squared = place.distance_squared(target)
-    if @loses_to(swatches[index], distance_squared) {
-      proof each_swatch_is_its_recipes(swatches, index, family, box)
+    distance_squared = measure(samples[index], place, target)
+    if @loses_to(samples[index], distance_squared) {
+      proof each_sample_is_its_recipes(samples, index, family, box)
       recipe = family.recipe(index, box.scale)
-      self = Match { recipe, swatch: swatches[index], distance_squared }
+      self = Match { recipe, sample: samples[index], distance_squared }
     }
   }
 }

@@ -1,4 +1,5 @@
 import random
+import ./color { ScreenColor }
 import ./cookbook { every_recipe, reflectance_of }
 import ./paint { Pigment, Reflectance }
 import ./plain
@@ -6,8 +7,8 @@ import ./samples { any_ground, any_pigment, flat_ground, flat_pigment, mild_pigm
 import ./sheet { Scale }
 import ./spectrum { Spectrum, band_count }
 
-// Finds the recipe's swatch by looking through its family.
-fn swatch_of(recipe: Recipe, box: Paintbox) -> ScreenColor {
+// Finds the recipe's sample by looking through its family.
+fn sample_of(recipe: Recipe, box: Paintbox) -> Sample {
   family: Family = match recipe {
     :paper => return box.bare()
     :wash(pigment, _) => :wash(pigment)
@@ -16,25 +17,28 @@ fn swatch_of(recipe: Recipe, box: Paintbox) -> ScreenColor {
     :glaze(pigments, _) => :glaze(pigments)
   }
 
-  for index, swatch in box.paint(family) {
-    if family.recipe(index, box.scale) == recipe { return swatch }
+  for index, sample in box.paint(family) {
+    if family.recipe(index, box.scale) == recipe { return sample }
   }
 
   panic("its family lacks it")
 }
 
-// The plain version, from the words of the rule. `kinds` has every recipe with its swatch.
-fn plain_answer(
-  wanted: Color,
-  kinds: [List<(Recipe, ScreenColor)>],
-) -> List<(Recipe, ScreenColor)> {
-  var shown = List<(Recipe, ScreenColor)>(), simpler = List<F64>()
+fn plain_distance(sample: Sample, wanted: Color) -> F64 {
+  if not sample.is_stand_in { return plain.distance(sample.swatch.color, wanted) }
+  printed = plain.distance_from(sample.light[..3].map(value => F64(value)), wanted).to_fixed(1)
+  printed.to_float() else panic("it's a number")
+}
+
+// The plain version, from the words of the rule. `kinds` has every recipe with its sample.
+fn plain_answer(wanted: Color, kinds: [List<(Recipe, Sample)>]) -> List<(Recipe, Sample)> {
+  var shown = List<(Recipe, Sample)>(), simpler = List<F64>()
   for kind in kinds {
-    distances = kind.map(((_, swatch)) => plain.distance(swatch.color, wanted))
+    distances = kind.map(((_, sample)) => plain_distance(sample, wanted))
     least = distances.min() else continue
-    tied = kind.filter(((_, swatch)) => plain.distance(swatch.color, wanted) == least)
+    tied = kind.filter(((_, sample)) => plain_distance(sample, wanted) == least)
     if simpler.all(distance => least < distance) {
-      shown.push(tied.first_where(((_, swatch)) => not swatch.is_beyond_screen) else tied[0])
+      shown.push(tied.first_where(((_, sample)) => not sample.swatch.is_beyond_screen) else tied[0])
     }
 
     simpler.extend(distances)
@@ -63,18 +67,18 @@ test "the answers match the plain version, with twins and water among the pigmen
   })
 
   kinds = every_recipe(pigments.size, box.scale)
-    .map(kind => kind.map(recipe => (recipe, swatch_of(recipe, box))))
+    .map(kind => kind.map(recipe => (recipe, sample_of(recipe, box))))
 
   // One color is drawn, and each kind that has recipes gives one that it can paint exactly.
   drawn = Color { red: u8(rng.below(256)), green: u8(rng.below(256)), blue: u8(rng.below(256)) }
-  colors = [drawn] + kinds.filter_map(kind => rng.choice(kind).map(chosen => chosen.1.color))
+  colors = [drawn] + kinds.filter_map(kind => rng.choice(kind).map(chosen => chosen.1.swatch.color))
   found = answers(colors, box)
   expect found.map(answer => answer.wanted) == colors
   for answer in found {
-    expect answer.matches.map(shown => (shown.recipe, shown.swatch))
+    expect answer.matches.map(shown => (shown.recipe, shown.sample))
       == plain_answer(answer.wanted, kinds)
     for shown in answer.matches {
-      distance = plain.distance(shown.swatch.color, answer.wanted)
+      distance = plain_distance(shown.sample, answer.wanted)
       expect shown.distance_squared.sqrt().is_near(distance, 1e-9)
     }
   }
@@ -105,7 +109,7 @@ test "no recipe is called closer because a screen can't show its color" (seed: u
     .map(recipe => (recipe, plain.linear_rgb(reflectance_of(recipe, colors, box.scale))))
     .filter(((_, rgb)) => rgb.any(value => value < -0.00201 or value > 1.00201))
 
-  for answer in answers(vivid.map(((recipe, _)) => swatch_of(recipe, box).color), box) {
+  for answer in answers(vivid.map(((recipe, _)) => sample_of(recipe, box).swatch.color), box) {
     last = answer.matches[answer.matches.size - 1]
     for (recipe, rgb) in vivid {
       in_paint = plain.distance_from(rgb, answer.wanted)
@@ -124,7 +128,7 @@ fn cyan_stain(depth: F32) -> Pigment {
   Pigment.of(absorption, [0.0; band_count]) else panic("it's in range")
 }
 
-test "a recipe with no dot wins a tie, even from a later pigment" {
+test "of two recipes that look the same on a screen, the one with no dot is closer" {
   (paper, scale) = (flat_ground(0.9), Scale { strongest: 1.0, strength_count: 1, ratio_count: 2 })
 
   // These two depths are neighbors, and only the deeper one has a dot.
@@ -132,7 +136,7 @@ test "a recipe with no dot wins a tie, even from a later pigment" {
   for _ in 0..20 {
     middle = (plain_depth + dotted_depth) / 2.0
     if Paintbox(palette_of(paper, [cyan_stain(middle)]), scale)
-        .paint(:wash(0))[0].is_beyond_screen {
+        .paint(:wash(0))[0].swatch.is_beyond_screen {
       dotted_depth = middle
     } else {
       plain_depth = middle
@@ -141,15 +145,38 @@ test "a recipe with no dot wins a tie, even from a later pigment" {
 
   (dotted, undotted) = (cyan_stain(dotted_depth), cyan_stain(plain_depth))
   box = Paintbox(palette_of(paper, [dotted, undotted, dotted, undotted]), scale)
-  wanted = box.paint(:wash(0))[0]
-  expect wanted.is_beyond_screen and box.paint(:wash(1))[0].color == wanted.color
+  wanted = box.paint(:wash(0))[0].swatch
+  expect wanted.is_beyond_screen and box.paint(:wash(1))[0].swatch.color == wanted.color
   expect answers([wanted.color], box)[0].matches.map(shown => shown.recipe) == [:paper, :wash(1, 0)]
 
-  // Losing a dot isn't getting closer, so a harder recipe isn't shown for that alone.
+  // That holds for a harder recipe too.
   halved = Paintbox(palette_of(paper, [dotted, cyan_stain(plain_depth / 2.0 - 1e-5)]), scale)
-  expect halved.paint(:glaze([1, 1]))[0] == ScreenColor { ..wanted, is_beyond_screen: false }
+  expect halved.paint(:glaze([1, 1]))[0].swatch == ScreenColor { ..wanted, is_beyond_screen: false }
   expect answers([wanted.color], halved)[0].matches.map(shown => shown.recipe)
-    == [:paper, :wash(0, 0)]
+    == [:paper, :wash(0, 0), :glaze([1, 1], [0, 0])]
+}
+
+test "a later recipe wins a tie only by having no dot" (color: Color) {
+  (first_has_dot, later_has_dot) = (each(false, true), each(false, true))
+  [first, later] = [first_has_dot, later_has_dot].map(is_beyond_screen => {
+    Sample {
+      swatch: ScreenColor { color, is_beyond_screen },
+      light: [0.0; 4],
+      is_stand_in: is_beyond_screen,
+    }
+  }) else panic("there are two")
+
+  best = Match { recipe: :wash(0, 0), sample: first, distance_squared: 4.0 }
+  expect best.loses_to(later, 4.0) == (first_has_dot and not later_has_dot)
+}
+
+test "paints that a screen can't show tie if they're within the same tenth" {
+  scale = Scale { strongest: 1.0, strength_count: 1, ratio_count: 3 }
+  depths: List<F32> = each([1.0, 1.0001], [1.0001, 1.0])
+  box = Paintbox(palette_of(flat_ground(0.9), depths.map(cyan_stain)), scale)
+  (first, second) = (box.paint(:wash(0))[0], box.paint(:wash(1))[0])
+  expect first.is_stand_in and first.swatch == second.swatch and first.light != second.light
+  expect answers([first.swatch.color], box)[0].matches[1].recipe == :wash(0, 0)
 }
 
 test "bare paper has no dot, even if a screen can't show it" {
@@ -158,8 +185,8 @@ test "bare paper has no dot, even if a screen can't show it" {
   paper = Reflectance.of(bands) else panic("it's in range")
   scale = Scale { strongest: 1.0, strength_count: 2, ratio_count: 4 }
   box = Paintbox(palette_of(paper, List.filled(3, flat_pigment(0.0, 0.0))), scale)
-  water = box.paint(:wash(0))[0]
+  water = box.paint(:wash(0))[0].swatch
   expect water.is_beyond_screen
-  expect answers([water.color], box)[0].matches.map(shown => (shown.recipe, shown.swatch))
+  expect answers([water.color], box)[0].matches.map(shown => (shown.recipe, shown.sample.swatch))
     == [(:paper, ScreenColor { ..water, is_beyond_screen: false })]
 }

@@ -1,11 +1,25 @@
 // Works out the swatches of recipes. Each kind is painted just as its chart paints it, since
 // another formula, or another wash beside it in a vector, can round to another level.
-import ./color { ScreenColor, Swatches, all_on_screen, on_screen }
+import ./color { Light, ScreenColor, Swatches, all_lights }
 import ./dilutions { Series }
 import ./paint { Glaze, Pigment, Reflectance, Wash }
 import ./palette { Palette }
 import ./recipes { Family, Recipe }
 import ./sheet { Scale }
+
+// What a recipe paints. `is_stand_in` says that a screen can't show the light, so the swatch only
+// stands in for it. That's the same as having a dot, except on bare paper.
+pub data Sample { swatch: ScreenColor, light: Light, is_stand_in: Bool }
+
+inline fn Sample.of(swatch: ScreenColor, light: Light) -> Sample {
+  Sample { swatch, light, is_stand_in: swatch.is_beyond_screen }
+}
+
+fn samples_of(count: Size, reflectance_at: fn(Int) -> Reflectance) -> List<Sample> {
+  lights = all_lights(count, reflectance_at)
+  swatches = Swatches.of(lights, count)
+  List.filled_by(count, index => Sample.of(swatches.at(index), lights[index]))
+}
 
 pub type Paintbox {
   paper: Reflectance,
@@ -22,12 +36,14 @@ pub fn Paintbox.new(palette: Palette, scale: Scale) -> Paintbox {
 }
 
 // As on any chart, bare paper never has a dot.
-pub fn Paintbox.bare(self) -> ScreenColor {
-  ScreenColor { color: on_screen(@paper).color, is_beyond_screen: false }
+pub fn Paintbox.bare(self) -> Sample {
+  var sample = samples_of(1, _ => @paper)[0]
+  sample.swatch.is_beyond_screen = false
+  sample
 }
 
-// Returns a swatch for each of the family's recipes, in their order.
-pub fn Paintbox.paint(self, family: Family) -> List<ScreenColor> {
+// Returns a sample for each of the family's recipes, in their order.
+pub fn Paintbox.paint(self, family: Family) -> List<Sample> {
   claim result.size == family.size(@scale)
 
   match family {
@@ -38,30 +54,36 @@ pub fn Paintbox.paint(self, family: Family) -> List<ScreenColor> {
   }
 }
 
-// It's a recipe, and that's its swatch.
-pub spec fn Paintbox.gives(self, recipe: Recipe, swatch: ScreenColor) -> Bool {
+// It's a recipe, and that's its sample.
+pub spec fn Paintbox.gives(self, recipe: Recipe, sample: Sample) -> Bool {
   opaque
 
   if not recipe.is_possible(@pigments.size, @scale) { return false }
-  family = recipe.family() else return @bare() returns _ and swatch == @bare()
-  @paint(family) returns _ and @paint(family).get(recipe.index(@scale)) == swatch
+  family = recipe.family() else return @bare() returns _ and identical(sample, @bare())
+  @paint(family) returns _
+    and @paint(family).get(recipe.index(@scale)) is some(painted)
+    and identical(painted, sample)
 }
 
-// Returns a run of swatches for each wash, from its strongest dilution to its weakest.
-fn Paintbox.diluted(self, washes: [Wash]) -> List<ScreenColor> {
+// Returns a run of samples for each wash, from its strongest dilution to its weakest.
+fn Paintbox.diluted(self, washes: [Wash]) -> List<Sample> {
   claim result.size == washes.size * @scale.strength_count
 
-  rows = Swatches.of(dilutions.lights_in_pairs(washes, @series, @paper), washes.size * @series.size)
-  var runs = List<ScreenColor>()
+  lights = dilutions.lights_in_pairs(washes, @series, @paper)
+  rows = Swatches.of(lights, washes.size * @series.size)
+  var runs = List<Sample>()
   runs.reserve(rows.count)
   for column in 0..washes.size {
-    for step in 0..@series.size { runs.push(rows.at(step * washes.size + column)) }
+    for step in 0..@series.size {
+      index = step * washes.size + column
+      runs.push(Sample.of(rows.at(index), lights[index]))
+    }
   }
 
   runs
 }
 
-fn Paintbox.alone(self, pigment: Int) -> List<ScreenColor> {
+fn Paintbox.alone(self, pigment: Int) -> List<Sample> {
   @diluted([Wash.of(@pigments[pigment], @scale.strongest)])
 }
 
@@ -87,12 +109,14 @@ fn Paintbox.mixes_of_three(self, pigments: [Int; 3], first_parts: Int) -> List<W
   )
 }
 
-fn Paintbox.glazed(self, top: Int, under: Int) -> List<ScreenColor> {
+fn Paintbox.glazed(self, top: Int, under: Int) -> List<Sample> {
   claim result.size == @scale.strength_count * @scale.strength_count
 
   // A glaze with no pigment has exactly the swatch of the wash beneath it.
   claim if @pigments[top].is_absent(@scale.strongest) {
-    every index, swatch in result { swatch == @alone(under)[index % @scale.strength_count] }
+    every index, sample in result {
+      identical(sample, @alone(under)[index % @scale.strength_count])
+    }
   }
 
   steps = @strengths.size
@@ -110,7 +134,7 @@ fn Paintbox.glazed(self, top: Int, under: Int) -> List<ScreenColor> {
   }
 
   (glazes, grounds) = (@layers(top), @layers(under).map(layer => layer.over(@paper)))
-  all_on_screen(steps * steps, index => glazes[index / steps].over(grounds[index % steps])).list()
+  samples_of(steps * steps, index => glazes[index / steps].over(grounds[index % steps]))
 }
 
 fn Paintbox.is_water(self, pigment: Int) -> Bool {

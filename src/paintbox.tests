@@ -11,11 +11,15 @@ fn expect_plain_colors(colors: Palette, scale: Scale) {
   for kind in Kind.all {
     for first in 0..colors.tubes.size {
       for family in recipes.families(kind, first, colors.tubes.size, scale) {
-        swatches = box.paint(family)
-        expect swatches.size == family.size(scale)
-        for index, swatch in swatches {
-          recipe = family.recipe(index, scale)
-          expect plain.is_swatch_of(swatch, reflectance_of(recipe, colors, scale))
+        samples = box.paint(family)
+        expect samples.size == family.size(scale)
+        for index, sample in samples {
+          reflectance = reflectance_of(family.recipe(index, scale), colors, scale)
+          expect plain.is_swatch_of(sample.swatch, reflectance)
+          expect sample.is_stand_in == sample.swatch.is_beyond_screen
+          for channel, value in plain.linear_rgb(reflectance) {
+            expect value.is_near(sample.light[channel], 3e-6)
+          }
         }
       }
     }
@@ -50,7 +54,7 @@ test "water over a wash, or under it, has exactly that wash's swatch" (seed: u32
   (pigments, step) = ([mild_pigment(edit rng), flat_pigment(0.0, 0.0)], rng.below(3))
   scale = Scale { strongest: 1.0, strength_count: 3, ratio_count: 2 }
   papers = grounds_at_a_tie_of(edit rng, paper => {
-    Paintbox(palette_of(paper, pigments), scale).paint(:wash(0))[step].color
+    Paintbox(palette_of(paper, pigments), scale).paint(:wash(0))[step].swatch.color
   })
 
   for paper in papers {

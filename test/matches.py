@@ -7,6 +7,7 @@ import random
 import re
 import subprocess
 import time
+from collections import namedtuple
 from pathlib import Path
 
 import maker
@@ -68,14 +69,18 @@ def check_answers(text, colors, answers, labeled):
     paper, pigments = reference.read_palette(text)
     rows, top = read_png(Path("out/matches.png")), 132
     for wanted, recipes in zip(colors, answers):
-        distances = [reference.distance(color, wanted) for color, *_ in recipes]
+        distances = [float(text) if dot else reference.distance(color, wanted) for color, text, _, dot in recipes]
         assert [distance for _, distance, *_ in recipes] == [f"{distance:.1f}" for distance in distances]
         assert all(simpler > harder for simpler, harder in zip(distances, distances[1:]))
         assert recipes[0][2:] == ("bare paper", False)
         check_color(recipes[0][0], paper, "bare paper")
-        for color, _, how, has_dot in recipes[1:]:
+        for color, distance, how, has_dot in recipes[1:]:
             mixed = [reference.painted(paper, washes) for washes in readings(how, pigments, labeled)]
-            assert any(is_swatch_of(color, has_dot, reflectance) for reflectance in mixed), how
+            alike = [reflectance for reflectance in mixed if is_swatch_of(color, has_dot, reflectance)]
+            assert alike, how
+            if has_dot:
+                errors = [reference.distance_in_paint(reflectance, wanted) - float(distance) for reflectance in alike]
+                assert min(map(abs, errors)) <= 0.051, how
 
         # The first row of pixels with a frame's color is its top, and the dots are 27 below that.
         top = next(y for y in range(top, len(rows)) if wanted * 160 in rows[y])
@@ -98,25 +103,46 @@ def test_24_colors_against_forty_pigments_take_seconds():
 
 
 def test_a_blue_on_the_edge_of_the_screen_gets_no_worse_a_recipe():
-    (recipes,) = ask(FORTY, [bytes.fromhex("00529d")])
+    colors = [bytes.fromhex("00529d")]
+    (recipes,) = ask(FORTY, colors)
+    check_answers(FORTY.read_text(), colors, [recipes], dilutions(1, 10))
     assert "1.1" in [distance for _, distance, *_ in recipes]
     assert not any("7:4:9" in how for _, _, how, _ in recipes), recipes
 
 
 def every_recipe(pigments, amounts, whole):
-    """Returns the washes of each kind's recipes."""
+    """Returns the washes of each kind's recipes, in the order that settles ties."""
 
     def mixes(size):
         return [
             [[(pigment, amount * part / whole) for pigment, part in zip(chosen, parts)]]
             for chosen in itertools.combinations(pigments, size)
-            for parts in itertools.product(range(1, whole + 1), repeat=size)
+            for parts in itertools.product(range(whole, 0, -1), repeat=size)
             if sum(parts) == whole
             for amount in amounts
         ]
 
-    glazes = [under + top for under in mixes(1) for top in mixes(1)]
+    glazes = [
+        [[(under, under_amount)], [(top, top_amount)]]
+        for top, under in itertools.product(pigments, repeat=2)
+        for top_amount, under_amount in itertools.product(amounts, repeat=2)
+    ]
     return [[[]], mixes(1), mixes(2), mixes(3), glazes]
+
+
+# `own_color` is the reflectance of a paint that a screen can't show, and is otherwise None.
+Sample = namedtuple("Sample", "color own_color")
+
+
+def sample_of(reflectance):
+    levels, excess = reference.on_screen(reflectance)
+    return Sample(bytes(map(round, levels)), reflectance if excess > 0.002 else None)
+
+
+def distance_of(sample, wanted):
+    if sample.own_color:
+        return round(reference.distance_in_paint(sample.own_color, wanted), 1)
+    return reference.distance(sample.color, wanted)
 
 
 def test_the_colors_are_those_of_a_search_in_python():
@@ -127,15 +153,15 @@ def test_the_colors_are_those_of_a_search_in_python():
 
     paper, pigments = reference.read_palette(text)
     kinds = [
-        [bytes(map(round, reference.on_screen(reference.painted(paper, washes))[0])) for washes in kind]
+        [sample_of(reference.painted(paper, washes)) for washes in kind]
         for kind in every_recipe(pigments, [amount for _, amount in labeled], 6)
     ]
     for wanted, recipes in zip(colors, answers):
         expected, least = [], math.inf
         for kind in kinds:
-            distance, color = min((reference.distance(color, wanted), color) for color in kind)
-            if distance < least:
-                expected, least = [*expected, color], distance
+            best = min(kind, key=lambda each: (distance_of(each, wanted), each.own_color is not None))
+            if distance_of(best, wanted) < least:
+                expected, least = [*expected, best.color], distance_of(best, wanted)
         assert [color for color, *_ in recipes] == expected, wanted.hex()
 
 

@@ -110,9 +110,13 @@ def unbalanced_rgb(reflectance):
 WHITE = unbalanced_rgb([1] * len(CIE))
 
 
+def linear_rgb(reflectance):
+    return [value / white for value, white in zip(unbalanced_rgb(reflectance), WHITE)]
+
+
 def on_screen(reflectance):
     """Returns the three levels before they're rounded, and how far the color is beyond the screen."""
-    rgb = [value / white for value, white in zip(unbalanced_rgb(reflectance), WHITE)]
+    rgb = linear_rgb(reflectance)
     excess = max(-min(rgb), max(rgb) - 1)
     if min(rgb) < 0:
         gray = sum(share * value for share, value in zip(LUMINANCES, rgb))
@@ -124,8 +128,11 @@ def on_screen(reflectance):
 XYZ_FROM_SRGB = [(0.4124, 0.3576, 0.1805), LUMINANCES, (0.0193, 0.1192, 0.9505)]
 
 
-def cielab(levels):
-    rgb = [v / 12.92 if v <= 0.04045 else ((v + 0.055) / 1.055) ** 2.4 for v in (n / 255 for n in levels)]
+def linear_of(levels):
+    return [v / 12.92 if v <= 0.04045 else ((v + 0.055) / 1.055) ** 2.4 for v in (n / 255 for n in levels)]
+
+
+def cielab(rgb):
     xyz = [sum(factor * value for factor, value in zip(row, rgb)) / sum(row) for row in XYZ_FROM_SRGB]
     x, y, z = (t ** (1 / 3) if t > (6 / 29) ** 3 else t * 841 / 108 + 4 / 29 for t in xyz)
     return 116 * y - 16, 500 * (x - y), 200 * (y - z)
@@ -133,4 +140,9 @@ def cielab(levels):
 
 def distance(first, second):
     """Returns ΔE 1976 between two colors, which are each three levels."""
-    return math.dist(cielab(first), cielab(second))
+    return math.dist(cielab(linear_of(first)), cielab(linear_of(second)))
+
+
+def distance_in_paint(reflectance, levels):
+    """The same, from a paint's own color, before it's grayed or dimmed."""
+    return math.dist(cielab(linear_rgb(reflectance)), cielab(linear_of(levels)))

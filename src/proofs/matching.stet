@@ -23,9 +23,9 @@ spec fn are_sound(matches: [Match], target: Lab, box: Paintbox) -> Bool {
     }
 }
 
-// It's a recipe, with its own swatch, and that swatch's distance from the target.
+// It's a recipe, with its own sample, and that sample's distance from the target.
 spec fn Match.is_true(self, target: Lab, box: Paintbox) -> Bool {
-  box.gives(@recipe, @swatch) and @distance_squared == gap(@swatch.color, target)
+  box.gives(@recipe, @sample) and @distance_squared == gap(@sample, target)
 }
 
 spec fn Match.is_unbeaten(self, target: Lab, box: Paintbox) -> Bool {
@@ -35,15 +35,21 @@ spec fn Match.is_unbeaten(self, target: Lab, box: Paintbox) -> Bool {
 }
 
 spec fn Match.is_as_close_as(self, recipe: Recipe, target: Lab, box: Paintbox) -> Bool {
-  every swatch: ScreenColor {
-    if box.gives(recipe, swatch) { @distance_squared <= gap(swatch.color, target) }
+  every sample: Sample {
+    if box.gives(recipe, sample) { @distance_squared <= gap(sample, target) }
   }
 }
 
-spec fn gap(color: Color, target: Lab) -> F64 {
+// Where a screen can't show the paint, what stands in for it has no say in its distance.
+spec fn gap(sample: Sample, target: Lab) -> F64 {
   opaque
 
-  Lab.of(color).distance_squared(target)
+  if sample.is_stand_in {
+    own = sample.light
+    lab.rounded(Lab.of_linear([F64(own[0]), F64(own[1]), F64(own[2])]).distance_squared(target))
+  } else {
+    Lab.of(sample.swatch.color).distance_squared(target)
+  }
 }
 
 spec fn Match.is_candidate(self, kind: Kind, target: Lab, box: Paintbox) -> Bool {
@@ -76,29 +82,22 @@ spec fn Match.has_tried(self, family: Family, before: Match, target: Lab, box: P
 // None of the family's recipes is closer than this.
 spec fn is_floor(least: F64, family: Family, target: Lab, box: Paintbox) -> Bool {
   every recipe: Recipe {
-    every swatch: ScreenColor {
-      if recipe.family() == family and box.gives(recipe, swatch) {
-        least <= gap(swatch.color, target)
-      }
+    every sample: Sample {
+      if recipe.family() == family and box.gives(recipe, sample) { least <= gap(sample, target) }
     }
   }
 }
 
-spec fn is_painting(swatches: [ScreenColor], family: Family, box: Paintbox) -> Bool {
+spec fn is_painting(samples: [Sample], family: Family, box: Paintbox) -> Bool {
   opaque
 
-  box.paint(family) returns _ and swatches == box.paint(family)
+  box.paint(family) returns _ and identical(samples, box.paint(family))
 }
 
-proof fn each_swatch_is_its_recipes(
-  swatches: [ScreenColor],
-  index: Size,
-  family: Family,
-  box: Paintbox,
-) {
-  require family.is_possible(box.pigments.size, box.scale) and is_painting(swatches, family, box)
-  require index < swatches.size
-  claim box.gives(family.recipe(index, box.scale), swatches[index])
+proof fn each_sample_is_its_recipes(samples: [Sample], index: Size, family: Family, box: Paintbox) {
+  require family.is_possible(box.pigments.size, box.scale) and is_painting(samples, family, box)
+  require index < samples.size
+  claim box.gives(family.recipe(index, box.scale), samples[index])
   claim family.recipe(index, box.scale).family() == family
 
   // The recipe at this index is a real one, and leads back to the same place in the same family.
@@ -114,9 +113,9 @@ proof fn some_rival_is_as_close(
 ) {
   require recipe.kind() == kind and rivals.size == box.pigments.size
   require every first, rival in rivals { rival.is_closest_from(first, kind, target, box) }
-  claim every swatch: ScreenColor {
-    if box.gives(recipe, swatch) {
-      any rival in rivals { rival.distance_squared <= gap(swatch.color, target) }
+  claim every sample: Sample {
+    if box.gives(recipe, sample) {
+      any rival in rivals { rival.distance_squared <= gap(sample, target) }
     }
   }
 
