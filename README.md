@@ -37,7 +37,7 @@ bright, just until it fits.
 
 The exit code is 1 for a mistake in the palette, and 3 if a file can't be written. It's 2 for a
 wrong option, a palette that can't be read, a file that would or might overwrite the palette, or too
-many recipes.
+many recipes. It's 101 if what's printed can't be written.
 
 ## Matching a color
     $ tmp/swatches palettes/forty.csv tmp/brown --match 8a6f5c
@@ -84,9 +84,9 @@ The new file has the palette's header, the rows of the pigments that `--pigment`
 for the paper, in their original order. Each cell keeps its text, so the colors and recipes are the
 same. Pigments are numbered by their place in the new file.
 
-An earlier file of that name is replaced. The name can't be empty, start with a dot, or have a slash
-or a control character. Nor can it be that of the palette that's being read, if that's in the
-folder, or of a chart that the same run paints.
+An earlier file of that name is replaced, whatever it holds. The name can't be empty, start with a
+dot, or have a slash or a control character. Nor can it be that of the palette that's being read, if
+that's in the folder, or of a chart that the same run paints.
 
 **If the palette isn't an ordinary file, `--save` replaces nothing,** since nobody can tell where
 piped text came from. A name that's already in the folder is refused with exit code 2, and nothing
@@ -166,12 +166,13 @@ file is a valid PNG.
   (test/matches.py). Percentages are rounded, so each is read as a dilution that has that label.
 - The recipes that are shown are those of a plain search, ties included (src/matching.tests).
   Distances match a plain version and published values (src/lab.tests).
-- A recipe with a dot, or paper that a screen can't show, is as far away as the plain version's paint
-  is, to the nearest tenth (src/matching.tests, test/matches.py).
+- A recipe with a dot, or paper that a screen can't show, is as far away as the plain version's
+  paint is, to the nearest tenth (src/matching.tests, test/matches.py).
 - Too many recipes are refused before a folder is made.
 - Mistakes in a palette are reported by line. Quotes, spaces and blank rows don't change a palette.
 - After a kill, a full disk or a failed write, each chart is the old one or the new one, and the
-  exit code is 0 only if all are new. Two runs can share a folder (src/main.tests).
+  exit code is 0 only if all are new. Two runs can share a folder (src/main.tests). If both are
+  killed, they can leave hidden files that no later run removes.
 - A saved palette has the chosen rows, cell for cell, as Python reads them. It gives the same
   recipes, and the same charts byte for byte if its pigments keep their numbers
   (test/odd_palettes.py).
