@@ -70,7 +70,7 @@ names.
 
 Every recipe is tried. The forty pigments have 17 million, and 24 colors take about half a second on
 four cores. Over 1,000,000,000 recipes are refused, and `--pigment`, `--ratios` and `--strengths`
-lower the number. Just under that limit, one color takes about ten seconds, or up to two minutes if
+lower the number. Just under that limit, one color takes about 15 seconds, or up to two minutes if
 the palette has thousands of pigments.
 
 ## Saving your choice of pigments
