@@ -30,9 +30,12 @@ pub fn blue(name: Str = "Blue") -> Text {
   "{name},absorption,0.3,0.2,0.6,1.7,2.1,0.9\n{name},scattering,0.05,0.05,0.05,0.05,0.05,0.05"
 }
 
+pub fn on_default_paper(rows: [Text]) -> Text {
+  "name,curve,400,450,500,550,600,700\n{rows.join("\n")}\n"
+}
+
 pub fn on_cream(pigments: [Text]) -> Text {
-  paper = "Cream paper,reflectance,0.7,0.785,0.85,0.88,0.895,0.895"
-  "name,curve,400,450,500,550,600,700\n{pigments.join("\n")}\n{paper}\n"
+  on_default_paper(pigments) + "Cream paper,reflectance,0.7,0.785,0.85,0.88,0.895,0.895\n"
 }
 
 // The machine starts with `two_colors` in two.csv.

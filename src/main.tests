@@ -3,7 +3,10 @@ import server/scenarios {
   CommandResult, check_concurrent, read_file, read_file_bytes, run_command, set_disk_fault,
   write_file,
 }
-import ./command { expect_no_folder, is_png, refusal, success, two_colors, with_tool }
+import ./command {
+  blue, expect_no_folder, is_png, on_default_paper, refusal, rose, success, two_colors, with_tool,
+  yellow,
+}
 
 test "charts are written to a new folder" with scenarios {
   with_tool(() => {
@@ -16,6 +19,26 @@ test "charts are written to a new folder" with scenarios {
       516 swatches on 5 charts
       """)
     expect is_png("a/b/ramps.png")
+  })
+}
+
+test "a chart's name keeps only the plain letters of its pigment's" with scenarios {
+  with_tool(() => {
+    pigments = [
+      yellow.replace("Yellow", "Terre Brûlée"),
+      rose.replace("Rose", "Payne's Gray"),
+      blue("藍"),
+    ]
+    write_file("p.csv", on_default_paper(pigments))
+    expect run_command("p.csv out") == success("""
+      ramps.png
+      glazes.png
+      mixes.png
+      mixes-01-terre-brulee.png
+      mixes-02-paynes-gray.png
+      mixes-03.png
+      1,437 swatches on 6 charts
+      """)
   })
 }
 
@@ -40,6 +63,37 @@ test "--pigment chooses pigments by name or number, and they keep their numbers"
   })
 }
 
+test "a pigment that's chosen twice is painted once, with no chart of its own" with scenarios {
+  with_tool(() => {
+    write_file("p.csv", on_default_paper([yellow, rose, blue()]))
+    expect run_command("p.csv out -p ROSE -p 2")
+      == success("ramps.png\nglazes.png\nmixes.png\n37 swatches on 3 charts")
+  })
+}
+
+test "a name is tried before a number, and charts keep their usual order" with scenarios {
+  with_tool(() => {
+    write_file("p.csv", on_default_paper([yellow, blue(), rose.replace("Rose", "1")]))
+    options = "-c mixes --chart glazes -c mixes -p 1 -p blue --ratios 256 --strengths 256"
+    expect run_command("p.csv out {options}") == success("""
+      glazes.png
+      mixes.png
+      mixes-02-blue.png
+      mixes-03-1.png
+      131,128 swatches on 4 charts
+      """)
+  })
+}
+
+test "a number beyond the last pigment is refused" with scenarios {
+  with_tool(() => {
+    write_file("p.csv", on_default_paper([yellow, rose, blue()]))
+    expect run_command("p.csv out -p Yellow -p 4")
+      == refusal(2, `the palette has no pigment called "4"`)
+    expect_no_folder()
+  })
+}
+
 test "options that are out of range are refused" with scenarios {
   with_tool(() => {
     for option in [
@@ -57,6 +111,14 @@ test "a mistake in the palette is reported, and nothing is painted" with scenari
   with_tool(() => {
     write_file("bad.csv", "{two_colors}\nRed,absorption,1,1\n")
     expect run_command("bad.csv out") == refusal(1, "bad.csv:6: Red has no scattering row")
+    expect_no_folder()
+  })
+}
+
+test "a mistake is reported even in a pigment that isn't chosen" with scenarios {
+  with_tool(() => {
+    write_file("p.csv", on_default_paper([yellow, "", rose.lines()[0], blue()]))
+    expect run_command("p.csv out -p Yellow") == refusal(1, "p.csv:5: Rose has no scattering row")
     expect_no_folder()
   })
 }

@@ -1,8 +1,8 @@
 // The whole command with --match: what it prints, and then what it refuses.
 import server/scenarios { read_file, read_file_bytes, run_command, set_disk_fault, write_file }
 import ./command {
-  blue, expect_no_folder, is_png, on_cream, refusal, rose, success, teal, two_colors, with_tool,
-  yellow,
+  blue, expect_no_folder, is_png, on_cream, on_default_paper, refusal, rose, success, teal,
+  two_colors, with_tool, yellow,
 }
 
 fn expect_answer(pigments: [Text], options: Str, printed: Str) {
@@ -96,6 +96,20 @@ test "a name is printed uncut, and on one line" with scenarios {
       2 swatches on 1 chart
       """,
   )
+}
+
+test "a palette from a spreadsheet is matched, with its quoted name" with scenarios {
+  with_tool(() => {
+    rows = on_default_paper([yellow, ",,,,,,,", blue(`"Blue, deep"`)])
+    write_file("p.csv", "\u{feff}" + rows.replace("name,curve", "Name,Curve").replace("\n", "\r\n"))
+    expect run_command("p.csv out -m 5a7a4a --strengths 1 --ratios 5") == success("""
+      #5a7a4a
+        #f7f5f0 56.8 bare paper
+        #667e51 4.4 Yellow + Blue, deep, 1:1 at 100%
+      matches.png
+      2 swatches on 1 chart
+      """)
+  })
 }
 
 test "the lower number wins a tie, and an exact match is the last" with scenarios {

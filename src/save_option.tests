@@ -3,7 +3,8 @@
 import tasks
 import server/scenarios { check_concurrent, read_file, read_file_bytes, run_command, write_file }
 import ./command {
-  blue, expect_no_folder, is_png, on_cream, refusal, rose, success, two_colors, with_tool, yellow,
+  blue, expect_no_folder, is_png, on_cream, on_default_paper, refusal, rose, success, two_colors,
+  with_tool, yellow,
 }
 
 // On the simulated disk, a file in /dev is a device, which is no more ordinary than a pipe is.
@@ -125,6 +126,21 @@ test "--save overwrites neither the palette nor a chart of the same run" with sc
     }
 
     expect_no_folder()
+  })
+}
+
+test "--save spares a pigment's own chart, and a palette that's in the folder" with scenarios {
+  with_tool(() => {
+    three_colors = on_default_paper([yellow, rose, blue()])
+    write_file("p.csv", three_colors)
+    expect run_command("p.csv out -c mixes --save mixes-02-rose.png")
+      == refusal(2, `--save "mixes-02-rose.png" would overwrite a chart`)
+    expect_no_folder()
+
+    write_file("out/p.csv", three_colors)
+    expect run_command("out/p.csv out -p 1 --save p.csv")
+      == refusal(2, "p.csv would overwrite the palette")
+    expect read_file("out/p.csv") == three_colors
   })
 }
 
