@@ -9,12 +9,12 @@ import ./palette { Palette }
 import ./ramps
 import ./sheet { Scale }
 
-pub type Kind = ramps | glazes | mixes
+pub type ChartKind = ramps | glazes | mixes
 
 // What one file shows. A mixing chart has the index of its pigment.
 pub type Chart = ramps | glazes | overview | mixes(Int) | matches(List<Answer>)
 
-pub fn of_kind(kind: Kind, palette: Palette) -> List<Chart> {
+pub fn of_kind(kind: ChartKind, palette: Palette) -> List<Chart> {
   match kind {
     :ramps => [:ramps]
     :glazes => [:glazes]

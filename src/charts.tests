@@ -6,10 +6,10 @@ import ./layouts
 import ./paint { Amount, Pigment, Reflectance, Wash }
 import ./paintbox { Paintbox }
 import ./palette { Tube }
-import ./plain { Recipe }
-import ./reading { file_of, read_back }
+import ./plain { Ingredients }
+import ./reading { bytes_written, read_back }
 import ./recipes { Family }
-import ./samples {
+import ./materials {
   any_ground, any_pigment, any_size, flat_pigment, grounds_at_a_tie, grounds_at_a_tie_of,
   mild_pigment, palette_of,
 }
@@ -27,12 +27,12 @@ const names: List<Text> = [
 ]
 
 // What's under a swatch, and the washes on it.
-type Painting { ground: Spectrum, washes: List<Recipe> }
+type Painting { ground: Spectrum, washes: List<Ingredients> }
 
 // Returns a painting for each of the layout's swatches, in the same order.
-fn plain_chart(chart: Chart, colors: Palette, scale: Scale) -> (layouts.Layout, List<Painting>) {
+fn plain_chart(chart: Chart, palette: Palette, scale: Scale) -> (layouts.Layout, List<Painting>) {
   (paper, pigments, full) =
-    (colors.paper.bands, colors.tubes.map(tube => tube.pigment), F64(scale.strongest))
+    (palette.paper.bands, palette.tubes.map(tube => tube.pigment), F64(scale.strongest))
   var paintings = List<Painting>()
   layout = match chart {
     :ramps => {
@@ -44,7 +44,7 @@ fn plain_chart(chart: Chart, colors: Palette, scale: Scale) -> (layouts.Layout, 
         }
       }
 
-      layouts.of_ramps(colors, scale)
+      layouts.of_ramps(palette, scale)
     }
     :glazes => {
       lanes = pigments.flat_map(pigment => [1.0, 0.3, 0.1].map(share => (pigment, full * share)))
@@ -58,7 +58,7 @@ fn plain_chart(chart: Chart, colors: Palette, scale: Scale) -> (layouts.Layout, 
         }
       }
 
-      layouts.of_glazes(colors, scale)
+      layouts.of_glazes(palette, scale)
     }
     :overview => {
       for first in pigments {
@@ -69,7 +69,7 @@ fn plain_chart(chart: Chart, colors: Palette, scale: Scale) -> (layouts.Layout, 
         }
       }
 
-      layouts.of_overview(colors, scale)
+      layouts.of_overview(palette, scale)
     }
     :mixes(base) => {
       for index, other in pigments {
@@ -81,7 +81,7 @@ fn plain_chart(chart: Chart, colors: Palette, scale: Scale) -> (layouts.Layout, 
         }
       }
 
-      layouts.of_mixes(colors, colors.tubes[base], scale)
+      layouts.of_mixes(palette, palette.tubes[base], scale)
     }
     :matches(_) => panic("match_chart.tests reads that one")
   }
@@ -102,24 +102,24 @@ test "any palette's charts match the plain version" (seed: u32) {
     pigment: any_pigment(edit rng),
   })
 
-  colors = Palette { paper: any_ground(edit rng), tubes }
+  palette = Palette { paper: any_ground(edit rng), tubes }
   scale = Scale {
     strongest: any_size(edit rng),
     strength_count: 1 + rng.below(4),
     ratio_count: 2 + rng.below(8),
   }
 
-  wanted = of_kind(Kind.all[rng.below(3)], colors)
-  template = template_for(wanted, colors, scale)
+  wanted = of_kind(ChartKind.all[rng.below(3)], palette)
+  template = template_for(wanted, palette, scale)
   for chart in wanted {
-    (layout, paintings) = plain_chart(chart, colors, scale)
+    (layout, paintings) = plain_chart(chart, palette, scale)
     var count = 0
-    file = file_of(add => {
-      count = chart.write(colors, scale, template, add)
+    file = bytes_written(add => {
+      count = chart.write(palette, scale, template, add)
       count
     })
 
-    sheet = read_back(file, layout, colors)
+    sheet = read_back(file, layout, palette)
     expect count == paintings.size and sheet.swatches.size == count
     for index, painting in paintings {
       expect plain.is_swatch_of(
@@ -131,10 +131,10 @@ test "any palette's charts match the plain version" (seed: u32) {
 }
 
 // Paints the chart, and returns what's in its pixels. `read_back` checks that each swatch is flat.
-fn painted_sheet(chart: Chart, colors: Palette, scale: Scale) -> canvas.Sheet {
-  template = template_for([chart], colors, scale)
-  file = file_of(add => chart.write(colors, scale, template, add))
-  read_back(file, plain_chart(chart, colors, scale).0, colors)
+fn painted_sheet(chart: Chart, palette: Palette, scale: Scale) -> canvas.Sheet {
+  template = template_for([chart], palette, scale)
+  file = bytes_written(add => chart.write(palette, scale, template, add))
+  read_back(file, plain_chart(chart, palette, scale).0, palette)
 }
 
 const ink = ScreenColor { color: Color { red: 39, green: 39, blue: 39 }, is_beyond_screen: false }
@@ -143,10 +143,10 @@ const ink = ScreenColor { color: Color { red: 39, green: 39, blue: 39 }, is_beyo
 fn expect_bare_paper(seed: u32, strongest: F32, pigment_of: fn(edit random.Rng) -> Pigment) {
   var rng = random.new(seed)
   paper = grounds_at_a_tie(edit rng)[rng.below(2)]
-  colors = palette_of(paper, [pigment_of(edit rng), pigment_of(edit rng)])
+  palette = palette_of(paper, [pigment_of(edit rng), pigment_of(edit rng)])
   scale = Scale { strongest, strength_count: 2, ratio_count: 5 }
   for chart in [Chart.ramps, :glazes, :overview, :mixes(rng.below(2))] {
-    sheet = painted_sheet(chart, colors, scale)
+    sheet = painted_sheet(chart, palette, scale)
     bare = ScreenColor { ..on_screen(paper), color: sheet.paper }
     for index, swatch in sheet.swatches {
       expect swatch.shown == if chart is :ramps and index % 2 == 1 { ink } else { bare }
@@ -174,12 +174,12 @@ test "water on this paper was once a level greener than the paper" {
 test "a stripe's pixels are exactly the same where a clear one crosses it" (seed: u32) {
   set_time_limit(120s)
   var rng = random.new(seed)
-  colors = palette_of(grounds_at_a_tie(edit rng)[rng.below(2)], [
+  palette = palette_of(grounds_at_a_tie(edit rng)[rng.below(2)], [
     any_pigment(edit rng),
     flat_pigment(0.0, 0.0),
   ])
   scale = Scale { strongest: any_size(edit rng), strength_count: 1, ratio_count: 2 }
-  shown = painted_sheet(:glazes, colors, scale).swatches.map(swatch => swatch.shown)
+  shown = painted_sheet(:glazes, palette, scale).swatches.map(swatch => swatch.shown)
 
   // Each of the six lanes is painted across and down, and then come their crossings, row by row.
   for lane in 0..6 {
@@ -210,15 +210,15 @@ test "a recipe has exactly the pixels of its swatch on a chart" (seed: u32) {
   })
 
   for paper in papers {
-    colors = palette_of(paper, pigments)
-    expect Paintbox(colors, scale).paint(family)[index].swatch
-      == painted_sheet(chart, colors, scale).swatches[place].shown
+    palette = palette_of(paper, pigments)
+    expect Paintbox(palette, scale).paint(family)[index].swatch
+      == painted_sheet(chart, palette, scale).swatches[place].shown
   }
 }
 
 // Returns each of the chart's swatches, after what's painted there.
-fn swatches_of(chart: Chart, colors: Palette, scale: Scale) -> List<(Painting, ScreenColor)> {
-  (paintings, sheet) = (plain_chart(chart, colors, scale).1, painted_sheet(chart, colors, scale))
+fn swatches_of(chart: Chart, palette: Palette, scale: Scale) -> List<(Painting, ScreenColor)> {
+  (paintings, sheet) = (plain_chart(chart, palette, scale).1, painted_sheet(chart, palette, scale))
   List.filled_by(paintings.size, index => (paintings[index], sheet.swatches[index].shown))
 }
 

@@ -1,7 +1,7 @@
 import random
 import ./paint { Wash }
 import ./plain
-import ./samples { any_ground, any_pigment, any_size, flat_ground }
+import ./materials { any_ground, any_pigment, any_size, flat_ground }
 import ./spectrum { wavelength }
 
 // Reflects all of the light from one wavelength to another, and none of the rest.

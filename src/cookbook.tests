@@ -41,7 +41,7 @@ fn rank(recipe: Recipe) -> List<Int> {
   }
 }
 
-pub fn reflectance_of(recipe: Recipe, colors: Palette, scale: Scale) -> List<F64> {
+pub fn reflectance_of(recipe: Recipe, palette: Palette, scale: Scale) -> List<F64> {
   // Each layer has its step, and its pigments with their parts. The lowest comes first.
   layers: List<(Int, List<(Int, Int)>)> = match recipe {
     :paper => []
@@ -51,9 +51,9 @@ pub fn reflectance_of(recipe: Recipe, colors: Palette, scale: Scale) -> List<F64
     :glaze([a, b], [top, under]) => [(under, [(b, 1)]), (top, [(a, 1)])]
   }
 
-  plain.painted(colors.paper.bands, layers.map(((step, portions)) => {
+  plain.painted(palette.paper.bands, layers.map(((step, portions)) => {
     share = F64(16.0).pow(-F64(step) / F64(max(scale.strength_count - 1, 1)))
     part = F64(scale.strongest) * share / F64(portions.sum(portion => portion.1))
-    portions.map(((pigment, parts)) => (colors.tubes[pigment].pigment, part * F64(parts)))
+    portions.map(((pigment, parts)) => (palette.tubes[pigment].pigment, part * F64(parts)))
   }))
 }

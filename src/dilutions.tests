@@ -2,7 +2,9 @@ import random
 import ./paint { Pigment }
 import ./plain
 import ./spectrum { band_count }
-import ./samples { any_ground, any_pigment, any_size, flat_ground, flat_pigment, grounds_at_a_tie }
+import ./materials {
+  any_ground, any_pigment, any_size, flat_ground, flat_pigment, grounds_at_a_tie,
+}
 
 type Count = Int where 1 <= it <= 7
 

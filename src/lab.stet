@@ -1,11 +1,10 @@
 // How far apart two colors look, in CIELAB.
-import colors
+import colors { srgb_to_linear }
 import ./color { Color }
 
 pub type Lab { lightness: F64, a: F64, b: F64 }
 
-const linear_levels: List<F64> =
-  List.filled_by(256, level => colors.srgb_to_linear(F64(level) / 255.0))
+const linear_levels: List<F64> = List.filled_by(256, level => srgb_to_linear(F64(level) / 255.0))
 
 // The rows of sRGB's matrix to XYZ. Each is divided by its sum, so the screen's white is the white.
 const to_x = relative_to_white([0.4124, 0.3576, 0.1805])

@@ -6,7 +6,7 @@ import cli
 import cores
 import io
 import system
-import ./charts { Chart, Kind }
+import ./charts { Chart, ChartKind }
 import ./color { Color }
 import ./matching { Answer }
 import ./paint { Amount }
@@ -21,7 +21,7 @@ import ./sheet { RatioCount, Scale, StrengthCount }
 data Options {
   palette: cli.File,              // a CSV file of each pigment's absorption and scattering
   folder: cli.File,               // where to write the charts
-  charts: List<Kind>,             // paint only this kind of chart
+  charts: List<ChartKind>,        // paint only this kind of chart
   pigments: List<Text>,           // use only the pigment with this name or number
   matches: List<cli.AnyText>,     // say how to mix this color, given as six hex digits
   save: cli.AnyText?,             // also save the pigments as a palette of this name in the folder
@@ -57,7 +57,7 @@ claim never uses files except [files.read, save_files]
 type Failure { exit_code: u8, message: Text }
 
 // std/cli could check these too, but its message wouldn't quote the one that's wrong.
-fn read_targets(options: Options) -> List<Color> {
+fn read_wanted_colors(options: Options) -> List<Color> {
   options.matches.map(word => Color.from_hex(word.text()) else fail Failure {
     exit_code: 2,
     message: "--match takes six hex digits, such as 3b4939, but found \"{word.text()}\"",
@@ -77,35 +77,35 @@ fn read_save_name(options: Options) -> Text? {
 }
 
 // The palette file that --save asks for.
-data Excerpt { name: Text, text: Text }
+data SavedPalette { name: Text, text: Text }
 
-fn read_palette(options: Options, save_name: Text?) -> (Palette, Excerpt?) {
+fn read_palette(options: Options, save_name: Text?) -> (Palette, SavedPalette?) {
   file = io.read(options.palette.path()) catch e { fail Failure { exit_code: 2, message: "{e}" } }
-  var colors = palette.parse(file) catch e {
+  var chosen = palette.parse(file) catch e {
     fail Failure { exit_code: 1, message: "{options.palette.text()}:{e.line}: {e.problem}" }
   }
 
   if not options.pigments.is_empty() {
-    colors.keep_only(options.pigments) catch e {
+    chosen.keep_only(options.pigments) catch e {
       fail Failure { exit_code: 2, message: "the palette has no pigment called \"{e.name}\"" }
     }
   }
 
-  excerpt = save_name.map(name => Excerpt { name, text: palette.excerpt(file, colors) })
-  (colors, excerpt)
+  saved = save_name.map(name => SavedPalette { name, text: palette.saved_text(file, chosen) })
+  (chosen, saved)
 }
 
 const max_recipes = 1_000_000_000
 
-fn find_answers(targets: [Color], colors: Palette, scale: Scale) -> List<Answer> {
-  if recipes.count(colors.tubes.size, scale) > max_recipes {
+fn find_answers(wanted: [Color], palette: Palette, scale: Scale) -> List<Answer> {
+  if recipes.count(palette.tubes.size, scale) > max_recipes {
     fail Failure {
       exit_code: 2,
       message: "there are too many recipes to try (over {max_recipes.with_commas()}): choose fewer pigments with --pigment, or lower --ratios or --strengths",
     }
   }
 
-  matching.answers(targets, Paintbox(colors, scale))
+  matching.answers(wanted, Paintbox(palette, scale))
 }
 
 fn check_spares_palette(name: Str, path: Path, options: Options) {
@@ -115,7 +115,12 @@ fn check_spares_palette(name: Str, path: Path, options: Options) {
 }
 
 // Returns the number of swatches on each chart.
-fn save_files(wanted: [Chart], colors: Palette, excerpt: Excerpt?, options: Options) -> List<Int> {
+fn save_files(
+  chart_list: [Chart],
+  palette: Palette,
+  saved: SavedPalette?,
+  options: Options,
+) -> List<Int> {
   // A file is only replaced under a name that was found not to lead to the palette.
   claim before saving.save(path, _, _) {
     any io.is_same_file(checked, other) returned same {
@@ -126,23 +131,26 @@ fn save_files(wanted: [Chart], colors: Palette, excerpt: Excerpt?, options: Opti
   // Nobody can tell where piped text came from. So unless the palette is an ordinary file, only a
   // chart may replace anything.
   claim before saving.save(path, _, _) {
-    wanted.any(chart => path == options.path_to(chart.file_name(colors)))
+    chart_list.any(chart => path == options.path_to(chart.file_name(palette)))
       or any io.stat(source) returned some(found) {
         source == options.palette.path() and found.kind is :file
       }
   }
 
   // It doesn't succeed until a palette that was asked for is on the disk.
-  claim if succeeds and excerpt is not none {
+  claim if succeeds and saved is not none {
     saving.save(durable: true) returned _ or io.save_new returned _
   }
 
   scale = options.scale()
   files: List<(Chart, Path)> =
-    wanted.map(chart => (chart, options.path_to(chart.file_name(colors))))
-  for (chart, path) in files { check_spares_palette(chart.file_name(colors), path, options) }
+    chart_list.map(chart => (chart, options.path_to(chart.file_name(palette))))
+  for (chart, path) in files {
+    check_spares_palette(chart.file_name(palette), path, options)
+  }
+
   is_ordinary = io.stat(options.palette.path())?.kind == :file
-  if excerpt is some(Excerpt { name, .. }) {
+  if saved is some(SavedPalette { name, .. }) {
     if not is_ordinary and io.exists(options.path_to(name)) {
       fail Failure {
         exit_code: 2,
@@ -151,23 +159,23 @@ fn save_files(wanted: [Chart], colors: Palette, excerpt: Excerpt?, options: Opti
     }
 
     check_spares_palette(name, options.path_to(name), options)
-    if wanted.any(chart => chart.file_name(colors) == name) {
+    if chart_list.any(chart => chart.file_name(palette) == name) {
       fail Failure { exit_code: 2, message: "--save \"{name}\" would overwrite a chart" }
     }
   }
 
-  io.make_folders(options.folder.path(), durable: excerpt is not none)
-  template = charts.template_for(wanted, colors, scale)
+  io.make_folders(options.folder.path(), durable: saved is not none)
+  template = charts.template_for(chart_list, palette, scale)
   counts = with Shelf = Panels() {
     cores.map(files, ((chart, path)) => {
       var count = 0
-      saving.save(path, add => { count = chart.write(colors, scale, template, add) })
+      saving.save(path, add => { count = chart.write(palette, scale, template, add) })
 
       count
     })
   }
 
-  if excerpt is some(Excerpt { name, text }) {
+  if saved is some(SavedPalette { name, text }) {
     // On a disk that ignores case, another name can lead to a chart. That only shows once it's
     // there.
     if files.any(((_, path)) => io.is_same_file(options.path_to(name), path)) {
@@ -189,28 +197,28 @@ fn run(options: Options) {
   // Nothing is printed until the charts, and any palette, have been saved.
   claim before Console.print(_) { save_files returned _ }
 
-  (targets, scale) = (read_targets(options), options.scale())
-  (colors, excerpt) = read_palette(options, read_save_name(options))
-  paints_all = options.charts.is_empty() and targets.is_empty()
-  kinds = Kind.all.filter(kind => paints_all or options.charts.has(kind))
-  var wanted = kinds.flat_map(kind => charts.of_kind(kind, colors)), answers = List<Answer>()
-  if not targets.is_empty() {
-    answers = find_answers(targets, colors, scale)
-    wanted.push(:matches(answers))
+  (wanted, scale) = (read_wanted_colors(options), options.scale())
+  (palette, saved) = read_palette(options, read_save_name(options))
+  paints_all = options.charts.is_empty() and wanted.is_empty()
+  kinds = ChartKind.all.filter(kind => paints_all or options.charts.has(kind))
+  var chart_list = kinds.flat_map(kind => charts.of_kind(kind, palette)), answers = List<Answer>()
+  if not wanted.is_empty() {
+    answers = find_answers(wanted, palette, scale)
+    chart_list.push(:matches(answers))
   }
 
-  counts = save_files(wanted, colors, excerpt, options) catch io.Error(e) {
+  counts = save_files(chart_list, palette, saved, options) catch io.Error(e) {
     fail Failure { exit_code: 3, message: "{e}" }
   }
 
   for answer in answers {
-    for line in answer.lines(colors, scale) { Console.print(line) }
+    for line in answer.lines(palette, scale) { Console.print(line) }
   }
 
-  for chart in wanted { Console.print(chart.file_name(colors)) }
-  if excerpt is some(Excerpt { name, .. }) { Console.print(name) }
+  for chart in chart_list { Console.print(chart.file_name(palette)) }
+  if saved is some(SavedPalette { name, .. }) { Console.print(name) }
   Console.print(
-    "{counts.sum().with_noun("swatch", "swatches")} on {wanted.size.with_noun("chart", "charts")}"
+    "{counts.sum().with_noun("swatch", "swatches")} on {chart_list.size.with_noun("chart", "charts")}"
   )
 }
 

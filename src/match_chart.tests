@@ -1,7 +1,7 @@
 import ./color { Color }
 import ./layouts
 import ./paintbox { Sample }
-import ./reading { file_of, is_legible, read_back, small_palette }
+import ./reading { bytes_written, is_legible, read_back, small_palette }
 import ./recipes { Recipe }
 
 fn color_of(hex: Str) -> Color { Color.from_hex(hex) else panic("it's a color") }
@@ -16,9 +16,9 @@ fn match_of(recipe: Recipe, hex: Str, distance: F64, is_beyond_screen: Bool = fa
 }
 
 test "each swatch is framed by the wanted color, under labels that say what it is" {
-  var colors = small_palette()
+  var palette = small_palette()
   for index, name in ["Yellow", "Rose", "Quinacridone Burnt Scarlet, Extra Deep"] {
-    colors.tubes[index].name = name
+    palette.tubes[index].name = name
   }
 
   scale = Scale { strongest: 1.5, strength_count: 3, ratio_count: 7 }
@@ -59,12 +59,12 @@ test "each swatch is framed by the wanted color, under labels that say what it i
     ("#ffffff", [["bare paper", "#f4f1e4, off by 8.0"]]),
   ]
 
-  file = file_of(add => {
-    expect write(rows, colors, scale, add) == 8
+  file = bytes_written(add => {
+    expect write(rows, palette, scale, add) == 8
     8
   })
 
-  sheet = read_back(file, layouts.of_matches(labels, scale), colors)
+  sheet = read_back(file, layouts.of_matches(labels, scale), palette)
   expect is_legible(sheet)
   expect sheet.swatches.map(swatch => swatch.shown) == rows.flat_map(row => {
     wanted = ScreenColor { color: row.wanted, is_beyond_screen: false }

@@ -7,7 +7,7 @@ import ./color { Color }
 import ./lab { DistanceSquared, Lab }
 import ./paintbox { Paintbox, Sample }
 import ./palette { Palette }
-import ./recipes { Family, Kind, Recipe }
+import ./recipes { Family, RecipeKind, Recipe }
 import ./sheet { Scale }
 
 pub data Match { recipe: Recipe, sample: Sample, distance_squared: DistanceSquared }
@@ -28,26 +28,26 @@ pub fn Answer.lines(self, palette: Palette, scale: Scale) -> List<Text> {
   })
 }
 
-pub fn answers(colors: [Color], box: Paintbox) -> List<Answer> {
-  claim result.size == colors.size
+pub fn answers(wanted: [Color], box: Paintbox) -> List<Answer> {
+  claim result.size == wanted.size
   claim every index, answer in result {
-    answer.wanted == colors[index] and answer.is_right(Lab.of(colors[index]), box)
+    answer.wanted == wanted[index] and answer.is_right(Lab.of(wanted[index]), box)
   }
 
-  targets = colors.map(Lab.of)
+  targets = wanted.map(Lab.of)
   washes = closest_of(:wash, targets, box)
   pairs = closest_of(:pair, targets, box)
   triples = closest_of(:triple, targets, box)
   glazes = closest_of(:glaze, targets, box)
-  List.filled_by(colors.size, i => {
-    Answer.of(colors[i], targets[i], [washes[i], pairs[i], triples[i], glazes[i]], box)
+  List.filled_by(wanted.size, i => {
+    Answer.of(wanted[i], targets[i], [washes[i], pairs[i], triples[i], glazes[i]], box)
   })
 }
 
 // `closest` has the closest of each kind that takes paint, simplest first.
 fn Answer.of(wanted: Color, target: Lab, closest: [Match; 4], box: Paintbox) -> Answer {
   proved require every number in 0..4 {
-    closest[number].is_closest_of(Kind.all[number], target, box)
+    closest[number].is_closest_of(RecipeKind.all[number], target, box)
   }
 
   claim result.wanted == wanted and result.is_right(target, box)
@@ -100,7 +100,7 @@ fn Match.loses_to(self, later: Sample, distance_squared: DistanceSquared) -> Boo
 
 // Returns the closest recipe of this kind to each target, or bare paper if none is closer than
 // that.
-fn closest_of(kind: Kind, targets: [Lab], box: Paintbox) -> List<Match> {
+fn closest_of(kind: RecipeKind, targets: [Lab], box: Paintbox) -> List<Match> {
   claim result.size == targets.size
   claim every index, best in result { best.is_closest_of(kind, targets[index], box) }
 
@@ -112,7 +112,7 @@ fn closest_of(kind: Kind, targets: [Lab], box: Paintbox) -> List<Match> {
 }
 
 // `rivals` has the closest recipe that starts with each pigment.
-fn best_of(rivals: [Match], kind: Kind, target: Lab, box: Paintbox) -> Match {
+fn best_of(rivals: [Match], kind: RecipeKind, target: Lab, box: Paintbox) -> Match {
   proved require rivals.size == box.pigments.size
   proved require every first, rival in rivals { rival.is_closest_from(first, kind, target, box) }
   claim result.is_closest_of(kind, target, box)
@@ -135,7 +135,7 @@ fn best_of(rivals: [Match], kind: Kind, target: Lab, box: Paintbox) -> Match {
 }
 
 // Like `closest_of`, among just the recipes that start with this pigment.
-fn closest_from(first: Size, kind: Kind, targets: [Lab], box: Paintbox) -> List<Match> {
+fn closest_from(first: Size, kind: RecipeKind, targets: [Lab], box: Paintbox) -> List<Match> {
   require first < box.pigments.size
   claim result.size == targets.size
   claim every index, best in result { best.is_closest_from(first, kind, targets[index], box) }

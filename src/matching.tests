@@ -3,7 +3,7 @@ import ./color { ScreenColor }
 import ./cookbook { every_recipe, reflectance_of }
 import ./paint { Pigment, Reflectance }
 import ./plain
-import ./samples { any_ground, any_pigment, flat_ground, flat_pigment, mild_pigment, palette_of }
+import ./materials { any_ground, any_pigment, flat_ground, flat_pigment, mild_pigment, palette_of }
 import ./sheet { Scale }
 import ./spectrum { Spectrum, band_count }
 
@@ -71,9 +71,9 @@ test "the answers match the plain version, with twins and water among the pigmen
 
   // One color is drawn, and each kind that has recipes gives one that it can paint exactly.
   drawn = Color { red: u8(rng.below(256)), green: u8(rng.below(256)), blue: u8(rng.below(256)) }
-  colors = [drawn] + kinds.filter_map(kind => rng.choice(kind).map(chosen => chosen.1.swatch.color))
-  found = answers(colors, box)
-  expect found.map(answer => answer.wanted) == colors
+  wanted = [drawn] + kinds.filter_map(kind => rng.choice(kind).map(chosen => chosen.1.swatch.color))
+  found = answers(wanted, box)
+  expect found.map(answer => answer.wanted) == wanted
   for answer in found {
     expect answer.matches.map(shown => (shown.recipe, shown.sample))
       == plain_answer(answer.wanted, kinds)
@@ -102,11 +102,11 @@ test "no recipe is called closer because a screen can't show its color" (seed: u
 
   paper = Reflectance.of(any_window(edit rng, 0.95, [F32(0.02), 0.9, 0.9][rng.below(3)]))
     else panic("it's in range")
-  colors = palette_of(paper, pigments)
-  box = Paintbox(colors, Scale { strongest: 1.0, strength_count: 2, ratio_count: 4 })
+  palette = palette_of(paper, pigments)
+  box = Paintbox(palette, Scale { strongest: 1.0, strength_count: 2, ratio_count: 4 })
   vivid = every_recipe(pigments.size, box.scale)
     .flatten()
-    .map(recipe => (recipe, plain.linear_rgb(reflectance_of(recipe, colors, box.scale))))
+    .map(recipe => (recipe, plain.linear_rgb(reflectance_of(recipe, palette, box.scale))))
     .filter(((_, rgb)) => rgb.any(value => value < -0.00201 or value > 1.00201))
 
   for answer in answers(vivid.map(((recipe, _)) => sample_of(recipe, box).swatch.color), box) {

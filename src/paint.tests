@@ -1,6 +1,6 @@
 import random
 import ./plain
-import ./samples { any_ground, any_pigment, any_size, flat_ground, flat_pigment }
+import ./materials { any_ground, any_pigment, any_size, flat_ground, flat_pigment }
 
 fn expect_near(actual: Reflectance, expected: [F64]) {
   for band in 0..band_count {
@@ -30,7 +30,7 @@ test "a mixture glazed over a wash matches the plain version" (seed: u32) {
   paper = any_ground(edit rng)
 
   glazed = Wash.mixed(first, b, second, c).over(Wash.of(under, a).over(paper))
-  washes: List<plain.Recipe> = [[(under, F64(a))], [(first, F64(b)), (second, F64(c))]]
+  washes: List<plain.Ingredients> = [[(under, F64(a))], [(first, F64(b)), (second, F64(c))]]
   expect_near(glazed, plain.painted(paper.bands, washes))
 }
 

@@ -1,20 +1,20 @@
 import random
 import ./cookbook { reflectance_of }
 import ./plain
-import ./recipes { Kind }
-import ./samples {
+import ./recipes { RecipeKind }
+import ./materials {
   any_ground, any_pigment, any_size, flat_pigment, grounds_at_a_tie_of, mild_pigment, palette_of,
 }
 
-fn expect_plain_colors(colors: Palette, scale: Scale) {
-  box = Paintbox(colors, scale)
-  for kind in Kind.all {
-    for first in 0..colors.tubes.size {
-      for family in recipes.families(kind, first, colors.tubes.size, scale) {
+fn expect_plain_colors(palette: Palette, scale: Scale) {
+  box = Paintbox(palette, scale)
+  for kind in RecipeKind.all {
+    for first in 0..palette.tubes.size {
+      for family in recipes.families(kind, first, palette.tubes.size, scale) {
         samples = box.paint(family)
         expect samples.size == family.size(scale)
         for index, sample in samples {
-          reflectance = reflectance_of(family.recipe(index, scale), colors, scale)
+          reflectance = reflectance_of(family.recipe(index, scale), palette, scale)
           expect plain.is_swatch_of(sample.swatch, reflectance)
           expect sample.is_stand_in == sample.swatch.is_beyond_screen
           for channel, value in plain.linear_rgb(reflectance) {
@@ -44,8 +44,8 @@ test "any palette's recipes match the plain version" (seed: u32) {
 
 test "so do those of the strongest pigments, in the largest amount" {
   var rng = random.new(1)
-  colors = palette_of(any_ground(edit rng), List.filled(3, flat_pigment(1e6, 1e6)))
-  expect_plain_colors(colors, Scale { strongest: 1e6, strength_count: 2, ratio_count: 5 })
+  palette = palette_of(any_ground(edit rng), List.filled(3, flat_pigment(1e6, 1e6)))
+  expect_plain_colors(palette, Scale { strongest: 1e6, strength_count: 2, ratio_count: 5 })
 }
 
 // The paper puts the wash on the edge between two colors.

@@ -87,7 +87,7 @@ pub fn parse(file: [u8]) -> Palette {
 
 // Returns the file that `chosen` was read from, without the rows of pigments that it no longer has.
 // Cells are copied as text, since a Palette's curves have been resampled and rounded.
-pub fn excerpt(file: [u8], chosen: Palette) -> Text {
+pub fn saved_text(file: [u8], chosen: Palette) -> Text {
   // It reads back as the same paper and pigments. That's checked on every call.
   claim parse(result) returns saved
     and saved.paper == chosen.paper
@@ -105,7 +105,7 @@ pub fn excerpt(file: [u8], chosen: Palette) -> Text {
     }
   }
 
-  if not reads_back_as(text, chosen) { panic("the excerpt doesn't have the chosen pigments") }
+  if not reads_back_as(text, chosen) { panic("the saved palette doesn't have the chosen pigments") }
   text
 }
 

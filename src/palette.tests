@@ -1,6 +1,6 @@
 import random
 
-const sample = """
+const rose_and_slate = """
   name,curve,400,500,700
   "Rose, Deep",absorption,1,3,0
   Slate,scattering,0.5,0.5,0.5
@@ -18,7 +18,7 @@ fn mistake_in(file: [u8]) -> Text {
 }
 
 test "rows are paired by name, and pigments keep the file's order" {
-  palette = parse(sample)
+  palette = parse(rose_and_slate)
   expect palette.tubes.map(tube => "{tube.number} {tube.name}") == ["1 Rose, Deep", "2 Slate"]
   expect at(palette.tubes[0].pigment.scattering, 700) == 0.2
   expect palette.tubes[1].pigment.absorption == [F32(1e6); band_count]
@@ -27,7 +27,7 @@ test "rows are paired by name, and pigments keep the file's order" {
 }
 
 test "curves are joined by straight lines, and are level beyond their ends" {
-  rose = parse(sample).tubes[0].pigment.absorption
+  rose = parse(rose_and_slate).tubes[0].pigment.absorption
   expect [380, 400, 450, 500, 650, 700, 770].map(nm => at(rose, nm))
     == [1.0, 1.0, 2.0, 3.0, 0.75, 0.0, 0.0]
 }
@@ -148,7 +148,7 @@ test "however its rows are spelled, a palette is the same, and a mistake keeps i
 }
 
 test "a damaged palette is read or refused, and never panics" (position: u8, new_byte: u8?) {
-  var file = copy sample.bytes
+  var file = copy rose_and_slate.bytes
   index = Int(position) % file.size
   if new_byte is some(byte) { file[index] = byte } else { file.truncate(index) }
   _ = mistake_in(file)
@@ -159,14 +159,14 @@ test "any numbers are read or refused, and never panic" (a: F64, b: F64, low: F6
   _ = mistake_in("name,curve,{low},{high}\n{rows.join("")}")
 }
 
-fn excerpt_of(file: Str, names: [Text]) -> Text {
+fn saved_text_of(file: Str, names: [Text]) -> Text {
   var chosen = parse(file)
   chosen.keep_only(names)
-  excerpt(file, chosen)
+  saved_text(file, chosen)
 }
 
-test "an excerpt keeps the order of its rows, and the text of its cells" {
-  expect excerpt_of(sample, ["1"]) == """
+test "a saved palette keeps the order of its rows, and the text of its cells" {
+  expect saved_text_of(rose_and_slate, ["1"]) == """
     name,curve,400,500,700
     "Rose, Deep",absorption,1,3,0
     Cream,reflectance,0.5,0.75,1
@@ -175,17 +175,18 @@ test "an excerpt keeps the order of its rows, and the text of its cells" {
     """
 }
 
-test "an excerpt has no needless quotes, and no paper unless the palette had one" {
+test "a saved palette has no needless quotes, and no paper unless the palette had one" {
   file = "\u{feff}Name,\"Curve\",5.5e2\r\n\" Ink \",absorption,+2.50\r\n\r\nInk,scattering,\"0\""
-  expect excerpt_of(file, ["ink"]) == "Name,Curve,5.5e2\nInk,absorption,+2.50\nInk,scattering,0\n"
+  expect saved_text_of(file, ["ink"])
+    == "Name,Curve,5.5e2\nInk,absorption,+2.50\nInk,scattering,0\n"
 }
 
 test "a pigment or the paper can share its name with the header" {
   (header, paper) = ("name,curve,550\n", "Cream,Reflectance,0.8\n")
   pigments = ["Ivory", "name"].map(name => "{name},absorption,1\n{name},scattering,2\n")
   file = "{header}{paper}{pigments.join("")}"
-  expect excerpt_of(file, ["Ivory"]) == "{header}{paper}{pigments[0]}"
-  expect excerpt_of(file, ["name"]) == "{header}{paper}{pigments[1]}"
+  expect saved_text_of(file, ["Ivory"]) == "{header}{paper}{pigments[0]}"
+  expect saved_text_of(file, ["name"]) == "{header}{paper}{pigments[1]}"
   expect mistake_after_ink("name,reflectance,1") == "none"
 }
 
@@ -278,7 +279,7 @@ test "the paper only comes from a row that names no pigment, wherever the rows a
   }
 }
 
-test "an excerpt reads back as the chosen pigments, numbered from 1" (seed: u32) {
+test "a saved palette reads back as the chosen pigments, numbered from 1" (seed: u32) {
   var rng = random.new(seed), rows = List<(Text, Text)>()
   names = List.filled_by(1 + rng.below(5), number => any_name(edit rng, number))
   for name in names {
@@ -296,8 +297,8 @@ test "an excerpt reads back as the chosen pigments, numbered from 1" (seed: u32)
 
   var chosen = parse(file)
   chosen.keep_only(List.filled_by(names.size, _ => any_of(edit rng, names)))
-  text = excerpt(file, chosen)
+  text = saved_text(file, chosen)
   for index, edit tube in chosen.tubes { tube.number = index + 1 }
   expect parse(text) == chosen
-  expect excerpt(text, chosen) == text
+  expect saved_text(text, chosen) == text
 }

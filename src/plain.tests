@@ -6,7 +6,7 @@ import ./paint { Pigment }
 import ./spectrum { band_count }
 
 // The pigments in one wash, each with its amount.
-pub type Recipe = List<(Pigment, F64)>
+pub type Ingredients = List<(Pigment, F64)>
 
 // Returns the reflectance and the transmittance of a layer with nothing beneath it.
 fn layer_alone(k: F64, s: F64) -> (F64, F64) {
@@ -25,7 +25,7 @@ pub fn layer_over(k: F64, s: F64, ground: F64) -> F64 {
 }
 
 // Returns the reflectance in each band once the washes are laid on the ground, first to last.
-pub fn painted(ground: [F32], washes: [Recipe]) -> List<F64> {
+pub fn painted(ground: [F32], washes: [Ingredients]) -> List<F64> {
   List.filled_by(band_count, band => {
     var reflectance = F64(ground[band])
     for wash in washes {

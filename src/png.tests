@@ -4,7 +4,7 @@ import ./viewer { Pixels, view }
 type Repeats = Int where 1 <= it <= 3
 
 // Returns a file of these pixels. It adds each run of a row, and repeats a row that's unchanged.
-fn file_of(pixels: Pixels) -> List<u8> {
+fn png_of(pixels: Pixels) -> List<u8> {
   var file = List<u8>(), above = List.filled(pixels[0].size, no_change)
   var rows = start(above.size, pixels.size, bytes => file.extend(bytes))
   for row in pixels {
@@ -36,13 +36,13 @@ test "runs of color and repeated rows read back" (
   for (color, length) in runs.first_items(20) { row.grow_by(length, color) }
 
   pixels = List.filled(repeats, row) + [row.reversed()]
-  expect view(file_of(pixels)) == pixels
+  expect view(png_of(pixels)) == pixels
 }
 
 test "a run of every length reads back" {
   for width in 1..=180 {
     pixels = List.filled(2, List.filled(width, Color { red: 255, green: 143, blue: 144 }))
-    expect view(file_of(pixels)) == pixels
+    expect view(png_of(pixels)) == pixels
   }
 }
 
@@ -61,7 +61,7 @@ test "noise that fills several chunks reads back" {
     rows.push(row)
   }
 
-  file = file_of(rows)
+  file = png_of(rows)
   expect file.size > data_chunk_size
   expect view(file) == rows
 }

@@ -11,15 +11,15 @@ import ./viewer { view }
 
 pub const forty: [u8] = embed "../palettes/forty.csv"
 
-// Returns a few unlike pigments from the sample palette.
+// Returns a few unlike pigments from the forty.
 pub fn small_palette() -> Palette {
-  var sample = palette.parse(forty) catch e { panic("{e.problem}") }
-  sample.tubes.retain(tube => tube.number is 3 | 15 | 23 | 34 | 40)
-  sample
+  var few = palette.parse(forty) catch e { panic("{e.problem}") }
+  few.tubes.retain(tube => tube.number is 3 | 15 | 23 | 34 | 40)
+  few
 }
 
 // Returns the bytes that a chart writes.
-pub fn file_of(write: fn(fn([u8])) -> Int) -> List<u8> {
+pub fn bytes_written(write: fn(fn([u8])) -> Int) -> List<u8> {
   var file = List<u8>()
   _ = write(bytes => file.extend(bytes))
   file
@@ -27,7 +27,7 @@ pub fn file_of(write: fn(fn([u8])) -> Int) -> List<u8> {
 
 // Takes each swatch's color from the picture, and checks that every other pixel is where the plain
 // version would put it.
-pub fn read_back(file: [u8], layout: Layout, colors: Palette) -> Sheet {
+pub fn read_back(file: [u8], layout: Layout, palette: Palette) -> Sheet {
   pixels = view(file)
   swatches = layout.areas.map(area => {
     color = pixels[area.top][area.left]
@@ -36,7 +36,7 @@ pub fn read_back(file: [u8], layout: Layout, colors: Palette) -> Sheet {
   })
 
   sheet = Sheet { paper: pixels[0][0], labels: layout.labels, swatches }
-  expect plain.is_color_of(sheet.paper, plain.painted(colors.paper.bands, []))
+  expect plain.is_color_of(sheet.paper, plain.painted(palette.paper.bands, []))
   expected = sheet.pixels(margin)
   expect pixels.size == expected.size
   expect pixels.common_prefix(expected).size == pixels.size
@@ -78,8 +78,8 @@ pub fn column_label(sheet: Sheet, swatch: Area, style: Style) -> Text {
   found?.text else panic("the column has no label")
 }
 
-pub fn pigment_labeled(colors: Palette, label: Str) -> Pigment {
-  found = colors.tubes.first_where(tube => label == "{tube.number} {tube.name}")
+pub fn pigment_labeled(palette: Palette, label: Str) -> Pigment {
+  found = palette.tubes.first_where(tube => label == "{tube.number} {tube.name}")
   found?.pigment else panic("no pigment is labeled {label}")
 }
 

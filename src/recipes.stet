@@ -14,7 +14,7 @@ pub type Recipe =
   | glaze(pigments: [Int; 2], steps: [Int; 2])
 
 // The kinds that take some paint, simplest first.
-pub type Kind = wash | pair | triple | glaze
+pub type RecipeKind = wash | pair | triple | glaze
 
 // Returns how many recipes there are, with bare paper.
 pub fn count(pigment_count: Size, scale: Scale) -> i128 {
@@ -34,7 +34,7 @@ pub type Family =
 
 // Returns the families of a kind that start with this pigment. They and their recipes are in the
 // order that settles ties: lower pigments, then more parts, then stronger dilutions.
-pub fn families(kind: Kind, first: Size, pigment_count: Size, scale: Scale) -> List<Family> {
+pub fn families(kind: RecipeKind, first: Size, pigment_count: Size, scale: Scale) -> List<Family> {
   require first < pigment_count
   claim every family: Family {
     result.has(family)

@@ -7,7 +7,7 @@ fn scale_of(strength_count: Int, ratio_count: Int) -> Scale {
 test "the families hold each recipe once, in the order that settles ties" {
   (pigment_count, scale) = (each(1..=5), scale_of(each(1, 3), each(2..=7)))
   expected = every_recipe(pigment_count, scale)
-  for number, kind in Kind.all {
+  for number, kind in RecipeKind.all {
     var found = List<Recipe>()
     for first in 0..pigment_count {
       for family in families(kind, first, pigment_count, scale) {

@@ -1,5 +1,5 @@
 import ./dilutions
-import ./samples { flat_ground, flat_pigment }
+import ./materials { flat_ground, flat_pigment }
 import ./spectrum { band_count }
 import ./viewer { view }
 

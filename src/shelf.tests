@@ -1,6 +1,6 @@
 import ./color { all_on_screen }
 import ./packing { pack }
-import ./samples { flat_ground }
+import ./materials { flat_ground }
 
 test "a panel is collected once, and one that doesn't fit is dropped" {
   (dark, light) = (

@@ -1,6 +1,6 @@
 import random
 import ./plain
-import ./samples { any_ground, any_size }
+import ./materials { any_ground, any_size }
 
 fn expect_thin_layer(k: F32, s: F32, dilution: Dilution, ground: F32) {
   var results = List<F32>()

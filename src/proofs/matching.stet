@@ -52,17 +52,23 @@ spec fn gap(sample: Sample, target: Lab) -> F64 {
   }
 }
 
-spec fn Match.is_candidate(self, kind: Kind, target: Lab, box: Paintbox) -> Bool {
+spec fn Match.is_candidate(self, kind: RecipeKind, target: Lab, box: Paintbox) -> Bool {
   @is_true(target, box) and (@recipe == :paper or @recipe.kind() == kind)
 }
 
-spec fn Match.is_closest_of(self, kind: Kind, target: Lab, box: Paintbox) -> Bool {
+spec fn Match.is_closest_of(self, kind: RecipeKind, target: Lab, box: Paintbox) -> Bool {
   @is_candidate(kind, target, box) and every recipe: Recipe {
     if recipe.kind() == kind { @is_as_close_as(recipe, target, box) }
   }
 }
 
-spec fn Match.is_closest_from(self, first: Int, kind: Kind, target: Lab, box: Paintbox) -> Bool {
+spec fn Match.is_closest_from(
+  self,
+  first: Int,
+  kind: RecipeKind,
+  target: Lab,
+  box: Paintbox,
+) -> Bool {
   @is_candidate(kind, target, box) and every family: Family {
     if family.is_possible(box.pigments.size, box.scale)
         and family.kind() == kind
@@ -107,7 +113,7 @@ proof fn each_sample_is_its_recipes(samples: [Sample], index: Size, family: Fami
 proof fn some_rival_is_as_close(
   recipe: Recipe,
   rivals: [Match],
-  kind: Kind,
+  kind: RecipeKind,
   target: Lab,
   box: Paintbox,
 ) {

@@ -42,11 +42,11 @@ pub spec fn Recipe.index(self, scale: Scale) -> Int {
 }
 
 // Bare paper has none.
-pub spec fn Recipe.kind(self) -> Kind? {
+pub spec fn Recipe.kind(self) -> RecipeKind? {
   if @family() is some(family) { family.kind() } else { none }
 }
 
-pub spec fn Family.kind(self) -> Kind {
+pub spec fn Family.kind(self) -> RecipeKind {
   match self {
     :wash(_) => :wash
     :pair(_) => :pair
