@@ -1,13 +1,11 @@
 // swatches PALETTE FOLDER [OPTIONS]
-//
-// Exits with 1 for a mistake in the palette, 2 for a wrong option or a palette that can't be read,
-// and 3 if a file can't be written.
 import cli
 import cores
 import io
 import system
 import ./charts { Chart, ChartKind }
 import ./color { Color }
+import ./failure { Failure }
 import ./matching { Answer }
 import ./paint { Amount }
 import ./paintbox { Paintbox }
@@ -54,23 +52,23 @@ claim never uses files except [files.read, io.make_folders, io.save_new, saving.
 // Only `save_files` writes, so nothing gets around its check for the palette.
 claim never uses files except [files.read, save_files]
 
-type Failure { exit_code: u8, message: Text }
-
 // std/cli could check these too, but its message wouldn't quote the one that's wrong.
 fn read_wanted_colors(options: Options) -> List<Color> {
-  options.matches.map(word => Color.from_hex(word.text()) else fail Failure {
-    exit_code: 2,
-    message: "--match takes six hex digits, such as 3b4939, but found \"{word.text()}\"",
-  })
+  options.matches.map(
+    word => Color.from_hex(word.text()) else fail Failure(
+      :wrong_request,
+      "--match takes six hex digits, such as 3b4939, but found \"{word.text()}\"",
+    )
+  )
 }
 
 fn read_save_name(options: Options) -> Text? {
   name = (try options.save).text()
   if name.is_empty() or name.starts_with(".") or name.has('/') or name.has_controls() {
-    fail Failure {
-      exit_code: 2,
-      message: "--save takes a file name with no slash, control character or leading dot, but found \"{name}\"",
-    }
+    fail Failure(
+      :wrong_request,
+      "--save takes a file name with no slash, control character or leading dot, but found \"{name}\"",
+    )
   }
 
   name
@@ -80,14 +78,14 @@ fn read_save_name(options: Options) -> Text? {
 data SavedPalette { name: Text, text: Text }
 
 fn read_palette(options: Options, save_name: Text?) -> (Palette, SavedPalette?) {
-  file = io.read(options.palette.path()) catch e { fail Failure { exit_code: 2, message: "{e}" } }
+  file = io.read(options.palette.path()) catch e { fail Failure(:wrong_request, "{e}") }
   var chosen = palette.parse(file) catch e {
-    fail Failure { exit_code: 1, message: "{options.palette.text()}:{e.line}: {e.problem}" }
+    fail Failure(:palette_mistake, "{options.palette.text()}:{e.line}: {e.problem}")
   }
 
   if not options.pigments.is_empty() {
     chosen.keep_only(options.pigments) catch e {
-      fail Failure { exit_code: 2, message: "the palette has no pigment called \"{e.name}\"" }
+      fail Failure(:wrong_request, "the palette has no pigment called \"{e.name}\"")
     }
   }
 
@@ -99,10 +97,10 @@ const max_recipes = 1_000_000_000
 
 fn find_answers(wanted: [Color], palette: Palette, scale: Scale) -> List<Answer> {
   if recipes.count(palette.tubes.size, scale) > max_recipes {
-    fail Failure {
-      exit_code: 2,
-      message: "there are too many recipes to try (over {max_recipes.with_commas()}): choose fewer pigments with --pigment, or lower --ratios or --strengths",
-    }
+    fail Failure(
+      :wrong_request,
+      "there are too many recipes to try (over {max_recipes.with_commas()}): choose fewer pigments with --pigment, or lower --ratios or --strengths",
+    )
   }
 
   matching.answers(wanted, Paintbox(palette, scale))
@@ -110,7 +108,7 @@ fn find_answers(wanted: [Color], palette: Palette, scale: Scale) -> List<Answer>
 
 fn check_spares_palette(name: Str, path: Path, options: Options) {
   if io.is_same_file(path, options.palette.path()) {
-    fail Failure { exit_code: 2, message: "{name} would overwrite the palette" }
+    fail Failure(:wrong_request, "{name} would overwrite the palette")
   }
 }
 
@@ -152,15 +150,15 @@ fn save_files(
   is_ordinary = io.stat(options.palette.path())?.kind == :file
   if saved is some(SavedPalette { name, .. }) {
     if not is_ordinary and io.exists(options.path_to(name)) {
-      fail Failure {
-        exit_code: 2,
-        message: "\"{name}\" is already in the folder, and --save replaces nothing unless the palette is an ordinary file",
-      }
+      fail Failure(
+        :wrong_request,
+        "\"{name}\" is already in the folder, and --save replaces nothing unless the palette is an ordinary file",
+      )
     }
 
     check_spares_palette(name, options.path_to(name), options)
     if chart_list.any(chart => chart.file_name(palette) == name) {
-      fail Failure { exit_code: 2, message: "--save \"{name}\" would overwrite a chart" }
+      fail Failure(:wrong_request, "--save \"{name}\" would overwrite a chart")
     }
   }
 
@@ -179,7 +177,7 @@ fn save_files(
     // On a disk that ignores case, another name can lead to a chart. That only shows once it's
     // there.
     if files.any(((_, path)) => io.is_same_file(options.path_to(name), path)) {
-      fail Failure { exit_code: 3, message: "--save \"{name}\" would overwrite a chart" }
+      fail Failure(:not_written, "--save \"{name}\" would overwrite a chart")
     }
 
     if is_ordinary {
@@ -208,7 +206,7 @@ fn run(options: Options) {
   }
 
   counts = save_files(chart_list, palette, saved, options) catch io.Error(e) {
-    fail Failure { exit_code: 3, message: "{e}" }
+    fail Failure(:not_written, "{e}")
   }
 
   for answer in answers {
@@ -225,7 +223,7 @@ fn run(options: Options) {
 fn main() -> u8 {
   options = cli.read<Options>("swatches") catch e { return cli.report(e) }
   run(options) catch e {
-    return io.report(e.exit_code, "swatches: {system.unquoted_line(e.message)}")
+    return io.report(e.exit_code.number, "swatches: {system.unquoted_line(e.message)}")
   }
 
   0
