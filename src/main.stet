@@ -5,43 +5,17 @@ import io
 import system
 import ./charts { Chart, ChartKind }
 import ./color { Color }
+import ./destination { Destination }
 import ./failure { Failure }
 import ./matching { Answer }
-import ./paint { Amount }
+import ./options { Options }
 import ./paintbox { Paintbox }
 import ./palette { Palette }
-import ./shelf { Panels, Shelf }
 import ./recipes
+import ./save_option { SavedPalette }
 import ./saving
-import ./sheet { RatioCount, Scale, StrengthCount }
-
-// Paints charts of how a palette's watercolors will look, as PNG files in a folder.
-data Options {
-  palette: cli.File,              // a CSV file of each pigment's absorption and scattering
-  folder: cli.File,               // where to write the charts
-  charts: List<ChartKind>,        // paint only this kind of chart
-  pigments: List<Text>,           // use only the pigment with this name or number
-  matches: List<cli.AnyText>,     // say how to mix this color, given as six hex digits
-  save: cli.AnyText?,             // also save the pigments as a palette of this name in the folder
-  strength: Amount = 1.0,         // how much pigment is in the strongest wash
-  strengths: StrengthCount = 10,  // how many dilutions to paint
-  ratios: RatioCount = 21,        // how many ratios to mix each pair at
-}
-
-Options is cli.Cli {
-  palette as "PALETTE",
-  folder as "FOLDER",
-  charts as "-c --chart",
-  pigments as "-p --pigment NAME",
-  matches as "-m --match COLOR",
-  save as "--save NAME"
-}
-
-fn Options.scale(self) -> Scale {
-  Scale { strongest: @strength, strength_count: @strengths, ratio_count: @ratios }
-}
-
-fn Options.path_to(self, name: Str) -> Path { "{@folder.path()}/{name}" }
+import ./sheet { Scale }
+import ./shelf { Panels, Shelf }
 
 // Nothing is painted, and no folder is made, unless the whole palette was read without a mistake.
 claim before saving.save(_, _, _) { palette.parse returned _ }
@@ -61,21 +35,6 @@ fn read_wanted_colors(options: Options) -> List<Color> {
     )
   )
 }
-
-fn read_save_name(options: Options) -> Text? {
-  name = (try options.save).text()
-  if name.is_empty() or name.starts_with(".") or name.has('/') or name.has_controls() {
-    fail Failure(
-      :wrong_request,
-      "--save takes a file name with no slash, control character or leading dot, but found \"{name}\"",
-    )
-  }
-
-  name
-}
-
-// The palette file that --save asks for.
-data SavedPalette { name: Text, text: Text }
 
 fn read_palette(options: Options, save_name: Text?) -> (Palette, SavedPalette?) {
   file = io.read(options.palette.path()) catch e { fail Failure(:wrong_request, "{e}") }
@@ -106,19 +65,16 @@ fn find_answers(wanted: [Color], palette: Palette, scale: Scale) -> List<Answer>
   matching.answers(wanted, Paintbox(palette, scale))
 }
 
-fn check_spares_palette(name: Str, path: Path, options: Options) {
-  if io.is_same_file(path, options.palette.path()) {
-    fail Failure(:wrong_request, "{name} would overwrite the palette")
-  }
-}
+// What was painted.
+data Summary { file_names: List<Text>, swatch_count: Int }
 
-// Returns the number of swatches on each chart.
+// Checks every name before it writes anything.
 fn save_files(
   chart_list: [Chart],
   palette: Palette,
   saved: SavedPalette?,
   options: Options,
-) -> List<Int> {
+) -> Summary {
   // A file is only replaced under a name that was found not to lead to the palette.
   claim before saving.save(path, _, _) {
     any io.is_same_file(checked, other) returned same {
@@ -140,32 +96,26 @@ fn save_files(
     saving.save(durable: true) returned _ or io.save_new returned _
   }
 
-  scale = options.scale()
-  files: List<(Chart, Path)> =
-    chart_list.map(chart => (chart, options.path_to(chart.file_name(palette))))
-  for (chart, path) in files {
-    check_spares_palette(chart.file_name(palette), path, options)
-  }
+  chart_files = chart_list.map(chart => Destination(chart.file_name(palette), options))
+  for file in chart_files { file.check_spares_palette(options) }
+  plan = if saved is some(asked) { asked.plan(chart_files, options) } else { none }
 
-  is_ordinary = io.stat(options.palette.path())?.kind == :file
-  if saved is some(SavedPalette { name, .. }) {
-    if not is_ordinary and io.exists(options.path_to(name)) {
-      fail Failure(
-        :wrong_request,
-        "\"{name}\" is already in the folder, and --save replaces nothing unless the palette is an ordinary file",
-      )
-    }
+  io.make_folders(options.folder.path(), durable: plan is not none)
+  swatch_count = paint_charts(chart_list, chart_files, palette, options.scale())
+  if plan is some(checked) { checked.carry_out(chart_files) }
 
-    check_spares_palette(name, options.path_to(name), options)
-    if chart_list.any(chart => chart.file_name(palette) == name) {
-      fail Failure(:wrong_request, "--save \"{name}\" would overwrite a chart")
-    }
-  }
+  Summary { file_names: chart_files.map(file => file.name), swatch_count }
+}
 
-  io.make_folders(options.folder.path(), durable: saved is not none)
+// Saves each chart in its file, and returns the number of swatches on them all.
+fn paint_charts(chart_list: [Chart], files: [Destination], palette: Palette, scale: Scale) -> Int {
+  require files.size == chart_list.size
+
   template = charts.template_for(chart_list, palette, scale)
+  jobs: List<(Chart, Path)> =
+    List.filled_by(files.size, index => (chart_list[index], files[index].path))
   counts = with Shelf = Panels() {
-    cores.map(files, ((chart, path)) => {
+    cores.map(jobs, ((chart, path)) => {
       var count = 0
       saving.save(path, add => { count = chart.write(palette, scale, template, add) })
 
@@ -173,22 +123,7 @@ fn save_files(
     })
   }
 
-  if saved is some(SavedPalette { name, text }) {
-    // On a disk that ignores case, another name can lead to a chart. That only shows once it's
-    // there.
-    if files.any(((_, path)) => io.is_same_file(options.path_to(name), path)) {
-      fail Failure(:not_written, "--save \"{name}\" would overwrite a chart")
-    }
-
-    if is_ordinary {
-      saving.save(options.path_to(name), durable: true, add => add(text))
-    } else {
-      // The name may have been taken since it was checked.
-      io.save_new(options.path_to(name), text)
-    }
-  }
-
-  counts
+  counts.sum()
 }
 
 fn run(options: Options) {
@@ -196,7 +131,7 @@ fn run(options: Options) {
   claim before Console.print(_) { save_files returned _ }
 
   (wanted, scale) = (read_wanted_colors(options), options.scale())
-  (palette, saved) = read_palette(options, read_save_name(options))
+  (palette, saved) = read_palette(options, save_option.read_name(options))
   paints_all = options.charts.is_empty() and wanted.is_empty()
   kinds = ChartKind.all.filter(kind => paints_all or options.charts.has(kind))
   var chart_list = kinds.flat_map(kind => charts.of_kind(kind, palette)), answers = List<Answer>()
@@ -205,7 +140,7 @@ fn run(options: Options) {
     chart_list.push(:matches(answers))
   }
 
-  counts = save_files(chart_list, palette, saved, options) catch io.Error(e) {
+  painted = save_files(chart_list, palette, saved, options) catch io.Error(e) {
     fail Failure(:not_written, "{e}")
   }
 
@@ -213,11 +148,10 @@ fn run(options: Options) {
     for line in answer.lines(palette, scale) { Console.print(line) }
   }
 
-  for chart in chart_list { Console.print(chart.file_name(palette)) }
+  for name in painted.file_names { Console.print(name) }
   if saved is some(SavedPalette { name, .. }) { Console.print(name) }
-  Console.print(
-    "{counts.sum().with_noun("swatch", "swatches")} on {chart_list.size.with_noun("chart", "charts")}"
-  )
+  swatch_total = painted.swatch_count.with_noun("swatch", "swatches")
+  Console.print("{swatch_total} on {chart_list.size.with_noun("chart", "charts")}")
 }
 
 fn main() -> u8 {

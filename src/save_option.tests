@@ -1,4 +1,4 @@
-// The whole command with --save: what it saves, which names it takes, and what it does when the
+// These run the whole command: what --save saves, which names it takes, and what it does when the
 // disk fails or is shared.
 import tasks
 import server/scenarios { check_concurrent, read_file, read_file_bytes, run_command, write_file }
