@@ -18,6 +18,7 @@ pub fn Color.from_hex(text: Str) -> Color? {
 pub fn Color.hex(self) -> Text { "#{@red.hex(2)}{@green.hex(2)}{@blue.hex(2)}" }
 
 // `is_beyond_screen` says that the real color is more vivid than `color`, which stands in for it.
+// That's a fact about the paint. Whether a chart marks it with a dot is up to the chart's `Cell`.
 pub data ScreenColor { color: Color, is_beyond_screen: Bool }
 
 // Linear red, green and blue, which may be outside 0 to 1. The fourth number is only padding.

@@ -4,7 +4,7 @@ import ./color { ScreenColor, Swatches, all_on_screen, color_of, light_of, on_sc
 import ./lettering { Style }
 import ./paint { Amount, Glaze, Pigment, Reflectance, Wash }
 import ./palette { Palette }
-import ./sheet { Grid, Scale, Sheet, body_top, caption, margin, percent, widest_caption }
+import ./sheet { Cell, Grid, Scale, Sheet, body_top, caption, margin, percent, widest_caption }
 
 // Each stripe has a lane for each of these strengths.
 const strengths: List<F64> = [1.0, 0.3, 0.1]
@@ -77,17 +77,20 @@ pub fn write<E>(palette: Palette, scale: Scale, add: fn([u8]) fails E) -> Int {
   // A lane shows on bare paper in each gap, and has its dot only in the first.
   sheet.write(Grid { left, top, widths: sizes, heights: sizes }, add, row => {
     if lanes.first_where(lane => lane.cell == row) is some(under) {
-      var cells = List.filled(sizes.size, ScreenColor { ..under.on_paper, is_beyond_screen: false })
-      cells[0] = under.on_paper
+      var cells = List.filled(sizes.size, Cell { color: under.on_paper.color })
+      cells[0] = Cell.of(under.on_paper)
       crossings = under.crossed_by(lanes)
-      for index, lane in lanes { cells[lane.cell] = crossings.at(index) }
+      for index, lane in lanes { cells[lane.cell] = Cell.of(crossings.at(index)) }
       return cells
     }
 
     var cells = List.filled(sizes.size, sheet.bare())
     for lane in lanes {
-      cells[lane.cell] = lane.on_paper
-      cells[lane.cell].is_beyond_screen &= row == 0
+      cells[lane.cell] = if row == 0 {
+        Cell.of(lane.on_paper)
+      } else {
+        Cell { color: lane.on_paper.color }
+      }
     }
 
     cells

@@ -1,9 +1,8 @@
 // The chart of matches. Each wanted color has a row, where it frames the swatch of each recipe.
-import ./color { ScreenColor }
 import ./lettering { Style }
 import ./matching { Answer, Match }
 import ./palette { Palette }
-import ./sheet { Grid, Scale, Sheet, body_top, caption, margin }
+import ./sheet { Cell, Grid, Scale, Sheet, body_top, caption, margin }
 
 const swatch_width = 112
 const swatch_height = 56
@@ -47,8 +46,10 @@ pub fn write<E>(answers: [Answer], palette: Palette, scale: Scale, add: fn([u8])
     if row % 4 == 0 { return cells }
     answer = answers[row / 4]
     for column, shown in answer.matches {
-      cells[4 * column..][..3].fill(ScreenColor { color: answer.wanted, is_beyond_screen: false })
-      if row % 4 == 2 { cells[4 * column + 1] = shown.sample.swatch }
+      cells[4 * column..][..3].fill(Cell { color: answer.wanted })
+      if row % 4 == 2 {
+        cells[4 * column + 1] = Cell { color: shown.sample.swatch.color, has_dot: shown.has_dot() }
+      }
     }
 
     cells

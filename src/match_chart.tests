@@ -1,4 +1,4 @@
-import ./color { Color }
+import ./color { Color, ScreenColor }
 import ./layouts
 import ./paintbox { Sample }
 import ./reading { bytes_written, is_legible, read_back, small_palette }
@@ -10,7 +10,7 @@ fn match_of(recipe: Recipe, hex: Str, distance: F64, is_beyond_screen: Bool = fa
   swatch = ScreenColor { color: color_of(hex), is_beyond_screen }
   Match {
     recipe,
-    sample: Sample { swatch, light: [0.0; 4], is_stand_in: is_beyond_screen },
+    sample: Sample { swatch, light: [0.0; 4] },
     distance_squared: distance * distance,
   }
 }
@@ -37,7 +37,7 @@ test "each swatch is framed by the wanted color, under labels that say what it i
         match_of(:glaze([1, 0], [1, 0]), "3b4939", 0.0, true),
       ],
     },
-    Answer { wanted: color_of("ffffff"), matches: [match_of(:paper, "f4f1e4", 8.0)] },
+    Answer { wanted: color_of("ffffff"), matches: [match_of(:paper, "f4f1e4", 8.0, true)] },
   ]
 
   long_name = "23 Quinacridone Burnt Scarlet, E..."
@@ -68,6 +68,11 @@ test "each swatch is framed by the wanted color, under labels that say what it i
   expect is_legible(sheet)
   expect sheet.swatches.map(swatch => swatch.shown) == rows.flat_map(row => {
     wanted = ScreenColor { color: row.wanted, is_beyond_screen: false }
-    row.matches.flat_map(shown => [wanted, shown.sample.swatch])
+    row.matches.flat_map(shown => {
+      // A dot is read back as `is_beyond_screen`, and bare paper never has one.
+      var swatch = shown.sample.swatch
+      if shown.recipe is :paper { swatch.is_beyond_screen = false }
+      [wanted, swatch]
+    })
   })
 }

@@ -14,6 +14,9 @@ pub data Match { recipe: Recipe, sample: Sample, distance_squared: DistanceSquar
 
 pub fn Match.distance_text(self) -> Text { @distance_squared.sqrt().to_fixed(1) }
 
+// As on any chart, bare paper never has a dot, even if a screen can't show it.
+pub fn Match.has_dot(self) -> Bool { @sample.swatch.is_beyond_screen and @recipe is not :paper }
+
 // The recipes to show for a color, simplest first.
 pub data Answer { wanted: Color, matches: List<Match> }
 
@@ -22,9 +25,8 @@ pub fn Answer.lines(self, palette: Palette, scale: Scale) -> List<Text> {
   names = palette.tubes.map(tube => printf.replace_control_chars(tube.name))
   [@wanted.hex()] + @matches.map(shown => {
     how = shown.recipe.phrases(names, scale.strengths()).join(" ")
-    swatch = shown.sample.swatch
-    dot = if swatch.is_beyond_screen { " (dot)" } else { "" }
-    "  {swatch.color.hex()} {shown.distance_text()} {how}{dot}"
+    dot = if shown.has_dot() { " (dot)" } else { "" }
+    "  {shown.sample.swatch.color.hex()} {shown.distance_text()} {how}{dot}"
   })
 }
 
@@ -75,7 +77,7 @@ fn bare_paper(target: Lab, box: Paintbox) -> Match {
 
 // A color that a screen can't show is measured from the paint, and not from what stands in for it.
 inline fn measured_color(sample: Sample) -> [F64; 3] {
-  if not sample.is_stand_in { return lab.linear(sample.swatch.color) }
+  if not sample.swatch.is_beyond_screen { return lab.linear(sample.swatch.color) }
   [F64(sample.light[0]), F64(sample.light[1]), F64(sample.light[2])]
 }
 
@@ -85,14 +87,14 @@ fn place_of(sample: Sample) -> Lab { Lab.of_linear(measured_color(sample)) }
 // rounded, or else the same paint under two descriptions wouldn't tie.
 inline fn measure(sample: Sample, place: Lab, target: Lab) -> DistanceSquared {
   exact = place.distance_squared(target)
-  if sample.is_stand_in { lab.rounded(exact) } else { exact }
+  if sample.swatch.is_beyond_screen { lab.rounded(exact) } else { exact }
 }
 
 // Recipes are tried in the order that settles ties, so a later one only wins a tie by having no
 // dot.
-fn Match.loses_to(self, later: Sample, distance_squared: DistanceSquared) -> Bool {
+fn Match.loses_to(self, distance_squared: DistanceSquared, has_dot: Bool) -> Bool {
   if distance_squared == @distance_squared {
-    @sample.swatch.is_beyond_screen and not later.swatch.is_beyond_screen
+    @has_dot() and not has_dot
   } else {
     distance_squared < @distance_squared
   }
@@ -122,7 +124,7 @@ fn best_of(rivals: [Match], kind: RecipeKind, target: Lab, box: Paintbox) -> Mat
     invariant best.is_candidate(kind, target, box)
     invariant every done in 0..first { best.distance_squared <= rivals[done].distance_squared }
 
-    if best.loses_to(rival.sample, rival.distance_squared) { best = rival }
+    if best.loses_to(rival.distance_squared, rival.has_dot()) { best = rival }
   }
 
   prove every recipe: Recipe {
@@ -193,7 +195,9 @@ fn Match.improve(
       or (@is_true(target, box) and @recipe.kind() == family.kind())
 
     distance_squared = measure(samples[index], place, target)
-    if @loses_to(samples[index], distance_squared) {
+
+    // No family has bare paper, so here a dot just means that a screen can't show it.
+    if @loses_to(distance_squared, has_dot: samples[index].swatch.is_beyond_screen) {
       proof each_sample_is_its_recipes(samples, index, family, box)
       recipe = family.recipe(index, box.scale)
       self = Match { recipe, sample: samples[index], distance_squared }

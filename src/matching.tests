@@ -25,7 +25,7 @@ fn sample_of(recipe: Recipe, box: Paintbox) -> Sample {
 }
 
 fn plain_distance(sample: Sample, wanted: Color) -> F64 {
-  if not sample.is_stand_in { return plain.distance(sample.swatch.color, wanted) }
+  if not sample.swatch.is_beyond_screen { return plain.distance(sample.swatch.color, wanted) }
   printed = plain.distance_from(sample.light[..3].map(value => F64(value)), wanted).to_fixed(1)
   printed.to_float() else panic("it's a number")
 }
@@ -158,16 +158,16 @@ test "of two recipes that look the same on a screen, the one with no dot is clos
 
 test "a later recipe wins a tie only by having no dot" (color: Color) {
   (first_has_dot, later_has_dot) = (each(false, true), each(false, true))
-  [first, later] = [first_has_dot, later_has_dot].map(is_beyond_screen => {
-    Sample {
-      swatch: ScreenColor { color, is_beyond_screen },
-      light: [0.0; 4],
-      is_stand_in: is_beyond_screen,
-    }
-  }) else panic("there are two")
+  sample = Sample {
+    swatch: ScreenColor { color, is_beyond_screen: first_has_dot },
+    light: [0.0; 4],
+  }
 
-  best = Match { recipe: :wash(0, 0), sample: first, distance_squared: 4.0 }
-  expect best.loses_to(later, 4.0) == (first_has_dot and not later_has_dot)
+  best = Match { recipe: :wash(0, 0), sample, distance_squared: 4.0 }
+  expect best.loses_to(4.0, later_has_dot) == (first_has_dot and not later_has_dot)
+
+  // Bare paper has no dot, so it wins every tie.
+  expect not Match { ..best, recipe: :paper }.loses_to(4.0, later_has_dot)
 }
 
 test "paints that a screen can't show tie if they're within the same tenth" {
@@ -175,7 +175,9 @@ test "paints that a screen can't show tie if they're within the same tenth" {
   depths: List<F32> = each([1.0, 1.0001], [1.0001, 1.0])
   box = Paintbox(palette_of(flat_ground(0.9), depths.map(cyan_stain)), scale)
   (first, second) = (box.paint(:wash(0))[0], box.paint(:wash(1))[0])
-  expect first.is_stand_in and first.swatch == second.swatch and first.light != second.light
+  expect first.swatch.is_beyond_screen
+    and first.swatch == second.swatch
+    and first.light != second.light
   expect answers([first.swatch.color], box)[0].matches[1].recipe == :wash(0, 0)
 }
 
@@ -187,6 +189,7 @@ test "bare paper has no dot, even if a screen can't show it" {
   box = Paintbox(palette_of(paper, List.filled(3, flat_pigment(0.0, 0.0))), scale)
   water = box.paint(:wash(0))[0].swatch
   expect water.is_beyond_screen
-  expect answers([water.color], box)[0].matches.map(shown => (shown.recipe, shown.sample.swatch))
-    == [(:paper, ScreenColor { ..water, is_beyond_screen: false })]
+  found = answers([water.color], box)[0].matches
+  expect found.map(shown => (shown.recipe, shown.sample.swatch, shown.has_dot()))
+    == [(:paper, water, false)]
 }

@@ -4,7 +4,7 @@ import ./dilutions
 import ./lettering { Style }
 import ./paint { Wash }
 import ./palette { Palette }
-import ./sheet { Grid, Scale, Sheet, body_top, caption, margin, percent, widest_caption }
+import ./sheet { Cell, Grid, Scale, Sheet, body_top, caption, margin, percent, widest_caption }
 
 const column_share = 1.0 / 3.0
 
@@ -48,7 +48,7 @@ pub fn write<E>(palette: Palette, scale: Scale, add: fn([u8]) fails E) -> Int {
       second => Wash.mixed(first.pigment, row_amount, second.pigment, column_amount)
     )
     mixtures = dilutions.paint(washes, dilutions.series([strength]), palette.paper)
-    for column in 0..mixtures.count { cells[2 * column] = mixtures.at(column) }
+    for column in 0..mixtures.count { cells[2 * column] = Cell.of(mixtures.at(column)) }
     cells
   })
 

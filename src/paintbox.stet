@@ -7,18 +7,13 @@ import ./palette { Palette }
 import ./recipes { Family, Recipe }
 import ./sheet { Scale }
 
-// What a recipe paints. `is_stand_in` says that a screen can't show the light, so the swatch only
-// stands in for it. That's the same as having a dot, except on bare paper.
-pub data Sample { swatch: ScreenColor, light: Light, is_stand_in: Bool }
-
-inline fn Sample.of(swatch: ScreenColor, light: Light) -> Sample {
-  Sample { swatch, light, is_stand_in: swatch.is_beyond_screen }
-}
+// What a recipe paints: its swatch, and its own light before that's fitted to a screen.
+pub data Sample { swatch: ScreenColor, light: Light }
 
 fn samples_of(count: Size, reflectance_at: fn(Int) -> Reflectance) -> List<Sample> {
   lights = all_lights(count, reflectance_at)
   swatches = Swatches.of(lights, count)
-  List.filled_by(count, index => Sample.of(swatches.at(index), lights[index]))
+  List.filled_by(count, index => Sample { swatch: swatches.at(index), light: lights[index] })
 }
 
 pub type Paintbox {
@@ -35,12 +30,7 @@ pub fn Paintbox.new(palette: Palette, scale: Scale) -> Paintbox {
   Paintbox { paper: palette.paper, pigments, scale, strengths, series: dilutions.series(strengths) }
 }
 
-// As on any chart, bare paper never has a dot.
-pub fn Paintbox.bare(self) -> Sample {
-  var sample = samples_of(1, _ => @paper)[0]
-  sample.swatch.is_beyond_screen = false
-  sample
-}
+pub fn Paintbox.bare(self) -> Sample { samples_of(1, _ => @paper)[0] }
 
 // Returns a sample for each of the family's recipes, in their order.
 pub fn Paintbox.paint(self, family: Family) -> List<Sample> {
@@ -76,7 +66,7 @@ fn Paintbox.diluted(self, washes: [Wash]) -> List<Sample> {
   for column in 0..washes.size {
     for step in 0..@series.size {
       index = step * washes.size + column
-      runs.push(Sample.of(rows.at(index), lights[index]))
+      runs.push(Sample { swatch: rows.at(index), light: lights[index] })
     }
   }
 

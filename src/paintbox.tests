@@ -16,7 +16,6 @@ fn expect_plain_colors(palette: Palette, scale: Scale) {
         for index, sample in samples {
           reflectance = reflectance_of(family.recipe(index, scale), palette, scale)
           expect plain.is_swatch_of(sample.swatch, reflectance)
-          expect sample.is_stand_in == sample.swatch.is_beyond_screen
           for channel, value in plain.linear_rgb(reflectance) {
             expect value.is_near(sample.light[channel], 3e-6)
           }

@@ -2,7 +2,7 @@
 import ./dilutions
 import ./paint { Reflectance, Wash }
 import ./palette { Palette }
-import ./sheet { Grid, Scale, Sheet, body_top, caption, margin, percent, widest_caption }
+import ./sheet { Cell, Grid, Scale, Sheet, body_top, caption, margin, percent, widest_caption }
 import ./spectrum { band_count }
 
 const swatch_width = 96
@@ -42,6 +42,7 @@ pub fn write<E>(palette: Palette, scale: Scale, add: fn([u8]) fails E) -> Int {
     ground = if row % 3 == 0 { palette.paper } else { ink }
     dilutions.paint([Wash.of(palette.tubes[row / 3].pigment, scale.strongest)], series, ground)
       .list()
+      .map(Cell.of)
   })
 
   2 * palette.tubes.size * strengths.size

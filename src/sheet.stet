@@ -138,8 +138,16 @@ pub fn Sheet.add_label_rows(self, edit rows: Rows, y: Int) {
   sweep.add_rows_to(y, @stamps, edit rows)
 }
 
-// Returns a cell of the grid that isn't painted.
-pub fn Sheet.bare(self) -> ScreenColor { ScreenColor { color: @paper, is_beyond_screen: false } }
+// What's drawn in one cell of a grid.
+pub data Cell { color: Color, has_dot: Bool = false }
+
+// A swatch has a dot if a screen can't show its real color.
+pub fn Cell.of(swatch: ScreenColor) -> Cell {
+  Cell { color: swatch.color, has_dot: swatch.is_beyond_screen }
+}
+
+// Returns a cell that isn't painted. Bare paper never has a dot.
+pub fn Sheet.bare(self) -> Cell { Cell { color: @paper } }
 
 // A dot is this far from its swatch's corner, both across and down.
 pub const dot_offset = 2
@@ -160,12 +168,7 @@ pub fn close_dots(edit dots: [Mark]) {
 pub data Grid { left: Int, top: Int, widths: List<Int>, heights: List<Int> }
 
 // Passes `add` the bytes of a PNG file. `paint_row` returns the cells in one row of the grid.
-pub fn Sheet.write<E>(
-  self,
-  grid: Grid,
-  add: fn([u8]) fails E,
-  paint_row: fn(Int) -> List<ScreenColor>,
-) {
+pub fn Sheet.write<E>(self, grid: Grid, add: fn([u8]) fails E, paint_row: fn(Int) -> List<Cell>) {
   width = max(@right(), grid.left + grid.widths.sum()) + margin
   height = grid.top + grid.heights.sum() + margin
   var rows = png.start(width, height, add)
@@ -196,7 +199,7 @@ pub fn Sheet.write<E>(
   rows.finish(add)
 }
 
-fn Grid.add_top_edges(self, edit rows: Rows, above: [ScreenColor], cells: [ScreenColor]) {
+fn Grid.add_top_edges(self, edit rows: Rows, above: [Cell], cells: [Cell]) {
   require above.size == @widths.size, cells.size == @widths.size
 
   rows.skip_to(@left)
@@ -205,10 +208,10 @@ fn Grid.add_top_edges(self, edit rows: Rows, above: [ScreenColor], cells: [Scree
   }
 }
 
-fn Grid.dots(self, cells: [ScreenColor]) -> List<Mark> {
+fn Grid.dots(self, cells: [Cell]) -> List<Mark> {
   var dots = List<Mark>(), left = @left
   for column, cell in cells {
-    if cell.is_beyond_screen { dots.push(dot_on(left, cell.color)) }
+    if cell.has_dot { dots.push(dot_on(left, cell.color)) }
     left += @widths[column]
   }
 

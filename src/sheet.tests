@@ -57,7 +57,7 @@ test "swatches reach the picture, with a dot on one that's beyond the screen" {
   sheet.write(
     grid,
     bytes => file.extend(bytes),
-    _ => [on_screen(flat_ground(0.18)), on_screen(pure_green)],
+    _ => [flat_ground(0.18), pure_green].map(ground => Cell.of(on_screen(ground))),
   )
   pixels = view(file)[1..]
 

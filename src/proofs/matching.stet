@@ -44,7 +44,7 @@ spec fn Match.is_as_close_as(self, recipe: Recipe, target: Lab, box: Paintbox) -
 spec fn gap(sample: Sample, target: Lab) -> F64 {
   opaque
 
-  if sample.is_stand_in {
+  if sample.swatch.is_beyond_screen {
     own = sample.light
     lab.rounded(Lab.of_linear([F64(own[0]), F64(own[1]), F64(own[2])]).distance_squared(target))
   } else {
