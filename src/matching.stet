@@ -72,22 +72,35 @@ fn bare_paper(target: Lab, box: Paintbox) -> Match {
   claim result.recipe == :paper and result.is_true(target, box)
 
   sample = box.bare()
-  Match { recipe: :paper, sample, distance_squared: measure(sample, place_of(sample), target) }
+  Match { recipe: :paper, sample, distance_squared: Gauge([sample]).distance_squared(0, target) }
 }
 
-// A color that a screen can't show is measured from the paint, and not from what stands in for it.
+// Measures how far samples are from any number of targets. A color that a screen can't show is
+// measured from the paint, and not from what stands in for it.
+type Gauge { samples: [Sample], places: List<Lab> }
+  claim @places.size == @samples.size
+  claim every index, place in @places {
+    identical(place, Lab.of_linear(measured_color(@samples[index])))
+  }
+
+// This takes two passes, so that the second runs as vector instructions.
+fn Gauge.new(samples: [Sample]) -> Gauge {
+  Gauge { samples, places: samples.map(measured_color).map(Lab.of_linear) }
+}
+
 inline fn measured_color(sample: Sample) -> [F64; 3] {
   if not sample.swatch.is_beyond_screen { return lab.linear(sample.swatch.color) }
   [F64(sample.light[0]), F64(sample.light[1]), F64(sample.light[2])]
 }
 
-fn place_of(sample: Sample) -> Lab { Lab.of_linear(measured_color(sample)) }
+// A paint's own light isn't cut to a screen's levels, so its distance is rounded, or else the same
+// paint under two descriptions wouldn't tie.
+inline fn Gauge.distance_squared(self, index: Size, target: Lab) -> DistanceSquared {
+  require index < @samples.size
+  claim result == gap(@samples[index], target)
 
-// `place` is the sample's. A paint's own light isn't cut to a screen's levels, so its distance is
-// rounded, or else the same paint under two descriptions wouldn't tie.
-inline fn measure(sample: Sample, place: Lab, target: Lab) -> DistanceSquared {
-  exact = place.distance_squared(target)
-  if sample.swatch.is_beyond_screen { lab.rounded(exact) } else { exact }
+  exact = @places[index].distance_squared(target)
+  if @samples[index].swatch.is_beyond_screen { lab.rounded(exact) } else { exact }
 }
 
 // Recipes are tried in the order that settles ties, so a later one only wins a tie by having no
@@ -165,42 +178,29 @@ fn try_family(edit closest: [Match], targets: [Lab], family: Family, box: Paintb
   }
 
   samples = box.paint(family)
-
-  // This is `place_of`, in two passes so that the second runs as vector instructions.
-  places = samples.map(measured_color).map(Lab.of_linear)
-  for index in 0..targets.size {
-    closest[index].improve(targets[index], family, samples, places, box)
-  }
+  gauge = Gauge(samples)
+  for index in 0..targets.size { closest[index].improve(targets[index], family, gauge, box) }
 }
 
-// `places` has each of the family's samples in CIELAB.
-fn Match.improve(
-  edit self,
-  target: Lab,
-  family: Family,
-  samples: [Sample],
-  places: [Lab],
-  box: Paintbox,
-) {
+// `gauge` has the family's samples.
+fn Match.improve(edit self, target: Lab, family: Family, gauge: Gauge, box: Paintbox) {
   proved require family.is_possible(box.pigments.size, box.scale)
-    and is_painting(samples, family, box)
-  proved require places.size == samples.size
-    and every index, place in places { identical(place, place_of(samples[index])) }
+    and is_painting(gauge.samples, family, box)
   claim @has_tried(family, old self, target, box)
 
-  for index, place in places {
+  for index, sample in gauge.samples {
     invariant @distance_squared <= old @distance_squared
-    invariant every done in 0..index { @distance_squared <= gap(samples[done], target) }
+    invariant every done in 0..index { @distance_squared <= gap(gauge.samples[done], target) }
     invariant identical(self, old self)
       or (@is_true(target, box) and @recipe.kind() == family.kind())
 
-    distance_squared = measure(samples[index], place, target)
+    distance_squared = gauge.distance_squared(index, target)
 
     // No family has bare paper, so here a dot just means that a screen can't show it.
-    if @loses_to(distance_squared, has_dot: samples[index].swatch.is_beyond_screen) {
-      proof each_sample_is_its_recipes(samples, index, family, box)
+    if @loses_to(distance_squared, has_dot: sample.swatch.is_beyond_screen) {
+      proof each_sample_is_its_recipes(gauge.samples, index, family, box)
       recipe = family.recipe(index, box.scale)
-      self = Match { recipe, sample: samples[index], distance_squared }
+      self = Match { recipe, sample, distance_squared }
     }
   }
 }
