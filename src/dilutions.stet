@@ -1,8 +1,10 @@
 // Paints washes at a series of strengths, which is nearly all of a palette's arithmetic. Every
 // swatch gets its own reflectance in every band.
 //
-// Washes can be taken two at a time, by a formula that suits both. But then each one's rounding
-// depends on the other, so that's only for mixtures of the same pigments.
+// A vector has room for two washes, and there are two ways to use it:
+// - Apart, each wash has the vector to itself, so no other can change its color.
+// - In pairs is twice as fast. But two neighbors share a formula that suits both, so each can
+//   change the other's rounding. That's only for mixtures of the same pigments.
 import ./color { Light, Swatches, color_of, light_of, room_for }
 import ./paint { Reflectance, Wash }
 import ./pairs { Formula, Job, Reflectances, Row }
@@ -19,7 +21,7 @@ pub spec fn is_bare(lights: [Light], at: Int, ground: Reflectance) -> Bool {
 }
 
 // Returns a row of swatches for each dilution, with one in it for each wash.
-pub fn paint(washes: [Wash], dilutions: Series, ground: Reflectance) -> Swatches {
+pub fn paint_apart(washes: [Wash], dilutions: Series, ground: Reflectance) -> Swatches {
   // A wash with no pigment has exactly the color of the ground, at every strength.
   claim every step in 0..dilutions.size {
     every index in 0..washes.size {
@@ -29,17 +31,17 @@ pub fn paint(washes: [Wash], dilutions: Series, ground: Reflectance) -> Swatches
     }
   }
 
-  Swatches.of(lights_of(washes, dilutions, ground), washes.size * dilutions.size)
+  Swatches.of(lights_apart(washes, dilutions, ground), washes.size * dilutions.size)
 }
 
 // Returns the same, before it's fitted to a screen.
-pub fn lights_of(washes: [Wash], dilutions: Series, ground: Reflectance) -> List<Light> {
+pub fn lights_apart(washes: [Wash], dilutions: Series, ground: Reflectance) -> List<Light> {
   // Each wash has exactly the lights that it would have with no others.
   claim every step in 0..dilutions.size {
     every index in 0..washes.size {
       identical(
         result[step * washes.size + index],
-        lights_in_pairs([washes[index]], dilutions, ground)[step],
+        lights_alone(washes[index], dilutions, ground)[step],
       )
     }
   }
@@ -52,29 +54,32 @@ pub fn lights_of(washes: [Wash], dilutions: Series, ground: Reflectance) -> List
 
   var lights = room_for(washes.size * dilutions.size)
   for index, wash in washes {
-    alone = lights_in_pairs([wash], dilutions, ground)
+    alone = lights_alone(wash, dilutions, ground)
     for step in 0..dilutions.size { lights[step * washes.size + index] = alone[step] }
   }
 
   lights
 }
 
-// Like `lights_of`, but twice as fast, for mixtures of the same pigments.
-pub fn lights_in_pairs(washes: [Wash], dilutions: Series, ground: Reflectance) -> List<Light> {
+// Returns a light for each dilution.
+simd fn lights_alone(wash: Wash, dilutions: Series, ground: Reflectance) -> List<Light> {
   claim every step in 0..dilutions.size {
-    every index in 0..washes.size {
-      if washes[index].is_clear() { is_bare(result, step * washes.size + index, ground) }
-    }
+    if wash.is_clear() { is_bare(result, step, ground) }
   }
 
-  var lights = room_for(washes.size * dilutions.size + 1)
-  fill(edit lights, washes.size, washes.size, dilutions, ground, index => washes[index])
+  var lights = room_for(dilutions.size)
+  fill_column(
+    edit lights,
+    Column { left: 0, width: 1, row_size: 1 },
+    Job(wash, wash, ground),
+    dilutions,
+  )
   lights
 }
 
-// Sets the first `count` lights in a row for each dilution. If `count` is odd, the light after the
-// last wash's may be spoiled, unless it's also one of those.
-pub simd fn fill(
+// Sets the first `count` lights in a row for each dilution. A wash's neighbor can change its
+// rounding.
+pub simd fn fill_in_pairs(
   edit lights: [Light],
   row_size: Size,
   count: Size,
@@ -91,7 +96,10 @@ pub simd fn fill(
     }
   }
 
-  // An odd wash is paired with itself. Going from right to left paints over the copy.
+  // It leaves the rest of each row as it was.
+  claim are_kept(old lights, lights, count, row_size, dilutions.size)
+
+  // Any order would paint the same. In this one, `Column.spares` covers all that's done so far.
   for number in reverse 0..count.ceil_div(2) {
     invariant every step in 0..dilutions.size {
       every index in 2 * number..count {
@@ -101,20 +109,24 @@ pub simd fn fill(
       }
     }
 
-    (first, second) = (wash_at(2 * number), wash_at(min(2 * number + 1, count - 1)))
-    job = Job(first, second, ground)
-    fill_column(edit lights, Column { left: 2 * number, row_size }, job, dilutions)
+    invariant are_kept(old lights, lights, count, row_size, dilutions.size)
+
+    // An odd wash is paired with itself.
+    column = Column { left: 2 * number, width: min(count - 2 * number, 2), row_size }
+    (first, second) = (wash_at(column.left), wash_at(column.left + column.width - 1))
+    fill_column(edit lights, column, Job(first, second, ground), dilutions)
   }
 }
 
-// The two lights from `left` on, in each row.
-data Column { left: Size, row_size: Size }
+// The lights of a job in each row, from `left` on. A wash that's paired with itself has just one.
+data Column { left: Size, width: ColumnWidth, row_size: Size } where left + width <= row_size
+type ColumnWidth = Int where 1 <= it <= 2
 
 // In the first `rows` rows, each of the job's washes that's clear looks like the bare ground.
 spec fn Column.is_done(self, lights: [Light], job: Job, rows: Int) -> Bool {
   every step in 0..rows {
-    every side in 0..2 {
-      if @left + side < @row_size and job.is_clear(side) {
+    every side in 0..@width {
+      if job.is_clear(side) {
         is_bare(lights, step * @row_size + (@left + side), job.ground)
       }
     }
@@ -123,10 +135,15 @@ spec fn Column.is_done(self, lights: [Light], job: Job, rows: Int) -> Bool {
 
 // Nothing to the right of the column has changed.
 spec fn Column.spares(self, before: [Light], after: [Light], rows: Int) -> Bool {
+  are_kept(before, after, @left + @width, @row_size, rows)
+}
+
+// Each row has the lights that it had, from `start` to its end.
+spec fn are_kept(before: [Light], after: [Light], start: Int, row_size: Int, rows: Int) -> Bool {
   before.size == after.size and every step in 0..rows {
-    every index in @left + 2..@row_size {
-      if step * @row_size + index < before.size {
-        identical(after[step * @row_size + index], before[step * @row_size + index])
+    every index in start..row_size {
+      if step * row_size + index < before.size {
+        identical(after[step * row_size + index], before[step * row_size + index])
       }
     }
   }
@@ -190,8 +207,11 @@ inline fn fill_rows(
   store(edit lights, column, end - 1, sums)
 }
 
+// If the column is one light wide, the first wash's replaces the second's.
 inline fn store(edit lights: [Light], column: Column, step: Size, sums: [Row; 3]) {
-  lights[step * column.row_size + column.left..][..2].copy_from(add_up(sums))
+  (both, at) = (add_up(sums), step * column.row_size + column.left)
+  lights[at + column.width - 1] = both[1]
+  lights[at] = both[0]
 }
 
 // Each of the job's washes that's clear will look like the bare ground, once these are added up.

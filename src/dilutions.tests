@@ -21,8 +21,10 @@ fn ordinary_pigment(edit rng: random.Rng) -> Pigment {
 
 // Paints the washes each by itself, or two at a time.
 fn paint_either_way(washes: [Wash], dilutions: Series, ground: Reflectance) -> Swatches {
-  if each(false, true) { return paint(washes, dilutions, ground) }
-  Swatches.of(lights_in_pairs(washes, dilutions, ground), washes.size * dilutions.size)
+  if each(false, true) { return paint_apart(washes, dilutions, ground) }
+  var lights = room_for(washes.size * dilutions.size)
+  fill_in_pairs(edit lights, washes.size, washes.size, dilutions, ground, index => washes[index])
+  Swatches.of(lights, washes.size * dilutions.size)
 }
 
 test "any number of washes match the plain version at each strength" (
@@ -50,6 +52,14 @@ test "any number of washes match the plain version at each strength" (
   }
 }
 
+test "painting in pairs leaves the rest of each row as it was" (count: Count, steps: Count) {
+  (mark, row_size): (Light, Int) = ([-1.0; 4], count + 1)
+  (wash, shares) = (Wash.of(flat_pigment(0.1, 0.1), 1.0), List.filled(steps, 1.0))
+  var lights = List.filled(steps * row_size, mark)
+  fill_in_pairs(edit lights, row_size, count, series(shares), flat_ground(0.9), _ => wash)
+  for index, light in lights { expect (light == mark) == (index % row_size == count) }
+}
+
 test "one dark band is enough to make a wash thick, wherever it is" {
   var absorption = [F32(0); band_count]
   absorption[each(0..band_count)] = 1000.0
@@ -67,7 +77,7 @@ test "one dark band is enough to make a wash thick, wherever it is" {
 test "water alone is the color of the ground" (seed: u32) {
   var rng = random.new(seed)
   ground = any_ground(edit rng)
-  swatches = paint([Wash.of(any_pigment(edit rng), 0.0)], series([1.0, 0.3, 0.0625]), ground)
+  swatches = paint_apart([Wash.of(any_pigment(edit rng), 0.0)], series([1.0, 0.3, 0.0625]), ground)
   expect swatches.list() == List.filled(3, color.on_screen(ground))
 }
 

@@ -52,7 +52,7 @@ pub fn Template.new(palette: Palette, scale: Scale) -> Template {
   series = dilutions.series(scale.strengths())
   pigments = palette.tubes.map(tube => tube.pigment)
   washes = pigments.map(pigment => Wash.of(pigment, scale.strongest))
-  unmixed = dilutions.lights_of(washes, series, palette.paper)
+  unmixed = dilutions.lights_apart(washes, series, palette.paper)
   Template { scale, paper: palette.paper, pigments, amounts, series, unmixed, labels, usual }
 }
 
@@ -139,8 +139,10 @@ fn Template.paint_panel(self, first: Int, second: Int) -> Swatches {
 
   (row_size, count) = (@scale.ratio_count, @scale.ratio_count * @scale.strength_count)
   (from, to) = (@pigments[first], @pigments[second])
+
+  // The two ends of each row are a pigment alone, and the mixtures go between them.
   var lights = room_for(count)
-  dilutions.fill(edit lights[1..], row_size, row_size - 2, @series, @paper, index => {
+  dilutions.fill_in_pairs(edit lights[1..], row_size, row_size - 2, @series, @paper, index => {
     Wash.mixed(from, @amounts[index + 1].0, to, @amounts[index + 1].1)
   })
 

@@ -47,7 +47,7 @@ pub fn write<E>(palette: Palette, scale: Scale, add: fn([u8]) fails E) -> Int {
     washes = palette.tubes.map(
       second => Wash.mixed(first.pigment, row_amount, second.pigment, column_amount)
     )
-    mixtures = dilutions.paint(washes, dilutions.series([strength]), palette.paper)
+    mixtures = dilutions.paint_apart(washes, dilutions.series([strength]), palette.paper)
     for column in 0..mixtures.count { cells[2 * column] = Cell.of(mixtures.at(column)) }
     cells
   })

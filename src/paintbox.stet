@@ -1,6 +1,6 @@
 // Works out the swatches of recipes. Each kind is painted just as its chart paints it, since
 // another formula, or another wash beside it in a vector, can round to another level.
-import ./color { Light, ScreenColor, Swatches, all_lights }
+import ./color { Light, ScreenColor, Swatches, all_lights, room_for }
 import ./dilutions { Series }
 import ./paint { Glaze, Pigment, Reflectance, Wash }
 import ./palette { Palette }
@@ -55,11 +55,13 @@ pub spec fn Paintbox.gives(self, recipe: Recipe, sample: Sample) -> Bool {
     and identical(painted, sample)
 }
 
-// Returns a run of samples for each wash, from its strongest dilution to its weakest.
+// Returns a run of samples for each wash, from its strongest dilution to its weakest. They're
+// all of the same pigments.
 fn Paintbox.diluted(self, washes: [Wash]) -> List<Sample> {
   claim result.size == washes.size * @scale.strength_count
 
-  lights = dilutions.lights_in_pairs(washes, @series, @paper)
+  var lights = room_for(washes.size * @series.size)
+  dilutions.fill_in_pairs(edit lights, washes.size, washes.size, @series, @paper, at => washes[at])
   rows = Swatches.of(lights, washes.size * @series.size)
   var runs = List<Sample>()
   runs.reserve(rows.count)

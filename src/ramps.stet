@@ -40,7 +40,11 @@ pub fn write<E>(palette: Palette, scale: Scale, add: fn([u8]) fails E) -> Int {
   sheet.write(grid, add, row => {
     if row % 3 == 2 { return List.filled(strengths.size, sheet.bare()) }
     ground = if row % 3 == 0 { palette.paper } else { ink }
-    dilutions.paint([Wash.of(palette.tubes[row / 3].pigment, scale.strongest)], series, ground)
+    dilutions.paint_apart(
+      [Wash.of(palette.tubes[row / 3].pigment, scale.strongest)],
+      series,
+      ground,
+    )
       .list()
       .map(Cell.of)
   })
