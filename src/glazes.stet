@@ -1,10 +1,12 @@
 // The glazing grid, laid out as it would be by hand. A stripe of each pigment is painted across the
 // paper and left to dry, and then a stripe of each is painted down over them.
 import ./color { ScreenColor, Swatches, all_on_screen, color_of, light_of, on_screen }
-import ./lettering { Style }
 import ./paint { Amount, Glaze, Pigment, Reflectance, Wash }
 import ./palette { Palette }
-import ./sheet { Cell, Grid, Scale, Sheet, body_top, caption, margin, percent, widest_caption }
+import ./sheet {
+  Cell, Grid, Scale, Sheet, body_top, caption, caption_gap, margin, percent, percent_gap,
+  percent_room, widest_caption,
+}
 
 // Each stripe has a lane for each of these strengths.
 const strengths: List<F64> = [1.0, 0.3, 0.1]
@@ -54,19 +56,27 @@ pub fn write<E>(palette: Palette, scale: Scale, add: fn([u8]) fails E) -> Int {
   explanation =
     "The stripes across are painted first, and left to dry. The stripes down are glazed over them."
   var sheet = Sheet(palette.paper, scale, "Glazing grid", explanation)
-  indent = widest_caption(palette.tubes) + 8 + Style.small.width("100%") + 4
+  indent = widest_caption(palette.tubes) + caption_gap + percent_room
   (left, top) = (margin + indent, body_top + indent)
 
+  // Captions are outermost, and the percentages are between them and the grid.
+  captions_bottom = top - percent_room - caption_gap
   var lanes = List<Lane>(), sizes: List<Int> = [gap]
   percents = strengths.map(percent)
   for index, tube in palette.tubes {
     start = gap + index * (stripe_width + gap)
     sheet.label_row(margin, top + start, stripe_width, caption(tube), :normal)
-    sheet.label_narrow_column(left + start, stripe_width, top - 36, caption(tube), :normal)
+    sheet.label_narrow_column(left + start, stripe_width, captions_bottom, caption(tube), :normal)
     for step, strength in strengths {
       offset = start + step * lane_width
-      sheet.label_row(left - 28, top + offset, lane_width, percents[step], :small)
-      sheet.label_narrow_column(left + offset, lane_width, top - 4, percents[step], :small)
+      sheet.label_row(left - percent_room, top + offset, lane_width, percents[step], :small)
+      sheet.label_narrow_column(
+        left + offset,
+        lane_width,
+        top - percent_gap,
+        percents[step],
+        :small,
+      )
       lanes.push(Lane(sizes.size, tube.pigment, scale.amount(strength), palette.paper))
       sizes.push(lane_width)
     }

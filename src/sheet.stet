@@ -67,6 +67,13 @@ pub const margin = 32
 // Where a chart can start, below the sheet's heading.
 pub const body_top = 156
 
+// The space between a pigment's caption and what it labels, and the same for a percentage.
+pub const caption_gap = 8
+pub const percent_gap = 4
+
+// The room that any percentage takes beside a swatch, with its gap.
+pub const percent_room = Style.small.width("100%") + percent_gap
+
 // `made` has the stamps so far, since many labels say the same.
 pub type Sheet {
   pub readonly paper: Color,
