@@ -78,9 +78,14 @@ pub fn Stream.new() -> Stream { Stream {} }
 
 pub fn Stream.size(self) -> Size { @cursor.size }
 
-// Makes room for this many more bytes, and two vectors after them.
+// A piece is copied in whole vectors, so there are always two of 64 bytes to spare. That also holds
+// any one code with the eight bytes that store it, and whatever the estimates below lose by
+// rounding down.
+const spare_room = 128
+
+// Makes room for this many more bytes, and `spare_room` after them.
 inline fn Stream.make_room(edit self, size: Int) {
-  needed = @cursor.size + size + 128
+  needed = @cursor.size + size + spare_room
   if needed > @bytes.size { @grow(needed) }
 }
 
@@ -94,7 +99,7 @@ inline fn Stream.put(edit self, code: Code) { @cursor.put(edit @bytes, code.bits
 pub fn Stream.with_header(room: Size) -> Stream {
   var stream = Stream()
   stream.make_room(max(room, 2 * huffman.block_header.size))
-  stream.put(Code { bits: 0x0178, size: 16 })
+  stream.put(Code { bits: 0x0178, size: 16 })  // This is zlib's header, for a window of 32 KB.
   for code in huffman.block_header { stream.put(code) }
   stream
 }
@@ -134,6 +139,12 @@ inline fn Cursor.put_run(edit self, edit bytes: [u8], color: Color, length: Leng
   }
 }
 
+// Returns the bytes that the longest repeats take in a run of this many pixels. Each is two bits,
+// so a byte holds four, and a shift divides by a little less than the pixels in those.
+inline fn room_for_repeats(length: Position) -> Int { length >> 8 }
+
+expect 4 * longest_repeat >= 1 << 8
+
 // Item n is a run of n pixels that are all zeros.
 data ZeroCode { bits: u32, size: u8 } where size <= 32
 
@@ -153,7 +164,7 @@ inline fn Cursor.put_zeros(edit self, edit bytes: [u8], length: Position) {
 }
 
 pub inline fn Stream.add_run(edit self, color: Color, length: Length) {
-  @make_room(length >> 8)
+  @make_room(room_for_repeats(length))
   var cursor = @cursor
   cursor.put_run(edit @bytes, color, length)
   @cursor = cursor
@@ -165,10 +176,15 @@ pub data Mark { left: Position, color: Color }
 
 pub const mark_size = 3
 
+// The most bytes that a mark or a stroke takes, with the zeros before it but not their longest
+// repeats. The zeros are a `ZeroCode`, of up to 32 bits. A stroke that's copied is three
+// `MatchCode`s, of up to 20 bits each, and a pixel with its repeat is shorter than that.
+const short_run_room = (32 + 3 * 20).ceil_div(8)
+
 // Adds zeros from pixel `start` on, with the marks among them, as far as the end of the last mark.
 pub fn Stream.add_marks(edit self, start: Size, marks: [Mark]) {
   last = marks.last() else return
-  @make_room(12 * marks.size + (last.left >> 8))
+  @make_room(short_run_room * marks.size + room_for_repeats(last.left))
   var cursor = @cursor, x = start, total = 0, lean = 0, places = 0
   edit bytes = @bytes[..]
   for mark in marks {
@@ -196,7 +212,7 @@ pub type StrokeLength = Int where 1 <= it <= longest_repeat
 // them. A stroke copies the last one of its color if that's near, which takes half as many bits.
 pub fn Stream.add_strokes(edit self, strokes: [Stroke], colors: [Color; 2]) {
   (first, last) = (strokes.first() else return, strokes.last() else return)
-  @make_room(12 * strokes.size + (last.left >> 8))
+  @make_room(short_run_room * strokes.size + room_for_repeats(last.left))
   var cursor = @cursor, x: Int = first.left, lengths = [0; 2], places = [0; 2]
   var earlier: [Stroke?; 2] = [none; 2]
   edit bytes = @bytes[..]
@@ -239,6 +255,8 @@ pub fn Stream.add_strokes(edit self, strokes: [Stroke], colors: [Color; 2]) {
 // The length of each run in a block. It's fixed, so that all of their codes end alike.
 pub const block_run = 26
 const block_repeat: Code = repeat_codes[block_run - 1].wide()
+
+// The last seven bits of every run's code, which cover any byte that it leaves partly written.
 const ending = u64(block_repeat.bits >> (block_repeat.size - 7))
 
 expect 7 <= block_repeat.size <= 13
@@ -248,6 +266,17 @@ expect 7 <= block_repeat.size <= 13
 type Sums = Int where 0 <= it < 1 << 48
 const bytes_field = 17
 const lean_field = 38
+
+// A run is three `ByteCode`s, of up to 12 bits each, and their repeat. Up to seven bits may be
+// pending before the first.
+const most_block_bits = 7 + block_size * (3 * 12 + block_repeat.size)
+
+// This takes the bits written out of the sums. It's narrower than their field, so that the compiler
+// can tell that each word of eight bytes is stored within `block_room`.
+const bit_count_mask = 4095
+const block_room = (bit_count_mask + 1) / 8 + 8
+
+expect most_block_bits <= bit_count_mask and bit_count_mask < 1 << bytes_field
 
 // What each byte of a run's pixel adds, by channel. Red's codes start with `ending`, and blue's go
 // on to repeat the pixel.
@@ -289,8 +318,8 @@ inline fn run_code(block: Block, index: Int) -> (u64, Int) {
 pub inline fn Stream.add_runs(edit self, block: Block, count: Int, is_reversed: Bool) {
   require 1 <= count <= block_size
 
-  @make_room(520)
-  edit out = @bytes[@cursor.size..][..520]
+  @make_room(block_room)
+  edit out = @bytes[@cursor.size..][..block_room]
   (first_word, first_sums) = run_code(block, if is_reversed { count - 1 } else { 0 })
   out.store_le64(0, @cursor.pending | ((first_word >> 7) << @cursor.pending_size))
 
@@ -301,13 +330,13 @@ pub inline fn Stream.add_runs(edit self, block: Block, count: Int, is_reversed: 
     invariant 0 <= sums <= step * (1 << 50) and 0 <= sum_of_sums <= step * (1 << 56)
 
     (word, more) = run_code(block, if is_reversed { count - 1 - step } else { step })
-    out.store_le64((sums & 4095) >> 3, word >> (~sums & 7))
+    out.store_le64((sums & bit_count_mask) >> 3, word >> (~sums & 7))
     sums += more
     sum_of_sums += sums
   }
 
   @cursor = Cursor {
-    size: @cursor.size + ((sums & 4095) >> 3),
+    size: @cursor.size + ((sums & bit_count_mask) >> 3),
     pending: ending >> (~sums & 7),
     pending_size: sums & 7,
   }
@@ -368,6 +397,8 @@ pub simd fn Stream.add_piece(edit self, source: Stream, piece: Piece) {
 // Adds a piece of `length` pixels that was already added, `distance` pixels back.
 pub fn Stream.add_piece_again(edit self, source: Stream, piece: Piece, length: Int, distance: Int) {
   if distance > farthest_pixel { return @add_piece(source, piece) }
+
+  // The longest match takes under half a bit for each pixel, as the `expect` below checks.
   @make_room(length / 16)
   code = distance_code(3 * distance)
   for done in 0..length by longest_repeat {
@@ -376,6 +407,9 @@ pub fn Stream.add_piece_again(edit self, source: Stream, piece: Piece, length: I
 
   @tally.add(piece.tally)
 }
+
+// The format's longest code for a distance is 28 bits.
+expect length_codes[longest_repeat].size + 28 <= longest_repeat / 2
 
 pub fn Stream.finish(edit self) {
   @make_room(0)
