@@ -12,7 +12,7 @@ look in daylight (D65).
 palettes/forty.csv has forty pigments whose curves are made up, despite their familiar names. Its
 346,240 swatches take about a hundredth of a second on four cores. A range of 120 pigments at 41
 ratios and 20 strengths is 12 million swatches, and takes about a tenth of a second and 15 MB of
-memory. `python3 test/maker.py 120` makes one up.
+memory. `python3 test/helpers/maker.py 120` makes one up.
 
 | File | What it shows |
 |-|-|
@@ -149,7 +149,7 @@ file is a valid PNG.
 - Reflectances and colors match a plain version that takes one wavelength at a time
   (src/plain.tests), on random and extreme pigments and on every pair of the forty.
 - The built program's pixels match a second plain version, in Python, which reads the palette itself
-  and has its own copy of the tables (test/reference.py). On a large chart, 400 swatches are
+  and has its own copy of the tables (test/helpers/reference.py). On a large chart, 400 swatches are
   sampled.
 - Each band of the CIE table agrees with the CIE's chromaticity diagram and its recipe for daylight
   (src/cie.tests). Four stains show the published colors of glowing bodies (test/colors.py).

@@ -3,11 +3,10 @@
 import math
 from pathlib import Path
 
-import reference
-from painting import paint, read_png
-from swatches import BODY_TOP, check_palette
-
-FORTY = Path(__file__).resolve().parent.parent / "palettes" / "forty.csv"
+from helpers import reference
+from helpers.png import read_png
+from helpers.program import FORTY, paint
+from helpers.swatch_checks import BODY_TOP, check_palette
 
 # The published chromaticities of glowing bodies, by temperature. The first is illuminant A.
 GLOWS = {2856: (0.4476, 0.4074), 4000: (0.3805, 0.3768), 6000: (0.3221, 0.3318), 10000: (0.2807, 0.2884)}

@@ -2,20 +2,17 @@
 """Asks the built program for recipes, mixes each one as it's written, and looks for it on the chart."""
 import itertools
 import math
-import os
 import random
 import re
-import subprocess
 import time
 from collections import namedtuple
 from pathlib import Path
 
-import maker
-import reference
-from painting import output_of, read_png
-from swatches import check_color
+from helpers import maker, reference
+from helpers.png import read_png
+from helpers.program import FORTY, output_of, run
+from helpers.swatch_checks import DOT_EXCESS, check_color, is_color_of, is_dot_right
 
-FORTY = Path(__file__).resolve().parent.parent / "palettes" / "forty.csv"
 LINE = re.compile(r"  #([0-9a-f]{6}) (\d+\.\d) (.*?)( \(dot\))?")
 
 
@@ -59,12 +56,6 @@ def readings(how, pigments, labeled):
     return itertools.product(*layers)
 
 
-def is_swatch_of(color, has_dot, reflectance):
-    levels, excess = reference.on_screen(reflectance)
-    is_near = all(abs(a - b) <= 0.51 for a, b in zip(color, levels))
-    return is_near and (has_dot == (excess > 0.002) or abs(excess - 0.002) <= 2e-6)
-
-
 def check_answers(text, colors, answers, labeled):
     paper, pigments = reference.read_palette(text)
     rows, top = read_png(Path("out/matches.png")), 132
@@ -76,7 +67,7 @@ def check_answers(text, colors, answers, labeled):
         check_color(recipes[0][0], paper, "bare paper")
         for color, distance, how, has_dot in recipes[1:]:
             mixed = [reference.painted(paper, washes) for washes in readings(how, pigments, labeled)]
-            alike = [reflectance for reflectance in mixed if is_swatch_of(color, has_dot, reflectance)]
+            alike = [each for each in mixed if is_color_of(color, each) and is_dot_right(has_dot, each)]
             assert alike, how
             if has_dot:
                 errors = [reference.distance_in_paint(reflectance, wanted) - float(distance) for reflectance in alike]
@@ -136,7 +127,7 @@ Sample = namedtuple("Sample", "color own_color")
 
 def sample_of(reflectance):
     levels, excess = reference.on_screen(reflectance)
-    return Sample(bytes(map(round, levels)), reflectance if excess > 0.002 else None)
+    return Sample(bytes(map(round, levels)), reflectance if excess > DOT_EXCESS else None)
 
 
 def distance_of(sample, wanted):
@@ -174,9 +165,8 @@ def test_each_side_of_the_limit():
 
     # At 1,000,045,753, these are just over.
     Path("over.csv").write_text(maker.palette(31_623))
-    command = [os.environ["PROGRAM"], *"over.csv unmade -m 3b4939 --ratios 2 --strengths 1".split()]
-    result = subprocess.run(command, capture_output=True, text=True, timeout=20)
-    assert (result.returncode, result.stdout) == (2, "") and "too many recipes" in result.stderr
+    result = run(*"over.csv unmade -m 3b4939 --ratios 2 --strengths 1".split(), timeout=20)
+    assert (result.returncode, result.stdout) == (2, b"") and b"too many recipes" in result.stderr
     assert not Path("unmade").exists()
 
 

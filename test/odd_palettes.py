@@ -8,8 +8,9 @@ import random
 import sys
 from pathlib import Path
 
-from painting import output_of, read_png
-from swatches import check_palette
+from helpers.png import read_png
+from helpers.program import output_of
+from helpers.swatch_checks import check_palette
 
 ODD_NAMES = [
     "A",

@@ -6,6 +6,8 @@ import subprocess
 import threading
 from pathlib import Path
 
+from helpers.program import run
+
 INK = b"name,curve,550\nInk,absorption,2\nInk,scattering,0\n"
 PALETTE = INK + b"Chalk,absorption,0\nChalk,scattering,2\n"
 
@@ -31,43 +33,42 @@ def contents(folder):
     return {path.name: (path.lstat().st_ino, path.is_file() and path.read_bytes()) for path in folder.iterdir()}
 
 
-def run(palette, folder, name, **streams):
-    command = [os.environ["PROGRAM"], palette, folder, "-c", "ramps", "-p", "1", "--save", name]
-    return subprocess.run(command, capture_output=True, timeout=20, **streams)
+def save(palette, folder, name, **streams):
+    return run(palette, folder, "-c", "ramps", "-p", "1", "--save", name, timeout=20, **streams)
 
 
 def by_path(folder, name):
-    return run(folder / "all.csv", folder, name)
+    return save(folder / "all.csv", folder, name)
 
 
 def by_link(folder, name):
-    return run(folder / "soft.csv", folder, name)
+    return save(folder / "soft.csv", folder, name)
 
 
 def by_redirection(folder, name):
     with open(folder / "all.csv") as file:
-        return run("/dev/stdin", folder, name, stdin=file)
+        return save("/dev/stdin", folder, name, stdin=file)
 
 
 def by_pipe(folder, name):
-    return run("/dev/stdin", folder, name, input=PALETTE)
+    return save("/dev/stdin", folder, name, input=PALETTE)
 
 
 def by_substitution(folder, name):
     """This is a shell's <(cat all.csv)."""
     with subprocess.Popen(["cat", folder / "all.csv"], stdout=subprocess.PIPE) as cat:
-        return run(f"/dev/fd/{cat.stdout.fileno()}", folder, name, pass_fds=[cat.stdout.fileno()])
+        return save(f"/dev/fd/{cat.stdout.fileno()}", folder, name, pass_fds=[cat.stdout.fileno()])
 
 
 def by_named_pipe(folder, name):
     threading.Thread(target=(folder / "pipe").write_bytes, args=[PALETTE], daemon=True).start()
-    return run(folder / "pipe", folder, name)
+    return save(folder / "pipe", folder, name)
 
 
 def by_terminal(folder, name):
     keyboard, terminal = pty.openpty()
     os.write(keyboard, PALETTE + b"\x04")
-    return run("/dev/stdin", folder, name, stdin=terminal)
+    return save("/dev/stdin", folder, name, stdin=terminal)
 
 
 def test_a_way(give, is_ordinary):

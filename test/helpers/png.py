@@ -1,21 +1,6 @@
-"""Runs the built program, and reads its PNG files with Python's own zlib."""
-import os
+"""Reads the program's PNG files with Python's own zlib."""
 import struct
-import subprocess
 import zlib
-
-
-def output_of(*arguments, **variables):
-    """Returns the lines that the program prints."""
-    command = [os.environ["PROGRAM"], *map(str, arguments)]
-    result = subprocess.run(command, capture_output=True, text=True, env=os.environ | variables)
-    assert result.returncode == 0, f"{command} exited with {result.returncode}: {result.stderr}"
-    return result.stdout.splitlines()
-
-
-def paint(*arguments, **variables):
-    """Returns the last line that the program prints."""
-    return output_of(*arguments, **variables)[-1]
 
 
 def read_png(path):

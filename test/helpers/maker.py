@@ -1,4 +1,4 @@
-"""Makes up a paint maker's range, for timing: python3 test/maker.py 120 > tmp/range.csv"""
+"""Makes up a paint maker's range, for timing: python3 test/helpers/maker.py 120 > tmp/range.csv"""
 import math
 import random
 import sys

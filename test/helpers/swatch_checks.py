@@ -5,13 +5,17 @@ import shutil
 import unicodedata
 from pathlib import Path
 
-import reference
-from painting import paint, read_png
+from . import reference
+from .png import read_png
+from .program import paint
 
 MARGIN, BODY_TOP = 32, 156
 
 # A chart with more swatches than this has only a sample of them worked out.
 MOST_CHECKED = 400
+
+# A color gets a dot if it misses the screen by more than this share of white.
+DOT_EXCESS = 0.002
 
 
 def caption_width(pigments):
@@ -71,10 +75,20 @@ def mixes(paper, base, others, amounts, ratios):
                 yield (left + 26 * column, top + 26 * row, 26, 26), paper, [wash]
 
 
+def is_color_of(color, reflectance):
+    """Each channel has to be the nearest level, unless it's almost exactly between two."""
+    levels, _ = reference.on_screen(reflectance)
+    return all(abs(a - b) <= 0.51 for a, b in zip(color, levels))
+
+
+def is_dot_right(has_dot, reflectance):
+    """There has to be a dot just if a screen lacks the color, unless that's too close to call."""
+    _, excess = reference.on_screen(reflectance)
+    return has_dot == (excess > DOT_EXCESS) or abs(excess - DOT_EXCESS) <= 2e-6
+
+
 def check_color(color, reflectance, where):
-    levels, excess = reference.on_screen(reflectance)
-    assert all(abs(a - b) <= 0.51 for a, b in zip(color, levels)), f"{where}: {[*color]} for {levels}"
-    return excess
+    assert is_color_of(color, reflectance), f"{where}: {[*color]} for {reference.on_screen(reflectance)[0]}"
 
 
 def check_swatch(rows, area, reflectance, where):
@@ -82,8 +96,8 @@ def check_swatch(rows, area, reflectance, where):
     left, top, width, height = area
     pixels = [row[3 * left : 3 * (left + width)] for row in rows[top : top + height]]
     color, dot = pixels[0][:3], pixels[3][9:12]
-    excess = check_color(color, reflectance, where)
-    assert (dot != color) == (excess > 0.002) or abs(excess - 0.002) <= 2e-6, f"{where}: the dot"
+    check_color(color, reflectance, where)
+    assert is_dot_right(dot != color, reflectance), f"{where}: the dot"
     flat, dotted = color * width, color * 2 + dot * 3 + color * (width - 5)
     assert pixels == [flat] * 2 + [dotted] * 3 + [flat] * (height - 5), f"{where}: it isn't flat"
 

@@ -4,10 +4,9 @@ import math
 import time
 from pathlib import Path
 
-import maker
-from painting import paint, read_png
-
-FORTY = Path(__file__).resolve().parent.parent / "palettes" / "forty.csv"
+from helpers import maker
+from helpers.png import read_png
+from helpers.program import FORTY, paint
 
 
 def runs_of_color(row):

@@ -1,0 +1,1 @@
+"""What the scripts in test/ share. Each of those is a test, and nothing in this folder is."""
