@@ -64,30 +64,6 @@ test ! -e kept/ramps.png
 
 for palette in ink.csv soft/ink.csv inside/ramps.png; do cmp $palette original.csv; done
 
-# A palette that's piped in can be saved under a new name, but not over the file that it came from.
-mkdir piped
-cat > three.csv <<END
-name,curve,400,450,500,550,600,700
-Yellow,absorption,3,2.9,0.7,0.02,0.01,0.01
-Yellow,scattering,0.2,0.2,0.2,0.15,0.15,0.1
-Rose,absorption,0.5,0.7,1.9,2.6,0.3,0.02
-Rose,scattering,0.04,0.04,0.04,0.04,0.04,0.04
-Blue,absorption,0.3,0.2,0.6,1.7,2.1,0.9
-Blue,scattering,0.05,0.05,0.05,0.05,0.05,0.05
-Cream paper,reflectance,0.7,0.785,0.85,0.88,0.895,0.895
-END
-cp three.csv piped/all.csv
-cat piped/all.csv | expect_exit 2 "$PROGRAM" /dev/stdin piped -c ramps -p 1 --save all.csv
-expect_text err '"all.csv"'
-test ! -s out
-test "$(ls -A piped)" = all.csv
-cat piped/all.csv | expect_exit 0 "$PROGRAM" /dev/stdin piped -c ramps -p 1 --save one.csv
-printf 'ramps.png\none.csv\n20 swatches on 1 chart\n' | cmp - out
-grep -v -e Rose -e Blue three.csv | cmp - piped/one.csv
-cmp piped/all.csv three.csv
-expect_exit 0 "$PROGRAM" piped/all.csv again -c ramps
-printf 'ramps.png\n60 swatches on 1 chart\n' | cmp - out
-
 printf 'name,curve,550\nInk,absorption,2\nInk,scattering,-1\n' > bad.csv
 expect_exit 1 "$PROGRAM" bad.csv unmade
 expect_text err 'bad.csv:3: scattering has to be from 0'

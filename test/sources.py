@@ -6,10 +6,19 @@ import subprocess
 import threading
 from pathlib import Path
 
-from helpers.program import run
+from helpers.program import output_of, run
 
-INK = b"name,curve,550\nInk,absorption,2\nInk,scattering,0\n"
-PALETTE = INK + b"Chalk,absorption,0\nChalk,scattering,2\n"
+YELLOW = b"""name,curve,400,450,500,550,600,700
+Yellow,absorption,3,2.9,0.7,0.02,0.01,0.01
+Yellow,scattering,0.2,0.2,0.2,0.15,0.15,0.1
+"""
+OTHERS = b"""Rose,absorption,0.5,0.7,1.9,2.6,0.3,0.02
+Rose,scattering,0.04,0.04,0.04,0.04,0.04,0.04
+Blue,absorption,0.3,0.2,0.6,1.7,2.1,0.9
+Blue,scattering,0.05,0.05,0.05,0.05,0.05,0.05
+"""
+PAPER = b"Cream paper,reflectance,0.7,0.785,0.85,0.88,0.895,0.895\n"
+PALETTE = YELLOW + OTHERS + PAPER
 
 # Each of these is already in the folder.
 LEADS_TO_PALETTE = ["all.csv", "hard.csv", "soft.csv"]
@@ -86,9 +95,10 @@ def test_a_way(give, is_ordinary):
         (folder / "ramps.png").write_text("old")
         result = give(folder, name)
         assert (result.returncode, result.stdout.decode()) == (0, f"ramps.png\n{name}\n20 swatches on 1 chart\n"), result
-        assert (folder / name).read_bytes() == INK
+        assert (folder / name).read_bytes() == YELLOW + PAPER
         assert (folder / "ramps.png").read_bytes().startswith(b"\x89PNG")
     assert (folder / "all.csv").read_bytes() == PALETTE
+    assert output_of(folder / "all.csv", "again", "-c", "ramps") == ["ramps.png", "60 swatches on 1 chart"]
 
 
 for way in [by_path, by_link, by_redirection]:
