@@ -77,8 +77,7 @@ fn bare_paper(target: Lab, box: Paintbox) -> Match {
 
 // Measures how far samples are from any number of targets. A color that a screen can't show is
 // measured from the paint, and not from what stands in for it.
-type Gauge { samples: [Sample], places: List<Lab> }
-  claim @places.size == @samples.size
+type Gauge { samples: [Sample], places: List<Lab> } where places.size == samples.size
   claim every index, place in @places {
     identical(place, Lab.of_linear(measured_color(@samples[index])))
   }
