@@ -97,7 +97,17 @@ fn save_files(
   }
 
   chart_files = chart_list.map(chart => Destination(chart.file_name(palette), options))
-  for file in chart_files { file.check_spares_palette(options) }
+  for index, file in chart_files {
+    // Each name so far was found not to lead to the palette. Saying so keeps the proof quick.
+    invariant every done in 0..index {
+      any io.is_same_file(checked, other) returned same {
+        checked == chart_files[done].path and other == options.palette.path() and not same
+      }
+    }
+
+    file.check_spares_palette(options)
+  }
+
   plan = if saved is some(asked) { asked.plan(chart_files, options) } else { none }
 
   io.make_folders(options.folder.path(), durable: plan is not none)
