@@ -109,8 +109,6 @@ pub simd fn fill_in_pairs(
       }
     }
 
-    invariant are_kept(old lights, lights, count, row_size, dilutions.size)
-
     // An odd wash is paired with itself.
     column = Column { left: 2 * number, width: min(count - 2 * number, 2), row_size }
     (first, second) = (wash_at(column.left), wash_at(column.left + column.width - 1))

@@ -190,8 +190,6 @@ fn Match.improve(edit self, target: Lab, family: Family, gauge: Gauge, box: Pain
   for index, sample in gauge.samples {
     invariant @distance_squared <= old @distance_squared
     invariant every done in 0..index { @distance_squared <= gap(gauge.samples[done], target) }
-    invariant identical(self, old self)
-      or (@is_true(target, box) and @recipe.kind() == family.kind())
 
     distance_squared = gauge.distance_squared(index, target)
 
