@@ -6,10 +6,13 @@ pigments will look when they're thinned, mixed or glazed over one another. It ca
 to mix a color, and save your choice of pigments as a smaller palette.
 
 ## Painting charts
-Build the program, and then give it a palette and a folder for the charts. This example uses three
-pigments from palettes/forty.csv, whose curves are made up, despite their familiar names.
+First build the program.
 
-    $ stet build -o tmp/swatches
+    stet build -o tmp/swatches
+
+Then give it a palette, and a folder for the charts. This example uses three pigments from
+palettes/forty.csv, whose curves are made up, despite their familiar names.
+
     $ tmp/swatches palettes/forty.csv tmp/triad -p "Hansa Yellow" -p 13 -p ultramarine --ratios 11
     ramps.png
     glazes.png
